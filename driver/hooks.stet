@@ -1,0 +1,76 @@
+// Tells lifts, flashes and hang-ups apart, on all the lines at once.
+//
+// A break lasts from one stretch of steady current to the next, and its length is the number of
+// ticks in it that had no current. So a bouncing contact can't split one break into two.
+
+import masks { bitmask_x32 }
+import ./lines { Lines, all_lines, has, line_count }
+import ./timing { Timing }
+
+pub data Changes { lifted: Lines = 0, flashed: Lines = 0, hung_up: Lines = 0 }
+
+pub type Hooks {
+  pub readonly timing: Timing,
+  // The phones that have been lifted, and haven't hung up since.
+  pub readonly off_hook: Lines = 0,
+  // The lines that had current at the last tick, and those that had none.
+  closed: Lines = 0,
+  open: Lines = 0,
+  // How long each line has been that way, up to `timing.settle`, and the lines that have got there.
+  held: [u16; line_count] = [0; line_count],
+  steady: Lines = 0,
+  // The length so far of each lifted phone's break.
+  broken: [u16; line_count] = [0; line_count],
+}
+
+pub fn Hooks.new(timing: Timing) -> Hooks { Hooks { timing } }
+
+// Takes one tick's reading of which lines have current.
+pub fn Hooks.step(edit self, current: Lines) -> Changes {
+  closed = current
+  open = ~current
+  unchanged = (closed & @closed) | (open & @open)
+
+  // On most ticks no line has anything to time.
+  if (unchanged & @steady) == all_lines and (open & @off_hook) == 0 { return Changes {} }
+
+  steady = count_held(edit @held, unchanged, @timing.settle)
+  made = steady & closed
+  (long_enough, hung_up) = count_breaks(edit @broken, open & @off_hook, made, @timing)
+  changes = Changes { lifted: made & ~@off_hook, flashed: made & long_enough, hung_up }
+  (@closed, @open, @steady) = (closed, open, steady)
+  @off_hook = (@off_hook | made) & ~hung_up
+  changes
+}
+
+// Adds a tick for the unchanged lines, and starts the others again. Returns the steady lines.
+simd fn count_held(edit held: [u16; line_count], unchanged: Lines, settle: u16) -> Lines {
+  require settle > 0
+
+  for line in 0..line_count {
+    held[line] = if has(unchanged, line) { min(held[line], settle - 1) + 1 } else { 1 }
+  }
+
+  bitmask_x32(line => held[line] == settle)
+}
+
+// Adds a tick to the breaks that are growing, and forgets those that have ended or are now
+// hang-ups. Returns the lines whose breaks were long enough for a flash, and those that hung up.
+simd fn count_breaks(
+  edit broken: [u16; line_count],
+  growing: Lines,
+  ended: Lines,
+  timing: Timing,
+) -> (Lines, Lines) {
+  long_enough = bitmask_x32(line => broken[line] >= timing.shortest_flash)
+  hung_up = growing & bitmask_x32(line => broken[line] >= timing.hang_up - 1)
+  for line in 0..line_count {
+    broken[line] = if has(ended | hung_up, line) {
+      0
+    } else {
+      broken[line] + u16(has(growing, line))
+    }
+  }
+
+  (long_enough, hung_up)
+}

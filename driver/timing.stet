@@ -1,0 +1,13 @@
+// How long a change in current has to last to mean something.
+
+// A tick is one millisecond.
+pub type Ticks = u16 where it > 0
+
+pub data Timing {
+  // Current that has stayed on or off for this long is steady. Anything briefer is contact bounce.
+  settle: Ticks = 20,
+  // A shorter break is noise, or a pulse from a rotary dial.
+  shortest_flash: Ticks = 250,
+  // A break this long is a hang-up.
+  hang_up: Ticks = 1100,
+} where shortest_flash < hang_up
