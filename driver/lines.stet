@@ -12,6 +12,13 @@ pub const all_lines: Lines = 0xffff_ffff
 
 pub inline fn only(line: Line) -> Lines { u32(1) << line }
 
-pub inline fn has(lines: Lines, line: Line) -> Bool { (lines & only(line)) != 0 }
+pub inline fn has(lines: Lines, line: Line) -> Bool { (lines >> line) & 1 == 1 }
+
+pub inline fn lowest(lines: Lines) -> Line {
+  require lines != 0
+
+  lines.trailing_zeros()
+}
 
 expect has(only(31), 31) and not has(only(31), 0)
+expect lowest(only(31) | only(4)) == 4

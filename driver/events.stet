@@ -1,0 +1,33 @@
+// What one tick found. It's a set of lines for each kind of event, so there's no queue to overflow.
+
+import ./lines { Line, Lines, has, lowest, only }
+
+pub type Event =
+  | lifted   // A phone was picked up to make a call.
+  | flashed  // The hook was tapped, to transfer the call.
+  | hung_up
+
+// A line is in at most one of these sets.
+pub data Events { lifted: Lines = 0, flashed: Lines = 0, hung_up: Lines = 0 }
+
+// The lines that have an event.
+pub fn Events.lines(self) -> Lines { @lifted | @flashed | @hung_up }
+
+pub fn Events.on(self, line: Line) -> Event? {
+  if has(@lifted, line) { return :lifted }
+  if has(@flashed, line) { return :flashed }
+  if has(@hung_up, line) { return :hung_up }
+  none
+}
+
+// Visits the events in order of line.
+pub fn Events.each<E>(self, visit: fn(Line, Event) fails E) fails E {
+  var left = @lines()
+  while left != 0 {
+    decreases left
+
+    line = lowest(left)
+    left &= ~only(line)
+    if @on(line) is some(event) { visit(line, event) }
+  }
+}

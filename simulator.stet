@@ -1,0 +1,18 @@
+// A line card with phones on it, for tests and demos.
+
+pub module
+
+import masks { bitmask_x32 }
+import ./card { Card }
+import ./driver/lines { Lines, line_count }
+
+// What's at the far end of one line.
+pub data Phone { is_lifted: Bool = false }
+
+pub type SimulatedCard { pub phones: [Phone; line_count] = [Phone {}; line_count] }
+
+pub fn SimulatedCard.new() -> SimulatedCard { SimulatedCard {} }
+
+pub SimulatedCard is Card {
+  fn current(self) -> Lines { bitmask_x32(line => @phones[line].is_lifted) }
+}

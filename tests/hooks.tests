@@ -1,0 +1,21 @@
+import ./office { Office }
+
+test "an agent lifts a phone, taps its hook and hangs up" {
+  var office = Office.new()
+  office.card.phones[3].is_lifted = true
+  expect office.run(500) == "3 lifted at 20"
+  office.card.phones[3].is_lifted = false
+  expect office.run(600) == ""
+  office.card.phones[3].is_lifted = true
+  expect office.run(3000) == "3 flashed at 20"
+  expect office.driver.is_off_hook(3)
+  office.card.phones[3].is_lifted = false
+  expect office.run(3000) == "3 hung_up at 1100"
+  expect not office.driver.is_off_hook(3)
+}
+
+test "no event is dropped when every line has one on the same tick" {
+  var office = Office.new()
+  for edit phone in office.card.phones { phone.is_lifted = true }
+  expect office.run(100) == List.filled_by(32, line => "{line} lifted at 20").join(", ")
+}
