@@ -6,17 +6,27 @@ pub type Event =
   | lifted   // A phone was picked up to make a call.
   | flashed  // The hook was tapped, to transfer the call.
   | hung_up
+  | shorted   // The line has lost its power, and any call that was on it.
+  | repaired  // A shorted line works again.
 
 // A line is in at most one of these sets.
-pub data Events { lifted: Lines = 0, flashed: Lines = 0, hung_up: Lines = 0 }
+pub data Events {
+  lifted: Lines = 0,
+  flashed: Lines = 0,
+  hung_up: Lines = 0,
+  shorted: Lines = 0,
+  repaired: Lines = 0,
+}
 
 // The lines that have an event.
-pub fn Events.lines(self) -> Lines { @lifted | @flashed | @hung_up }
+pub fn Events.lines(self) -> Lines { @lifted | @flashed | @hung_up | @shorted | @repaired }
 
 pub fn Events.on(self, line: Line) -> Event? {
   if has(@lifted, line) { return :lifted }
   if has(@flashed, line) { return :flashed }
   if has(@hung_up, line) { return :hung_up }
+  if has(@shorted, line) { return :shorted }
+  if has(@repaired, line) { return :repaired }
   none
 }
 

@@ -25,21 +25,23 @@ pub type Hooks {
 
 pub fn Hooks.new(timing: Timing) -> Hooks { Hooks { timing } }
 
-// Takes one tick's reading of which lines have current.
-pub fn Hooks.step(edit self, current: Lines) -> Changes {
-  closed = current
-  open = ~current
+// Takes one tick's reading. A line with overcurrent says nothing about its hook, so that tick
+// counts neither as current nor as a break. A shorted line is put back on hook, with no event.
+pub fn Hooks.step(edit self, current: Lines, overcurrent: Lines, shorted: Lines) -> Changes {
+  readable = ~(overcurrent | shorted)
+  closed = readable & current
+  open = readable & ~current
   unchanged = (closed & @closed) | (open & @open)
 
   // On most ticks no line has anything to time.
   if (unchanged & @steady) == all_lines and (open & @off_hook) == 0 { return Changes {} }
 
-  steady = count_held(edit @held, unchanged, @timing.settle)
+  steady = count_held(edit @held, unchanged, @timing.settle) & readable
   made = steady & closed
-  (long_enough, hung_up) = count_breaks(edit @broken, open & @off_hook, made, @timing)
+  (long_enough, hung_up) = count_breaks(edit @broken, open & @off_hook, made | shorted, @timing)
   changes = Changes { lifted: made & ~@off_hook, flashed: made & long_enough, hung_up }
   (@closed, @open, @steady) = (closed, open, steady)
-  @off_hook = (@off_hook | made) & ~hung_up
+  @off_hook = (@off_hook | made) & ~(hung_up | shorted)
   changes
 }
 

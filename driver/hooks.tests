@@ -7,7 +7,7 @@ fn play(stretches: [Int], line: Line = 7, timing: Timing = Timing {}) -> Text {
   for index, ticks in stretches {
     for _ in 0..ticks {
       tick += 1
-      changes = hooks.step(if index % 2 == 0 { only(line) } else { 0 })
+      changes = hooks.step(if index % 2 == 0 { only(line) } else { 0 }, 0, 0)
       expect ((changes.lifted | changes.flashed | changes.hung_up) & ~only(line)) == 0
       if changes.lifted != 0 { seen.push("lifted {tick}") }
       if changes.flashed != 0 { seen.push("flashed {tick}") }

@@ -10,4 +10,8 @@ pub data Timing {
   shortest_flash: Ticks = 250,
   // A break this long is a hang-up.
   hang_up: Ticks = 1100,
+  // Overcurrent for this long is a short. Anything briefer is a surge, as when a line charges up.
+  short: Ticks = 50,
+  // How long a shorted line is left without power before it's tried again.
+  retry: Ticks = 5000,
 } where shortest_flash < hang_up

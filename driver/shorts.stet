@@ -1,0 +1,65 @@
+// Finds shorted lines, cuts their power, and tries them again now and then.
+
+import ./lines { Lines, has, line_count, lowest, only }
+import ./timing { Ticks, Timing }
+
+pub data Changes { shorted: Lines = 0, repaired: Lines = 0 }
+
+type Wiring =
+  | sound
+  // The line has power, and hasn't yet been free of overcurrent for long enough to be trusted.
+  | on_trial(Trial)
+  // The power is off for this many more ticks.
+  | cut(Ticks)
+
+// Overloaded ticks add up until the line is calm, so a short that flickers is still found.
+data Trial { overloaded: u16 = 0, calm: u16 = 0 }
+
+pub type Shorts {
+  // The lines that were reported as shorted, and haven't been repaired since.
+  pub readonly shorted: Lines = 0,
+  // The lines whose wiring is `cut`, and those whose wiring isn't `sound`.
+  pub readonly cut: Lines = 0,
+  watched: Lines = 0,
+  wiring: [Wiring; line_count] = [:sound; line_count],
+}
+
+pub fn Shorts.new() -> Shorts { Shorts {} }
+
+// Takes one tick's reading of which lines draw too much current.
+pub fn Shorts.step(edit self, overcurrent: Lines, timing: Timing) -> Changes {
+  // Shorts are rare, so this only visits the lines that need it.
+  var left = overcurrent | @watched, cut: Lines = 0, watched: Lines = 0
+  while left != 0 {
+    decreases left
+
+    line = lowest(left)
+    left &= ~only(line)
+    wiring = @wiring[line].next(has(overcurrent, line), timing)
+    @wiring[line] = wiring
+    if wiring is not :sound { watched |= only(line) }
+    if wiring is :cut(_) { cut |= only(line) }
+  }
+
+  changes = Changes { shorted: cut & ~@shorted, repaired: @shorted & ~watched }
+  (@shorted, @cut, @watched) = ((@shorted | cut) & watched, cut, watched)
+  changes
+}
+
+inline fn Wiring.next(self, is_overloaded: Bool, timing: Timing) -> Wiring {
+  match self {
+    :sound => if is_overloaded { Trial {}.next(true, timing) } else { :sound }
+    :on_trial(trial) => trial.next(is_overloaded, timing)
+    :cut(ticks) => if ticks == 1 { :on_trial(Trial {}) } else { :cut(ticks - 1) }
+  }
+}
+
+inline fn Trial.next(self, is_overloaded: Bool, timing: Timing) -> Wiring {
+  if is_overloaded {
+    if @overloaded >= timing.short - 1 { return :cut(timing.retry) }
+    :on_trial(Trial { overloaded: @overloaded + 1, calm: 0 })
+  } else {
+    if @calm >= timing.settle - 1 { return :sound }
+    :on_trial(Trial { overloaded: @overloaded, calm: @calm + 1 })
+  }
+}
