@@ -3,7 +3,15 @@
 
 pub module
 
-import ./driver/lines { Lines }
+import ./driver/generator
+import ./driver/lines as line_sets
+
+pub type Line = line_sets.Line
+pub type Lines = line_sets.Lines
+pub type Load = generator.Load
+
+// The ticks that the load meter takes to settle.
+pub const meter_ticks = 16
 
 pub port Card {
   // The lines that draw loop current, as a lifted phone does. The card filters out the ringing
@@ -15,4 +23,14 @@ pub port Card {
 
   // Powers these lines and no others. They all have power at first.
   set_power(lines: Lines)
+
+  // Connects these lines and no others to the ringing generator, all in one step.
+  set_ringing(lines: Lines)
+
+  // Moves the card's one load meter to a line, which has to stay powered, on hook and silent until
+  // it's read. The meter has a small signal of its own, and takes nothing from the generator.
+  start_meter(line: Line)
+
+  // The line's load, rounded up, once `meter_ticks` have passed. It's 65,535 if it's off the scale.
+  read_meter() readonly -> Load
 }

@@ -1,34 +1,92 @@
-// A driver for a card of 32 analog phone lines. Call `Driver.tick` once a millisecond.
+// A driver for a card of 32 analog phone lines that share one weak ringing generator. Provide the
+// port in linecard/card, and call `Driver.tick` once a millisecond.
 
 pub module
 
 import ./card { Card }
 import ./driver/events
+import ./driver/generator
 import ./driver/hooks { Hooks }
-import ./driver/lines { has }
+import ./driver/lines { has, only }
+import ./driver/meter { Meter }
+import ./driver/rhythm as rhythms
+import ./driver/ringer { Ringer }
 import ./driver/shorts { Shorts }
-import ./driver/timing
+import ./driver/timing as timings
 
 pub const line_count = lines.line_count
 
 pub type Line = lines.Line
 pub type Lines = lines.Lines
+pub type Load = generator.Load
+pub type Rating = generator.Rating
 pub type Event = events.Event
 pub type Events = events.Events
-pub type Ticks = timing.Ticks
-pub type Timing = timing.Timing
+pub type Rhythm = rhythms.Rhythm
+pub type RhythmError = rhythms.RhythmError
+pub type Ticks = timings.Ticks
+pub type Timing = timings.Timing
 
-pub type Driver { hooks: Hooks, shorts: Shorts }
+pub const standard_ring: Rhythm = rhythms.standard
+pub const double_ring: Rhythm = rhythms.double
+pub const triple_ring: Rhythm = rhythms.triple
+pub const british_ring: Rhythm = rhythms.british
 
-pub fn Driver.new(timings: Timing = Timing {}) -> Driver {
-  Driver { hooks: Hooks.new(timings), shorts: Shorts.new() }
+// Why a line can't be called.
+pub type Refusal = off_hook | shorted | already_called
+
+Refusal is Shown {
+  fn text(self) -> Text {
+    match self {
+      :off_hook => "the phone is in use"
+      :shorted => "the line is shorted"
+      :already_called => "the phone is being called already"
+    }
+  }
+}
+
+pub type Driver {
+  hooks: Hooks,
+  shorts: Shorts,
+  ringer: Ringer,
+  meter: Meter,
+  // The lines that have rung since they were last called.
+  rung: Lines = 0,
+}
+
+// `rating` is the most load that the generator can drive, so 500 is five old bell phones.
+pub fn Driver.new(rating: Rating, timing: Timing = Timing {}) -> Driver {
+  Driver {
+    hooks: Hooks.new(timing),
+    shorts: Shorts.new(),
+    ringer: Ringer.new(rating),
+    meter: Meter.new(),
+  }
 }
 
 pub fn Driver.is_off_hook(self, line: Line) -> Bool { has(@hooks.off_hook, line) }
 
 pub fn Driver.is_shorted(self, line: Line) -> Bool { has(@shorts.shorted, line) }
 
-// The timer routine.
+// This stays true while the phone waits for its turn, and in the pauses between its rings.
+pub fn Driver.is_called(self, line: Line) -> Bool { has(@ringer.called, line) }
+
+// The line's load when it was last measured, or 0 if it never has been.
+pub fn Driver.load(self, line: Line) -> Load { @ringer.generator.loads[line] }
+
+// Rings a phone until the line has an event, or `stop_ringing` is called.
+pub fn Driver.ring(edit self, line: Line, rhythm: Rhythm = standard_ring) fails Refusal {
+  if @is_shorted(line) { fail :shorted }
+  if @is_off_hook(line) { fail :off_hook }
+  if @is_called(line) { fail :already_called }
+  @ringer.call(line, rhythm)
+  @rung &= ~only(line)
+}
+
+// The phone falls silent on the next tick. This does nothing to a line that isn't being called.
+pub fn Driver.stop_ringing(edit self, line: Line) { @ringer.stop(only(line)) }
+
+// The timer routine, and the only code that touches the card.
 pub fn Driver.tick(edit self) -> Events uses Card {
   current = Card.current()
   overcurrent = Card.overcurrent()
@@ -36,13 +94,29 @@ pub fn Driver.tick(edit self) -> Events uses Card {
 
   // A line stays out of service for the tick of its repair, so that it has only that one event.
   hook = @hooks.step(current, overcurrent, @shorts.shorted | wiring.repaired)
+  answered = hook.lifted & @ringer.called & @rung
+  @ringer.stop(hook.lifted | wiring.shorted)
+  @ringer.step()
+
+  // The first sign of current silences a phone, well before it counts as an answer.
+  ringing = @ringer.generator.ringing() & @hooks.idle()
+  Card.set_ringing(ringing)
   Card.set_power(~@shorts.cut)
+  @rung |= ringing
 
   Events {
-    lifted: hook.lifted,
+    answered,
+    lifted: hook.lifted & ~answered,
     flashed: hook.flashed,
     hung_up: hook.hung_up,
     shorted: wiring.shorted,
     repaired: wiring.repaired,
+    too_heavy: @measure(),
   }
+}
+
+// Gives the meter its tick. Returns the line that it found too heavy to ring, if there is one.
+fn Driver.measure(edit self) -> Lines {
+  reading = @meter.step(@ringer.unmeasured() & @hooks.idle()) else return 0
+  if @ringer.set_load(reading.line, reading.load) { 0 } else { only(reading.line) }
 }

@@ -1,27 +1,78 @@
-// A line card with phones on it, for tests and demos.
+// A line card with phones on it, for tests and demos. It panics if the driver does something that
+// would harm a real card or whoever is holding a phone.
 
 pub module
 
 import masks { bitmask_x32 }
-import ./card { Card }
-import ./driver/lines { Lines, all_lines, line_count }
+import ./card { Card, Line, Lines, Load, meter_ticks }
+import ./driver/generator
+import ./driver/lines { all_lines, has, line_count }
+
+pub type Rating = generator.Rating
 
 // What's at the far end of one line.
-pub data Phone { is_lifted: Bool = false, is_shorted: Bool = false }
+pub data Phone { load: Load = 100, is_lifted: Bool = false, is_shorted: Bool = false }
+
+data Measurement { line: Line, ticks_left: Size }
 
 pub type SimulatedCard {
+  pub readonly rating: Rating,
   pub phones: [Phone; line_count] = [Phone {}; line_count],
   pub readonly powered: Lines = all_lines,
+  pub readonly ringing: Lines = 0,
+  measurement: Measurement? = none,
 }
 
-pub fn SimulatedCard.new() -> SimulatedCard { SimulatedCard {} }
+pub fn SimulatedCard.new(rating: Rating) -> SimulatedCard { SimulatedCard { rating } }
+
+// The true load on the generator.
+pub fn SimulatedCard.load(self) -> Int {
+  var total = 0
+  for line in 0..line_count {
+    if has(@ringing, line) { total += @phones[line].load }
+  }
+
+  total
+}
+
+fn SimulatedCard.closed_loops(self) -> Lines {
+  bitmask_x32(line => @phones[line].is_lifted or @phones[line].is_shorted)
+}
+
+fn SimulatedCard.can_measure(self, line: Line) -> Bool {
+  has(@powered & ~@closed_loops() & ~@ringing, line)
+}
 
 pub SimulatedCard is Card {
-  fn current(self) -> Lines {
-    @powered & bitmask_x32(line => @phones[line].is_lifted or @phones[line].is_shorted)
-  }
+  fn current(self) -> Lines { @powered & @closed_loops() }
 
   fn overcurrent(self) -> Lines { @powered & bitmask_x32(line => @phones[line].is_shorted) }
 
   fn set_power(edit self, lines: Lines) { @powered = lines }
+
+  // The driver calls this once a tick, so it's also the simulation's clock.
+  fn set_ringing(edit self, lines: Lines) {
+    @ringing = lines
+    if @load() > @rating { panic("the ringing generator is overloaded") }
+    if (lines & @closed_loops()) != 0 { panic("a lifted phone or a short is being rung") }
+    if (lines & ~@powered) != 0 { panic("a line without power is being rung") }
+
+    Measurement { line, ticks_left } = @measurement else return
+    @measurement = if @can_measure(line) {
+      Measurement { line, ticks_left: max(ticks_left - 1, 0) }
+    } else {
+      none
+    }
+  }
+
+  fn start_meter(edit self, line: Line) {
+    if not @can_measure(line) { panic("the meter was put on a line that's in use") }
+    @measurement = Measurement { line, ticks_left: meter_ticks }
+  }
+
+  fn read_meter(self) -> Load {
+    measurement = @measurement else panic("a spoiled measurement was read")
+    if measurement.ticks_left > 0 { panic("the meter was read too soon") }
+    @phones[measurement.line].load
+  }
 }

@@ -2,31 +2,40 @@
 
 import ./lines { Line, Lines, has, lowest, only }
 
+// Any event on a called line ends its ringing.
 pub type Event =
-  | lifted   // A phone was picked up to make a call.
-  | flashed  // The hook was tapped, to transfer the call.
-  | hung_up
-  | shorted   // The line has lost its power, and any call that was on it.
-  | repaired  // A shorted line works again.
+  | answered   // A called phone was picked up after it had rung.
+  | lifted     // Any other phone was picked up.
+  | flashed    // The hook was tapped, to transfer the call.
+  | hung_up    // The current stopped for long enough to end the call.
+  | shorted    // The line has lost its power, and any call that was on it.
+  | repaired   // A shorted line works again.
+  | too_heavy  // A called line has more load than the generator could ring even by itself.
 
 // A line is in at most one of these sets.
 pub data Events {
+  answered: Lines = 0,
   lifted: Lines = 0,
   flashed: Lines = 0,
   hung_up: Lines = 0,
   shorted: Lines = 0,
   repaired: Lines = 0,
+  too_heavy: Lines = 0,
 }
 
 // The lines that have an event.
-pub fn Events.lines(self) -> Lines { @lifted | @flashed | @hung_up | @shorted | @repaired }
+pub fn Events.lines(self) -> Lines {
+  @answered | @lifted | @flashed | @hung_up | @shorted | @repaired | @too_heavy
+}
 
 pub fn Events.on(self, line: Line) -> Event? {
+  if has(@answered, line) { return :answered }
   if has(@lifted, line) { return :lifted }
   if has(@flashed, line) { return :flashed }
   if has(@hung_up, line) { return :hung_up }
   if has(@shorted, line) { return :shorted }
   if has(@repaired, line) { return :repaired }
+  if has(@too_heavy, line) { return :too_heavy }
   none
 }
 

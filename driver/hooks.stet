@@ -25,6 +25,10 @@ pub type Hooks {
 
 pub fn Hooks.new(timing: Timing) -> Hooks { Hooks { timing } }
 
+// The lines that are on hook, and have steadily had no current. One tick of current takes a line
+// out of these, and a bouncing contact keeps it out.
+pub fn Hooks.idle(self) -> Lines { @steady & @open & ~@off_hook }
+
 // Takes one tick's reading. A line with overcurrent says nothing about its hook, so that tick
 // counts neither as current nor as a break. A shorted line is put back on hook, with no event.
 pub fn Hooks.step(edit self, current: Lines, overcurrent: Lines, shorted: Lines) -> Changes {

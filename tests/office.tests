@@ -1,12 +1,14 @@
 // A driver and a simulated card, for the other tests to use.
 
-import linecard { Driver }
+import linecard { Driver, Line, Rating }
 import linecard/card { Card }
 import linecard/simulator { SimulatedCard }
 
 pub type Office { pub driver: Driver, pub card: SimulatedCard }
 
-pub fn Office.new() -> Office { Office { driver: Driver.new(), card: SimulatedCard.new() } }
+pub fn Office.new(rating: Rating = 500) -> Office {
+  Office { driver: Driver.new(rating), card: SimulatedCard.new(rating) }
+}
 
 // Runs some ticks, and lists their events. The first of them is tick 1.
 pub fn Office.run(edit self, ticks: Int) -> Text {
@@ -17,4 +19,23 @@ pub fn Office.run(edit self, ticks: Int) -> Text {
   }
 
   seen.join(", ")
+}
+
+pub fn Office.is_ringing(self, line: Line) -> Bool { (@card.ringing >> line) & 1 == 1 }
+
+// Runs some ticks that should have no events, and lists for each line the ticks on which its bursts
+// began.
+pub fn Office.burst_starts(edit self, ticks: Int) -> List<List<Int>> {
+  var starts = List.filled(32, List<Int>())
+  for tick in 1..=ticks {
+    before = @card.ringing
+    expect @run(1) == ""
+    began = @card.ringing & ~before
+    if began == 0 { continue }
+    for line in 0..32 {
+      if (began >> line) & 1 == 1 { starts[line].push(tick) }
+    }
+  }
+
+  starts
 }

@@ -1,0 +1,38 @@
+// Shares the card's one load meter among the lines, in rotation.
+
+import ../card { Card, meter_ticks }
+import ./generator { Load }
+import ./lines { Line, Lines, has, lowest, only }
+
+pub data Reading { line: Line, load: Load }
+
+type TicksLeft = Int where 0 <= it <= meter_ticks
+
+// The meter is free when it has no ticks left, and `line` is then the last one that it was on.
+pub type Meter { line: Line = 31, ticks_left: TicksLeft = 0 }
+
+pub fn Meter.new() -> Meter { Meter {} }
+
+// Takes the lines that need measuring and are fit for it: on hook, powered and not ringing. If a
+// line drops out of those, its measurement is spoiled, and the meter moves on.
+pub fn Meter.step(edit self, wanted: Lines) -> Reading? {
+  if @ticks_left == 0 or not has(wanted, @line) {
+    @start_next(wanted)
+    return none
+  }
+
+  @ticks_left -= 1
+  if @ticks_left > 0 { return none }
+  reading = Reading { line: @line, load: Card.read_meter() }
+  @start_next(wanted & ~only(@line))
+  reading
+}
+
+fn Meter.start_next(edit self, wanted: Lines) {
+  @ticks_left = 0
+  if wanted == 0 { return }
+  later = wanted & ~(only(@line) | (only(@line) - 1))
+  @line = lowest(if later != 0 { later } else { wanted })
+  @ticks_left = meter_ticks
+  Card.start_meter(@line)
+}

@@ -1,0 +1,108 @@
+import linecard { Line, Rhythm, british_ring }
+import ./office { Office }
+
+fn office_with_a_ringing_phone(line: Line) -> Office {
+  var office = Office.new()
+  office.driver.ring(line) catch refusal { panic("{refusal}") }
+  expect office.run(500) == "" and office.is_ringing(line)
+  office
+}
+
+test "a phone falls silent on the first tick after it's lifted, and is then answered" {
+  line = each(0..32)
+  var office = office_with_a_ringing_phone(line)
+  office.card.phones[line].is_lifted = true
+  expect office.run(1) == "" and office.card.ringing == 0
+  expect office.run(100) == "{line} answered at 19"
+  expect not office.driver.is_called(line)
+}
+
+test "a bouncing hook stays silent, and a knock only interrupts the ring" {
+  var office = office_with_a_ringing_phone(4)
+  for _ in 0..5 {
+    office.card.phones[4].is_lifted = true
+    expect office.run(3) == ""
+    office.card.phones[4].is_lifted = false
+    expect office.burst_starts(19)[4].is_empty()
+  }
+
+  expect office.run(1) == "" and office.is_ringing(4)
+}
+
+test "a phone can be answered in a pause" {
+  var office = office_with_a_ringing_phone(4)
+  expect office.run(3000) == "" and not office.is_ringing(4)
+  office.card.phones[4].is_lifted = true
+  expect office.run(7000) == "4 answered at 20"
+}
+
+test "a phone that hasn't rung, or is no longer called, isn't answered" {
+  var office = office_with_a_ringing_phone(4)
+  office.driver.stop_ringing(4)
+  expect office.run(1) == "" and office.card.ringing == 0
+  if each(true, false) { office.driver.ring(4) }
+  office.card.phones[4].is_lifted = true
+  expect office.run(500) == "4 lifted at 20" and not office.driver.is_called(4)
+}
+
+test "a short silences a ringing line at once, and isn't an answer" {
+  var office = office_with_a_ringing_phone(4)
+  office.card.phones[4].is_shorted = true
+  expect office.run(1) == "" and office.card.ringing == 0
+  expect office.run(100) == "4 shorted at 49" and not office.driver.is_called(4)
+  expect office.driver.ring(4) fails :shorted
+}
+
+test "a phone that's in use or already called is refused" {
+  var office = office_with_a_ringing_phone(4)
+  expect office.driver.ring(4) fails :already_called
+  office.card.phones[4].is_lifted = true
+  expect office.run(100) == "4 answered at 20"
+  office.card.phones[4].is_lifted = false
+  expect office.run(1099) == ""
+  expect office.driver.ring(4) fails :off_hook
+  expect office.run(1) == "4 hung_up at 1"
+  expect office.driver.ring(4) succeeds
+}
+
+test "a line is measured before every ring, and dropped if it's too heavy" {
+  var office = office_with_a_ringing_phone(4)
+  office.card.phones[4].load = 500
+  expect office.burst_starts(6000)[4] == [5600] and office.driver.load(4) == 500
+  expect office.run(1600) == "" and not office.is_ringing(4)
+  office.card.phones[4].load = each(501, 65_535)
+  expect office.run(6000) == "4 too_heavy at 16" and not office.driver.is_called(4)
+}
+
+test "fifteen bell phones keep an exact rhythm on a generator for five" {
+  var office = Office.new()
+  for line in 0..15 { office.driver.ring(line) }
+  starts = office.burst_starts(24_000)
+  for line in 0..15 {
+    expect starts[line].map(tick => tick - starts[line][0]) == [0, 6000, 12_000, 18_000]
+  }
+}
+
+test "all 32 phones take turns when they're called at once" {
+  var office = Office.new()
+  for line in 0..32 { office.driver.ring(line) }
+  expect office.burst_starts(27_000).all(starts => starts.size >= 2)
+}
+
+test "32 light phones all keep their rhythm" {
+  var office = Office.new()
+  for line in 0..32 {
+    office.card.phones[line].load = if line == 0 { 0 } else { 10 }
+    office.driver.ring(line, british_ring)
+  }
+
+  for starts in office.burst_starts(6000) {
+    expect starts.map(tick => tick - starts[0]) == [0, 600, 3000, 3600]
+  }
+}
+
+test "hurried rhythms don't keep the meter from the last line" {
+  var office = Office.new(3200)
+  for line in 0..32 { office.driver.ring(line, Rhythm.new([100ms, 100ms])) }
+  expect office.burst_starts(1500).all(starts => starts.size >= 2)
+}
