@@ -1,0 +1,103 @@
+// Runs the driver beside the plain one, and compares all that they do on every tick. The simulated
+// card also panics at an overload, or if a lifted phone or a short is rung.
+
+import linecard { Driver, Line, Rating, Rhythm, Timing }
+import random
+import linecard/card { Card }
+import linecard/simulator { SimulatedCard }
+import ./plain { PlainDriver, Sense }
+
+type Pair { driver: Driver, card: SimulatedCard, plain: PlainDriver, seen: Set<Text> = Set() }
+
+fn Pair.new(rating: Rating, timing: Timing) -> Pair {
+  Pair {
+    driver: Driver.new(rating, timing),
+    card: SimulatedCard.new(rating),
+    plain: PlainDriver.new(rating, timing),
+  }
+}
+
+fn bit(lines: u32, line: Line) -> Bool { (lines >> line) & 1 == 1 }
+
+fn Pair.sense(self, line: Line) -> Sense {
+  if not bit(@card.powered, line) { return :no_current }
+  phone = @card.phones[line]
+  if phone.is_shorted { :overcurrent } else if phone.is_lifted { :current } else { :no_current }
+}
+
+fn Pair.tick(edit self) {
+  senses = List.filled_by(32, line => @sense(line))
+  expected = @plain.tick(senses, @card.phones.map(phone => Int(phone.load)))
+  events = with Card = edit @card { @driver.tick() }
+  var actual = List<(Int, Text)>()
+  events.each((line, event) => actual.push((line, event.name)))
+  expect actual == expected
+  for (_, name) in actual { @seen.add(name) }
+
+  sets = [events.answered, events.lifted, events.flashed, events.hung_up, events.shorted]
+  expect (sets[..] + [events.repaired, events.too_heavy]).sum(set => set.count_ones())
+    == actual.size
+
+  for line in 0..32 {
+    expect bit(@card.ringing, line) == @plain.is_ringing(line)
+    expect bit(@card.powered, line) == @plain.is_powered(line)
+    expect @driver.is_called(line) == @plain.is_called(line)
+    expect @driver.is_off_hook(line) == @plain.lines[line].is_off_hook
+    expect @driver.is_shorted(line) == @plain.lines[line].is_shorted
+    expect @driver.load(line) == @plain.lines[line].load
+  }
+}
+
+fn Pair.ring(edit self, line: Line, stretches: [Int]) {
+  rhythm = Rhythm.new(stretches.map(slots => 100ms * slots)) catch e { panic("{e}") }
+  var answer = "ok"
+  @driver.ring(line, rhythm) catch refusal { answer = refusal.name }
+  expect answer == @plain.ring(line, stretches)
+}
+
+// Does something at random to one line.
+fn Pair.disturb(edit self, edit rng: random.Rng, line: Line) {
+  match rng.below(12) {
+    0..=3 => @ring(line, List.filled_by(2 + 2 * rng.below(3), _ => 1 + rng.below(6)))
+    4 => {
+      @driver.stop_ringing(line)
+      @plain.stop(line)
+    }
+    5..=6 => @card.phones[line].is_lifted = true
+    7..=9 => @card.phones[line].is_lifted = false
+    else => @card.phones[line].is_shorted = rng.below(4) == 0
+  }
+}
+
+// Runs an office in which something happens about every `gap` ticks. Returns the kinds of event
+// that came up.
+fn compare(seed: u32, timing: Timing, gap: Int, ticks: Int) -> Set<Text> {
+  var rng = random.new(seed), pair = Pair.new(300, timing), line: Line = 0
+  for edit phone in pair.card.phones { phone.load = [u16(0), 40, 100, 150, 300, 301][rng.below(6)] }
+  for _ in 0..ticks {
+    if rng.below(gap) == 0 {
+      // Staying on the same line makes bounces and flashes.
+      if rng.below(2) == 0 { line = rng.below(32) }
+      pair.disturb(edit rng, line)
+    }
+
+    pair.tick()
+  }
+
+  pair.seen
+}
+
+type Brief = u16 where 1 <= it <= 30
+
+test "they agree in a frantic office" (seed: u32, a: Brief, b: Brief, c: Brief, d: Brief) {
+  timing = Timing { settle: a, shortest_flash: b, hang_up: b + c, short: d, retry: 3 * c }
+  _ = compare(seed, timing, 2, 600)
+}
+
+test "they agree in an office where phones have time to ring" (seed: u32) {
+  _ = compare(seed, Timing { shortest_flash: 30, hang_up: 120, retry: 200 }, 15, 2500)
+}
+
+test "they agree for two minutes with the default timings, and every kind of event comes up" {
+  expect compare(1, Timing {}, 40, 120_000).size == 7
+}

@@ -1,0 +1,186 @@
+// A slow and obvious driver, which handles one line at a time. It shares no code with the real one.
+
+import linecard { Timing }
+
+// What the card shows of one line on one tick.
+pub type Sense = no_current | current | overcurrent
+
+pub type PlainLine {
+  // The tick on which the line's reading last changed, and what it has been since.
+  since: Int = 0,
+  sense: Sense? = none,
+  pub is_off_hook: Bool = false,
+  break_length: Int = 0,
+
+  pub is_shorted: Bool = false,
+  overloaded_ticks: Int = 0,
+  calm_ticks: Int = 0,
+  power_returns: Int = 0,
+
+  // One item for each slot of the rhythm, which is empty if the line isn't called.
+  rhythm: List<Bool> = [],
+  has_rung: Bool = false,
+  pub load: Int = 0,
+  is_measured: Bool = false,
+  due_slot: Int = 0,
+  // The slots in which the line's present ring sounds.
+  slots: List<Int> = [],
+}
+
+pub type PlainDriver {
+  rating: Int,
+  timing: Timing,
+  pub lines: List<PlainLine> = List.filled(32, PlainLine {}),
+  now: Int = 0,
+  queue: List<Int> = [],
+  meter_line: Int = 31,
+  meter_ready: Int? = none,
+}
+
+pub fn PlainDriver.new(rating: Int, timing: Timing) -> PlainDriver {
+  PlainDriver { rating, timing }
+}
+
+pub fn PlainDriver.is_called(self, n: Int) -> Bool { not @lines[n].rhythm.is_empty() }
+
+pub fn PlainDriver.is_powered(self, n: Int) -> Bool { @now >= @lines[n].power_returns }
+
+pub fn PlainDriver.is_ringing(self, n: Int) -> Bool {
+  @lines[n].slots.has(@now / 100) and @is_idle(n)
+}
+
+fn PlainDriver.is_idle(self, n: Int) -> Bool {
+  line = @lines[n]
+  not line.is_off_hook and line.sense == :no_current and @now - line.since + 1 >= @timing.settle
+}
+
+// Takes the slots of each burst and pause in turn. Returns "ok", or the reason for a refusal.
+pub fn PlainDriver.ring(edit self, n: Int, stretches: [Int]) -> Text {
+  if @lines[n].is_shorted { return "shorted" }
+  if @lines[n].is_off_hook { return "off_hook" }
+  if @is_called(n) { return "already_called" }
+  edit line = @lines[n]
+  for index, slots in stretches { line.rhythm.grow_by(slots, index % 2 == 0) }
+  (line.has_rung, line.due_slot) = (false, 0)
+  "ok"
+}
+
+pub fn PlainDriver.stop(edit self, n: Int) {
+  @queue.retain(other => other != n)
+  edit line = @lines[n]
+  line.rhythm.clear()
+  line.slots.clear()
+  line.is_measured = false
+}
+
+// Takes each line's reading and true load, and returns each event's line and name.
+pub fn PlainDriver.tick(edit self, senses: [Sense], loads: [Int]) -> List<(Int, Text)> {
+  @now += 1
+  var events = List<(Int, Text)>()
+  for n in 0..32 {
+    wiring_event = @watch_wiring(n, senses[n])
+    is_readable = wiring_event is none and not @lines[n].is_shorted and senses[n] != :overcurrent
+    hook_event = @watch_hook(n, if is_readable { senses[n] } else { none })
+    for event in [wiring_event, hook_event] {
+      name = event else continue
+      events.push((n, name))
+      @stop(n)
+    }
+  }
+
+  if @now % 100 == 0 { @start_rings(@now / 100) }
+  for n in 0..32 {
+    if @is_ringing(n) { @lines[n].has_rung = true }
+  }
+
+  if @measure(loads) is some(n) { events.push((n, "too_heavy")) }
+  events.sorted()
+}
+
+fn PlainDriver.watch_wiring(edit self, n: Int, sense: Sense) -> Text? {
+  edit line = @lines[n]
+  if @now <= line.power_returns { return none }
+
+  if sense == :overcurrent {
+    (line.overloaded_ticks, line.calm_ticks) = (line.overloaded_ticks + 1, 0)
+    if line.overloaded_ticks < @timing.short { return none }
+    (line.overloaded_ticks, line.power_returns) = (0, @now + @timing.retry)
+    (line.is_off_hook, line.break_length) = (false, 0)
+    return if replace(edit line.is_shorted, true) { none } else { "shorted" }
+  }
+
+  line.calm_ticks += 1
+  if line.calm_ticks < @timing.settle { return none }
+  line.overloaded_ticks = 0
+  if replace(edit line.is_shorted, false) { "repaired" } else { none }
+}
+
+fn PlainDriver.watch_hook(edit self, n: Int, sense: Sense?) -> Text? {
+  edit line = @lines[n]
+  if sense != line.sense { (line.sense, line.since) = (sense, @now) }
+
+  if sense == :current and @now - line.since + 1 == @timing.settle {
+    length = replace(edit line.break_length, 0)
+    if replace(edit line.is_off_hook, true) {
+      return if length >= @timing.shortest_flash { "flashed" } else { none }
+    }
+
+    return if line.has_rung and not line.rhythm.is_empty() { "answered" } else { "lifted" }
+  }
+
+  if sense != :no_current or not line.is_off_hook { return none }
+  line.break_length += 1
+  if line.break_length < @timing.hang_up { return none }
+  line.is_off_hook = false
+  "hung_up"
+}
+
+fn PlainDriver.start_rings(edit self, slot: Int) {
+  for n in 0..32 {
+    @lines[n].slots.retain(other => other >= slot)
+    if @lines[n].is_measured and @lines[n].due_slot <= slot { @queue.push_unique(n) }
+  }
+
+  while @queue.first() is some(n) {
+    var slots = List<Int>()
+    for offset, is_on in @lines[n].rhythm {
+      if is_on { slots.push(slot + offset) }
+    }
+
+    if slots.any(wanted => @load_in(wanted) + @lines[n].load > @rating) { return }
+    @queue.remove(0)
+    edit line = @lines[n]
+    (line.slots, line.is_measured, line.due_slot) = (slots, false, slot + line.rhythm.size)
+  }
+}
+
+fn PlainDriver.load_in(self, slot: Int) -> Int {
+  @lines.sum(line => if line.slots.has(slot) { line.load } else { 0 })
+}
+
+fn PlainDriver.needs_meter(self, n: Int) -> Bool {
+  @is_called(n) and not @lines[n].is_measured and @lines[n].slots.is_empty() and @is_idle(n)
+}
+
+// Returns a line that has turned out to be too heavy.
+fn PlainDriver.measure(edit self, loads: [Int]) -> Int? {
+  n = @meter_line
+  var too_heavy: Int? = none
+  if @meter_ready is some(ready) and @needs_meter(n) {
+    if @now < ready { return none }
+    (@lines[n].load, @lines[n].is_measured) = (loads[n], true)
+    if loads[n] > @rating {
+      @stop(n)
+      too_heavy = n
+    }
+  }
+
+  @meter_ready = none
+  for offset in 1..=32 {
+    if not @needs_meter((n + offset) % 32) { continue }
+    (@meter_line, @meter_ready) = ((n + offset) % 32, @now + 16)
+    break
+  }
+
+  too_heavy
+}
