@@ -25,11 +25,15 @@ pub type SimulatedCard {
 
 pub fn SimulatedCard.new(rating: Rating) -> SimulatedCard { SimulatedCard { rating } }
 
+pub fn SimulatedCard.is_ringing(self, line: Line) -> Bool { has(@ringing, line) }
+
+pub fn SimulatedCard.is_powered(self, line: Line) -> Bool { has(@powered, line) }
+
 // The true load on the generator.
 pub fn SimulatedCard.load(self) -> Int {
   var total = 0
   for line in 0..line_count {
-    if has(@ringing, line) { total += @phones[line].load }
+    if @is_ringing(line) { total += @phones[line].load }
   }
 
   total

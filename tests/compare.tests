@@ -17,10 +17,8 @@ fn Pair.new(rating: Rating, timing: Timing) -> Pair {
   }
 }
 
-fn bit(lines: u32, line: Line) -> Bool { (lines >> line) & 1 == 1 }
-
 fn Pair.sense(self, line: Line) -> Sense {
-  if not bit(@card.powered, line) { return :no_current }
+  if not @card.is_powered(line) { return :no_current }
   phone = @card.phones[line]
   if phone.is_shorted { :overcurrent } else if phone.is_lifted { :current } else { :no_current }
 }
@@ -39,8 +37,8 @@ fn Pair.tick(edit self) {
     == actual.size
 
   for line in 0..32 {
-    expect bit(@card.ringing, line) == @plain.is_ringing(line)
-    expect bit(@card.powered, line) == @plain.is_powered(line)
+    expect @card.is_ringing(line) == @plain.is_ringing(line)
+    expect @card.is_powered(line) == @plain.is_powered(line)
     expect @driver.is_called(line) == @plain.is_called(line)
     expect @driver.is_off_hook(line) == @plain.lines[line].is_off_hook
     expect @driver.is_shorted(line) == @plain.lines[line].is_shorted

@@ -1,6 +1,6 @@
 // A driver and a simulated card, for the other tests to use.
 
-import linecard { Driver, Line, Rating }
+import linecard { Driver, Rating }
 import linecard/card { Card }
 import linecard/simulator { SimulatedCard }
 
@@ -20,8 +20,6 @@ pub fn Office.run(edit self, ticks: Int) -> Text {
 
   seen.join(", ")
 }
-
-pub fn Office.is_ringing(self, line: Line) -> Bool { (@card.ringing >> line) & 1 == 1 }
 
 // Runs some ticks that should have no events, and lists for each line the ticks on which its bursts
 // began.

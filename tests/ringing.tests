@@ -4,7 +4,7 @@ import ./office { Office }
 fn office_with_a_ringing_phone(line: Line) -> Office {
   var office = Office.new()
   office.driver.ring(line) catch refusal { panic("{refusal}") }
-  expect office.run(500) == "" and office.is_ringing(line)
+  expect office.run(500) == "" and office.card.is_ringing(line)
   office
 }
 
@@ -26,12 +26,12 @@ test "a bouncing hook stays silent, and a knock only interrupts the ring" {
     expect office.burst_starts(19)[4].is_empty()
   }
 
-  expect office.run(1) == "" and office.is_ringing(4)
+  expect office.run(1) == "" and office.card.is_ringing(4)
 }
 
 test "a phone can be answered in a pause" {
   var office = office_with_a_ringing_phone(4)
-  expect office.run(3000) == "" and not office.is_ringing(4)
+  expect office.run(3000) == "" and not office.card.is_ringing(4)
   office.card.phones[4].is_lifted = true
   expect office.run(7000) == "4 answered at 20"
 }
@@ -69,7 +69,7 @@ test "a line is measured before every ring, and dropped if it's too heavy" {
   var office = office_with_a_ringing_phone(4)
   office.card.phones[4].load = 500
   expect office.burst_starts(6000)[4] == [5600] and office.driver.load(4) == 500
-  expect office.run(1600) == "" and not office.is_ringing(4)
+  expect office.run(1600) == "" and not office.card.is_ringing(4)
   office.card.phones[4].load = each(501, 65_535)
   expect office.run(6000) == "4 too_heavy at 16" and not office.driver.is_called(4)
 }
