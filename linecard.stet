@@ -99,7 +99,7 @@ pub fn Driver.tick(edit self) -> Events uses Card {
   @ringer.step()
 
   // The first sign of current silences a phone, well before it counts as an answer.
-  ringing = @ringer.generator.ringing() & @hooks.idle()
+  ringing = @ringer.generator.ringing & @hooks.idle()
   Card.set_ringing(ringing)
   Card.set_power(~@shorts.cut)
   @rung |= ringing

@@ -1,6 +1,6 @@
 // Times the tick on all 32 lines: its average over a day, and the single ticks with the most work.
 
-import linecard { Driver, Line, Lines, Load, Rhythm }
+import linecard { Driver, Line, Lines, Load, Rating, Rhythm }
 import extra/timing
 import linecard/card { Card }
 
@@ -27,10 +27,10 @@ fn Rig.tick(edit self) -> Int {
   events.lines().count_ones() + @card.ringing.count_ones()
 }
 
-fn quiet(rating: u16) -> Rig { Rig { driver: Driver.new(rating) } }
+fn quiet(rating: Rating) -> Rig { Rig { driver: Driver.new(rating) } }
 
 // Calls every line, and then runs some ticks.
-fn called(rating: u16, ticks: Int) -> Rig {
+fn called(rating: Rating, ticks: Int) -> Rig {
   var rig = quiet(rating)
   for line in 0..32 {
     rig.driver.ring(line) catch refusal { panic("{refusal}") }
@@ -40,9 +40,9 @@ fn called(rating: u16, ticks: Int) -> Rig {
   rig
 }
 
-fn time_day(name: Str, take rig: Rig, act: fn(edit Registers, Int)) {
+fn time_day(name: Str, first: Rig, act: fn(edit Registers, Size)) {
   start = Clock.monotonic()
-  var work = 0
+  var rig = copy first, work = 0
   for now in 0..ticks_per_day {
     act(edit rig.card, now)
     work += rig.tick()
@@ -52,7 +52,7 @@ fn time_day(name: Str, take rig: Rig, act: fn(edit Registers, Int)) {
   Console.print("{name.pad_end(24)}{ns.to_fixed(1).pad_start(6)} ns a tick  (checksum {work})")
 }
 
-fn noise(now: Int) -> Lines { u32.wrap((u64(now) *% 0x9e37_79b9_7f4a_7c15) >> 32) }
+fn noise(now: Size) -> Lines { u32.wrap((u64(now) *% 0x9e37_79b9_7f4a_7c15) >> 32) }
 
 // The next tick starts 32 rings. The lines are called a slot apart, each with a period that's a
 // slot shorter, so that their second rings all fall due together.

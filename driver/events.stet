@@ -1,6 +1,6 @@
 // What one tick found. It's a set of lines for each kind of event, so there's no queue to overflow.
 
-import ./lines { Line, Lines, has, lowest, only }
+import ./lines { Line, Lines, has, lowest, without_lowest }
 
 // Any event on a called line ends its ringing.
 pub type Event =
@@ -46,7 +46,7 @@ pub fn Events.each<E>(self, visit: fn(Line, Event) fails E) fails E {
     decreases left
 
     line = lowest(left)
-    left &= ~only(line)
+    left = without_lowest(left)
     if @on(line) is some(event) { visit(line, event) }
   }
 }

@@ -20,5 +20,13 @@ pub inline fn lowest(lines: Lines) -> Line {
   lines.trailing_zeros()
 }
 
+pub inline fn without_lowest(lines: Lines) -> Lines {
+  require lines != 0
+  claim result < lines
+
+  lines & (lines - 1)
+}
+
 expect has(only(31), 31) and not has(only(31), 0)
 expect lowest(only(31) | only(4)) == 4
+expect without_lowest(only(31) | only(4)) == only(31)

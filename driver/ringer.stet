@@ -7,7 +7,7 @@
 
 import masks { bitmask_x32 }
 import ./generator { Generator, Load, Rating }
-import ./lines { Line, Lines, has, line_count, lowest, only }
+import ./lines { Line, Lines, has, line_count, lowest, only, without_lowest }
 import ./queue { Queue }
 import ./rhythm { Rhythm, slot_ticks, standard }
 
@@ -42,7 +42,7 @@ pub fn Ringer.stop(edit self, lines: Lines) {
     decreases left
 
     line = lowest(left)
-    left &= ~only(line)
+    left = without_lowest(left)
     @generator.release(line)
   }
 
@@ -52,7 +52,7 @@ pub fn Ringer.stop(edit self, lines: Lines) {
 }
 
 // The lines that are between rings, and can't have another until they've been measured.
-pub fn Ringer.unmeasured(self) -> Lines { @called & ~@measured & ~@generator.booked() }
+pub fn Ringer.unmeasured(self) -> Lines { @called & ~@measured & ~@generator.booked }
 
 // Takes the load of an unmeasured line. Returns false, and ends the call, if the generator couldn't
 // ring that line even by itself.

@@ -1,6 +1,6 @@
 // Finds shorted lines, cuts their power, and tries them again now and then.
 
-import ./lines { Lines, has, line_count, lowest, only }
+import ./lines { Lines, has, line_count, lowest, only, without_lowest }
 import ./timing { Ticks, Timing }
 
 pub data Changes { shorted: Lines = 0, repaired: Lines = 0 }
@@ -34,7 +34,7 @@ pub fn Shorts.step(edit self, overcurrent: Lines, timing: Timing) -> Changes {
     decreases left
 
     line = lowest(left)
-    left &= ~only(line)
+    left = without_lowest(left)
     wiring = @wiring[line].next(has(overcurrent, line), timing)
     @wiring[line] = wiring
     if wiring is not :sound { watched |= only(line) }
