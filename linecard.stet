@@ -5,7 +5,7 @@ pub module
 
 import ./card { Card }
 import ./driver/events
-import ./driver/generator
+import ./driver/generator { load_of }
 import ./driver/hooks { Hooks }
 import ./driver/lines { has, only }
 import ./driver/meter { Meter }
@@ -53,9 +53,12 @@ pub type Driver {
   // The lines that have rung since they were last called.
   rung: Lines = 0,
 }
+  claim every pub method { @rating() == (old self).rating() }
 
 // `rating` is the most load that the generator can drive, so 500 is five old bell phones.
 pub fn Driver.new(rating: Rating, timing: Timing = Timing {}) -> Driver {
+  claim result.rating() == rating
+
   Driver {
     hooks: Hooks.new(timing),
     shorts: Shorts.new(),
@@ -63,6 +66,8 @@ pub fn Driver.new(rating: Rating, timing: Timing = Timing {}) -> Driver {
     meter: Meter.new(),
   }
 }
+
+pub fn Driver.rating(self) -> Rating { @ringer.generator.rating }
 
 pub fn Driver.is_off_hook(self, line: Line) -> Bool { has(@hooks.off_hook, line) }
 
@@ -88,6 +93,21 @@ pub fn Driver.stop_ringing(edit self, line: Line) { @ringer.stop(only(line)) }
 
 // The timer routine, and the only code that touches the card.
 pub fn Driver.tick(edit self) -> Events uses Card {
+  // The measured loads of the phones that ring together never exceed the generator's rating.
+  claim before Card.set_ringing(ringing) {
+    load_of(ringing, old @ringer.generator.loads) <= (old self).rating()
+  }
+
+  // Every tick sets the relays, and rings no line on which it has just read current or overcurrent.
+  claim Card.set_ringing.calls.size == 1
+  claim before Card.set_ringing(ringing) {
+    last Card.current returned lifted and ringing & lifted == 0
+  }
+
+  claim before Card.set_ringing(ringing) {
+    last Card.overcurrent returned overloaded and ringing & overloaded == 0
+  }
+
   current = Card.current()
   overcurrent = Card.overcurrent()
   wiring = @shorts.step(overcurrent, @hooks.timing)
@@ -100,6 +120,7 @@ pub fn Driver.tick(edit self) -> Events uses Card {
 
   // The first sign of current silences a phone, well before it counts as an answer.
   ringing = @ringer.generator.ringing & @hooks.idle()
+  proof generator.is_within_rating(@ringer.generator, ringing)
   Card.set_ringing(ringing)
   Card.set_power(~@shorts.cut)
   @rung |= ringing

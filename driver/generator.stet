@@ -24,36 +24,111 @@ pub type Generator {
   // The capacity that isn't booked, from the present slot on.
   room: [Load; horizon],
 }
+  // No slot is ever overbooked.
+  claim every slot in 0..horizon { @room[slot] + planned_load(@plans, @loads, slot) == @rating }
+  claim every line in 0..line_count { has(@ringing, line) == has(@plans[line], 0) }
+  claim every line in 0..line_count { has(@booked, line) == (@plans[line] != 0) }
+
+spec fn planned_load(plans: [Bursts], loads: [Load], slot: Line) -> Int {
+  require plans.size == line_count, loads.size == line_count
+  claim result >= 0
+
+  range_list(0, line_count).sum(line => if has(plans[line], slot) { Int(loads[line]) } else { 0 })
+}
+
+// The combined load of some lines.
+pub spec fn load_of(lines: Lines, loads: [Load; line_count]) -> Int {
+  range_list(0, line_count).sum(line => if has(lines, line) { Int(loads[line]) } else { 0 })
+}
+
+// Any of the lines that are booked to ring now can ring together.
+pub proof fn is_within_rating(generator: Generator, lines: Lines) {
+  require lines & ~generator.ringing == 0
+  claim load_of(lines, generator.loads) <= generator.rating
+
+  prove every line in 0..line_count {
+    if has(lines, line) { has(generator.ringing, line) }
+  }
+
+  sum_le(
+    range_list(0, line_count),
+    n => if has(lines, n) { Int(generator.loads[n]) } else { 0 },
+    n => if has(generator.plans[n], 0) { Int(generator.loads[n]) } else { 0 },
+  )
+  prove planned_load(generator.plans, generator.loads, 0) <= generator.rating
+}
 
 pub fn Generator.new(rating: Rating) -> Generator { Generator { rating, room: [rating; horizon] } }
 
 // Starts a ring in the present slot, if the line has none and there's room for all of its bursts.
 pub simd fn Generator.book(edit self, line: Line, bursts: Bursts) -> Bool {
+  // A ring is only refused if it wouldn't fit.
+  claim result
+    == (old @plans[line] == 0 and every slot in 0..horizon {
+      if has(bursts, slot) {
+        planned_load(old @plans, @loads, slot) + @loads[line] <= @rating
+      }
+    })
+
+  claim @plans == if result { (old @plans).with_item_at(line, bursts) } else { old @plans }
+
   load = @loads[line]
   full = bitmask_x32(slot => @room[slot] < load)
   if @plans[line] != 0 or (bursts & full) != 0 { return false }
 
-  for slot in 0..horizon {
-    @room[slot] -= if has(bursts, slot) { load } else { 0 }
-  }
-
+  take_room(edit @room, bursts, load)
   @plans[line] = bursts
   if has(bursts, 0) { @ringing |= only(line) }
   if bursts != 0 { @booked |= only(line) }
+  proof one_plan_changed(old @plans, @plans, @loads, line)
   true
 }
 
 // Gives up the rest of a line's ring.
 pub simd fn Generator.release(edit self, line: Line) {
-  plan = @plans[line]
-  load = @loads[line]
-  for slot in 0..horizon {
-    @room[slot] += if has(plan, slot) { load } else { 0 }
-  }
+  claim @plans == (old @plans).with_item_at(line, 0)
 
+  spec released = @plans.with_item_at(line, 0)
+  proof one_plan_changed(@plans, released, @loads, line)
+  return_room(edit @room, @plans[line], @loads[line])
   @plans[line] = 0
   @ringing &= ~only(line)
   @booked &= ~only(line)
+}
+
+inline fn take_room(edit room: [Load; horizon], bursts: Bursts, load: Load) {
+  proved require every slot in 0..horizon { share(bursts, load, slot) <= room[slot] }
+  claim every slot in 0..horizon { room[slot] == (old room)[slot] - share(bursts, load, slot) }
+
+  for slot in 0..horizon { room[slot] -= share(bursts, load, slot) }
+}
+
+inline fn return_room(edit room: [Load; horizon], bursts: Bursts, load: Load) {
+  proved require every slot in 0..horizon { room[slot] + share(bursts, load, slot) <= off_scale }
+  claim every slot in 0..horizon { room[slot] == (old room)[slot] + share(bursts, load, slot) }
+
+  for slot in 0..horizon { room[slot] += share(bursts, load, slot) }
+}
+
+inline fn share(bursts: Bursts, load: Load, slot: Line) -> Load {
+  if has(bursts, slot) { load } else { 0 }
+}
+
+proof fn one_plan_changed(before: [Bursts], after: [Bursts], loads: [Load], line: Line) {
+  require before.size == line_count, loads.size == line_count
+  require after.size == line_count,
+    every other in 0..line_count { other == line or after[other] == before[other] }
+  claim every slot in 0..horizon {
+    planned_load(after, loads, slot) - share(after[line], loads[line], slot)
+      == planned_load(before, loads, slot) - share(before[line], loads[line], slot)
+  } by {
+    sum_differs_at(
+      range_list(0, line_count),
+      line,
+      n => if has(after[n], slot) { Int(loads[n]) } else { 0 },
+      n => if has(before[n], slot) { Int(loads[n]) } else { 0 },
+    )
+  }
 }
 
 // A ring that was booked for the old load might not fit the new one, so it's given up.

@@ -22,6 +22,7 @@ pub type Hooks {
   // The length so far of each lifted phone's break.
   broken: [u16; line_count] = [0; line_count],
 }
+  claim @closed & @open == 0
 
 pub fn Hooks.new(timing: Timing) -> Hooks { Hooks { timing } }
 
@@ -32,6 +33,8 @@ pub fn Hooks.idle(self) -> Lines { @steady & @open & ~@off_hook }
 // Takes one tick's reading. A line with overcurrent says nothing about its hook, so that tick
 // counts neither as current nor as a break. A shorted line is put back on hook, with no event.
 pub fn Hooks.step(edit self, current: Lines, overcurrent: Lines, shorted: Lines) -> Changes {
+  claim @idle() & (current | overcurrent | shorted) == 0
+
   readable = ~(overcurrent | shorted)
   closed = readable & current
   open = readable & ~current
