@@ -69,6 +69,8 @@ pub fn Driver.new(rating: Rating, timing: Timing = Timing {}) -> Driver {
 
 pub fn Driver.rating(self) -> Rating { @ringer.generator.rating }
 
+internal spec fn Driver.hook_state(self) -> Hooks { @hooks }
+
 pub fn Driver.is_off_hook(self, line: Line) -> Bool { has(@hooks.off_hook, line) }
 
 pub fn Driver.is_shorted(self, line: Line) -> Bool { has(@shorts.shorted, line) }

@@ -4,7 +4,7 @@
 // ticks in it that had no current. So a bouncing contact can't split one break into two.
 
 import masks { bitmask_x32 }
-import ./lines { Lines, all_lines, has, line_count }
+import ./lines { Line, Lines, all_lines, has, line_count }
 import ./timing { Timing }
 
 pub data Changes { lifted: Lines = 0, flashed: Lines = 0, hung_up: Lines = 0 }
@@ -23,6 +23,51 @@ pub type Hooks {
   broken: [u16; line_count] = [0; line_count],
 }
   claim @closed & @open == 0
+  claim @steady & @closed & ~@off_hook == 0
+  claim every line in 0..line_count {
+    has(@steady, line) == (has(@closed | @open, line) and @held[line] == @timing.settle)
+  }
+  claim every line in 0..line_count { @held[line] <= @timing.settle }
+  claim every line in 0..line_count { @broken[line] < @timing.hang_up }
+  claim every line in 0..line_count {
+    if @broken[line] > 0 { has(@off_hook & ~(@steady & @closed), line) }
+  }
+
+// For how many ticks in a row a line has had current, up to `timing.settle`.
+pub spec fn Hooks.current_ticks(self, line: Line) -> Int {
+  if has(@closed, line) { @held[line] } else { 0 }
+}
+
+pub spec fn Hooks.break_length(self, line: Line) -> Int { @broken[line] }
+
+// What a tick does to one line.
+pub spec fn follows_rules(
+  was: Hooks,
+  now: Hooks,
+  changes: Changes,
+  line: Line,
+  is_closed: Bool,
+  is_open: Bool,
+  is_shorted: Bool,
+) -> Bool {
+  current_ticks = if is_closed {
+    min(was.current_ticks(line) + 1, Int(was.timing.settle))
+  } else {
+    0
+  }
+
+  is_made = current_ticks == was.timing.settle
+  was_off_hook = has(was.off_hook, line)
+  length = was.break_length(line) + (if is_open and was_off_hook { 1 } else { 0 })
+  is_hang_up = length == was.timing.hang_up
+
+  has(changes.lifted, line) == (is_made and not was_off_hook)
+    and has(changes.flashed, line) == (is_made and length >= was.timing.shortest_flash)
+    and has(changes.hung_up, line) == is_hang_up
+    and has(now.off_hook, line) == ((was_off_hook or is_made) and not is_hang_up and not is_shorted)
+    and now.current_ticks(line) == current_ticks
+    and now.break_length(line) == (if is_made or is_hang_up or is_shorted { 0 } else { length })
+}
 
 pub fn Hooks.new(timing: Timing) -> Hooks { Hooks { timing } }
 
@@ -34,6 +79,17 @@ pub fn Hooks.idle(self) -> Lines { @steady & @open & ~@off_hook }
 // counts neither as current nor as a break. A shorted line is put back on hook, with no event.
 pub fn Hooks.step(edit self, current: Lines, overcurrent: Lines, shorted: Lines) -> Changes {
   claim @idle() & (current | overcurrent | shorted) == 0
+  claim every line in 0..line_count {
+    follows_rules(
+      old self,
+      self,
+      result,
+      line,
+      has(current & ~(overcurrent | shorted), line),
+      has(~(current | overcurrent | shorted), line),
+      has(shorted, line),
+    )
+  }
 
   readable = ~(overcurrent | shorted)
   closed = readable & current
@@ -55,6 +111,11 @@ pub fn Hooks.step(edit self, current: Lines, overcurrent: Lines, shorted: Lines)
 // Adds a tick for the unchanged lines, and starts the others again. Returns the steady lines.
 simd fn count_held(edit held: [u16; line_count], unchanged: Lines, settle: u16) -> Lines {
   require settle > 0
+  claim every line in 0..line_count {
+    held[line] == if has(unchanged, line) { min((old held)[line] + 1, settle) } else { 1 }
+  }
+
+  claim every line in 0..line_count { has(result, line) == (held[line] == settle) }
 
   for line in 0..line_count {
     held[line] = if has(unchanged, line) { min(held[line], settle - 1) + 1 } else { 1 }
@@ -71,6 +132,13 @@ simd fn count_breaks(
   ended: Lines,
   timing: Timing,
 ) -> (Lines, Lines) {
+  claim every line in 0..line_count {
+    length = (old broken)[line] + (if has(growing, line) { 1 } else { 0 })
+    has(result.0, line) == ((old broken)[line] >= timing.shortest_flash)
+      and has(result.1, line) == (has(growing, line) and length >= timing.hang_up)
+      and broken[line] == if has(ended | result.1, line) { 0 } else { length }
+  }
+
   long_enough = bitmask_x32(line => broken[line] >= timing.shortest_flash)
   hung_up = growing & bitmask_x32(line => broken[line] >= timing.hang_up - 1)
   for line in 0..line_count {
