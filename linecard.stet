@@ -3,6 +3,8 @@
 
 pub module
 
+must only panic explicitly
+
 import ./card { Card }
 import ./driver/events
 import ./driver/generator { load_of }

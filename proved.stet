@@ -53,3 +53,13 @@ pub fn no_break_has_two_events(rating: Rating, timing: Timing, steps: [Step], li
 
   true
 }
+
+// Whatever the card shows, the timer routine finishes, and stays off the heap.
+pub fn tick_is_safe_in_an_interrupt(edit driver: Driver, reading: Reading) -> Events {
+  claim never panics
+  claim terminates
+  claim never allocates
+  claim never frees
+
+  with Card = reading { driver.tick() }
+}

@@ -49,11 +49,7 @@ pub fn Rhythm.new(stretches: [Duration]) -> Rhythm fails RhythmError {
   Rhythm { bursts, period }
 }
 
-pub const standard = built_in([2s, 4s])
-pub const double = built_in([800ms, 400ms, 800ms, 4s])
-pub const triple = built_in([400ms, 200ms, 400ms, 200ms, 800ms, 4s])
-pub const british = built_in([400ms, 200ms, 400ms, 2s])
-
-fn built_in(stretches: [Duration]) -> Rhythm {
-  Rhythm.new(stretches) catch problem { panic("{problem}") }
-}
+pub const standard = Rhythm.new([2s, 4s]) catch e { panic("{e}") }
+pub const double = Rhythm.new([800ms, 400ms, 800ms, 4s]) catch e { panic("{e}") }
+pub const triple = Rhythm.new([400ms, 200ms, 400ms, 200ms, 800ms, 4s]) catch e { panic("{e}") }
+pub const british = Rhythm.new([400ms, 200ms, 400ms, 2s]) catch e { panic("{e}") }
