@@ -55,6 +55,8 @@ pub type Driver {
   // The lines that have rung since they were last called.
   rung: Lines = 0,
 }
+  // Nobody is called while they're on the phone, or while their line is shorted.
+  claim @ringer.called & (@hooks.off_hook | @shorts.shorted) == 0
   claim every pub method { @rating() == (old self).rating() }
 
 // `rating` is the most load that the generator can drive, so 500 is five old bell phones.
@@ -112,6 +114,14 @@ pub fn Driver.tick(edit self) -> Events uses Card {
     last Card.overcurrent returned overloaded and ringing & overloaded == 0
   }
 
+  // Only a phone that's being called is rung, or answered.
+  claim before Card.set_ringing(ringing) { ringing & ~(old @ringer.called) == 0 }
+  claim result.answered & ~(old @ringer.called) == 0
+
+  // No line has two events on one tick, and an event ends the line's ringing.
+  claim every line in 0..line_count { result.count_on(line) <= 1 }
+  claim result.lines() & @ringer.called == 0
+
   current = Card.current()
   overcurrent = Card.overcurrent()
   wiring = @shorts.step(overcurrent, @hooks.timing)
@@ -142,6 +152,9 @@ pub fn Driver.tick(edit self) -> Events uses Card {
 
 // Gives the meter its tick. Returns the line that it found too heavy to ring, if there is one.
 fn Driver.measure(edit self) -> Lines {
+  claim result & ~(old @ringer.called) == 0
+  claim @ringer.called == old @ringer.called & ~result
+
   reading = @meter.step(@ringer.unmeasured() & @hooks.idle()) else return 0
   if @ringer.set_load(reading.line, reading.load) { 0 } else { only(reading.line) }
 }

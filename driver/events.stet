@@ -28,6 +28,16 @@ pub fn Events.lines(self) -> Lines {
   @answered | @lifted | @flashed | @hung_up | @shorted | @repaired | @too_heavy
 }
 
+pub spec fn Events.count_on(self, line: Line) -> Int {
+  Int(has(@answered, line))
+    + Int(has(@lifted, line))
+    + Int(has(@flashed, line))
+    + Int(has(@hung_up, line))
+    + Int(has(@shorted, line))
+    + Int(has(@repaired, line))
+    + Int(has(@too_heavy, line))
+}
+
 pub fn Events.on(self, line: Line) -> Event? {
   if has(@answered, line) { return :answered }
   if has(@lifted, line) { return :lifted }

@@ -71,6 +71,7 @@ pub simd fn Generator.book(edit self, line: Line, bursts: Bursts) -> Bool {
     })
 
   claim @plans == if result { (old @plans).with_item_at(line, bursts) } else { old @plans }
+  claim @booked & ~only(line) == old @booked & ~only(line)
 
   load = @loads[line]
   full = bitmask_x32(slot => @room[slot] < load)
@@ -87,6 +88,7 @@ pub simd fn Generator.book(edit self, line: Line, bursts: Bursts) -> Bool {
 // Gives up the rest of a line's ring.
 pub simd fn Generator.release(edit self, line: Line) {
   claim @plans == (old @plans).with_item_at(line, 0)
+  claim @booked == old @booked & ~only(line)
 
   spec released = @plans.with_item_at(line, 0)
   proof one_plan_changed(@plans, released, @loads, line)
@@ -139,6 +141,8 @@ pub fn Generator.set_load(edit self, line: Line, load: Load) {
 
 // Moves on to the next slot.
 pub simd fn Generator.advance(edit self) {
+  claim @booked & ~(old @booked) == 0
+
   for line in 0..line_count { @plans[line] >>= 1 }
   for slot in 0..horizon - 1 { @room[slot] = @room[slot + 1] }
   @room[horizon - 1] = @rating

@@ -79,6 +79,10 @@ pub fn Hooks.idle(self) -> Lines { @steady & @open & ~@off_hook }
 // counts neither as current nor as a break. A shorted line is put back on hook, with no event.
 pub fn Hooks.step(edit self, current: Lines, overcurrent: Lines, shorted: Lines) -> Changes {
   claim @idle() & (current | overcurrent | shorted) == 0
+  claim @off_hook == (old @off_hook | result.lifted) & ~(result.hung_up | shorted)
+  claim (result.flashed | result.hung_up) & ~(old @off_hook) == 0
+  claim (result.lifted & old @off_hook) | (result.flashed & result.hung_up) == 0
+  claim (result.lifted | result.flashed | result.hung_up) & (overcurrent | shorted) == 0
   claim every line in 0..line_count {
     follows_rules(
       old self,

@@ -16,6 +16,8 @@ pub fn Meter.new() -> Meter { Meter {} }
 // Takes the lines that need measuring and are fit for it: on hook, powered and not ringing. If a
 // line drops out of those, its measurement is spoiled, and the meter moves on.
 pub fn Meter.step(edit self, wanted: Lines) -> Reading? {
+  claim if result is some(reading) { has(wanted, reading.line) }
+
   if @ticks_left == 0 or not has(wanted, @line) {
     @start_next(wanted)
     return none

@@ -5,7 +5,7 @@ import masks { bitmask_x32 }
 import ./lines { Line, Lines, has, line_count, lowest, only }
 
 pub type Queue {
-  members: Lines = 0,
+  pub readonly members: Lines = 0,
   // For each member, the lines that were there before it. Some of those may have left since.
   ahead: [Lines; line_count] = [0; line_count],
 }

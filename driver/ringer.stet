@@ -25,6 +25,7 @@ pub type Ringer {
   queue: Queue,
   tick: TickInSlot = 0,
 }
+  claim (@generator.booked | @measured | @queue.members) & ~@called == 0
 
 pub fn Ringer.new(rating: Rating) -> Ringer {
   Ringer { generator: Generator.new(rating), queue: Queue.new() }
@@ -37,9 +38,12 @@ pub fn Ringer.call(edit self, line: Line, rhythm: Rhythm) {
 }
 
 pub fn Ringer.stop(edit self, lines: Lines) {
+  claim @called == old @called & ~lines
+
   var left = lines & @called
   while left != 0 {
     decreases left
+    invariant @generator.booked & ~(left | (@called & ~lines)) == 0
 
     line = lowest(left)
     left = without_lowest(left)
@@ -57,6 +61,9 @@ pub fn Ringer.unmeasured(self) -> Lines { @called & ~@measured & ~@generator.boo
 // Takes the load of an unmeasured line. Returns false, and ends the call, if the generator couldn't
 // ring that line even by itself.
 pub fn Ringer.set_load(edit self, line: Line, load: Load) -> Bool {
+  claim result == (load <= @generator.rating)
+  claim @called == if result { old @called } else { old @called & ~only(line) }
+
   @generator.set_load(line, load)
   if load > @generator.rating {
     @stop(only(line))

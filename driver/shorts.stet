@@ -28,6 +28,9 @@ pub fn Shorts.new() -> Shorts { Shorts {} }
 
 // Takes one tick's reading of which lines draw too much current.
 pub fn Shorts.step(edit self, overcurrent: Lines, timing: Timing) -> Changes {
+  claim result.shorted == @shorted & ~(old @shorted)
+  claim result.repaired == old @shorted & ~@shorted
+
   // Shorts are rare, so this only visits the lines that need it.
   var left = overcurrent | @watched, cut: Lines = 0, watched: Lines = 0
   while left != 0 {
