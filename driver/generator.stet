@@ -46,15 +46,6 @@ pub proof fn is_within_rating(generator: Generator, lines: Lines) {
   require lines & ~generator.ringing == 0
   claim load_of(lines, generator.loads) <= generator.rating
 
-  prove every line in 0..line_count {
-    if has(lines, line) { has(generator.ringing, line) }
-  }
-
-  sum_le(
-    range_list(0, line_count),
-    n => if has(lines, n) { Int(generator.loads[n]) } else { 0 },
-    n => if has(generator.plans[n], 0) { Int(generator.loads[n]) } else { 0 },
-  )
   prove planned_load(generator.plans, generator.loads, 0) <= generator.rating
 }
 
