@@ -106,3 +106,15 @@ test "hurried rhythms don't keep the meter from the last line" {
   for line in 0..32 { office.driver.ring(line, Rhythm.new([100ms, 100ms])) }
   expect office.burst_starts(1500).all(starts => starts.size >= 2)
 }
+
+test "the longest wait is for 31 other phones that each need the whole generator for 3.2 s" {
+  var office = Office.new(65_534)
+  for line in 0..32 {
+    office.card.phones[line].load = 65_534
+    office.driver.ring(line, Rhythm.new([3200ms, 100ms]))
+  }
+
+  for line, starts in office.burst_starts(204_800) {
+    expect starts == [100 + 3200 * line, 100 + 3200 * (line + 32)]
+  }
+}
