@@ -118,3 +118,18 @@ test "the longest wait is for 31 other phones that each need the whole generator
     expect starts == [100 + 3200 * line, 100 + 3200 * (line + 32)]
   }
 }
+
+test "fifteen bell phones that are called at odd times settle into an exact rhythm" (
+  gaps: [u8; 15],
+) {
+  var office = Office.new()
+  for line, gap in gaps {
+    office.driver.ring(line)
+    expect office.run(13 * Int(gap)) == ""
+  }
+
+  expect office.run(18_000) == ""
+  for starts in office.burst_starts(18_000)[..15] {
+    expect starts.map(tick => tick - starts[0]) == [0, 6000, 12_000]
+  }
+}
