@@ -15,3 +15,23 @@
 4. Every phone that's called gets its turn to ring, and each ring keeps its rhythm's shape.
 5. Shorted wiring is never rung or taken for an answer. It's reported, and its power is cut.
 6. The timer routine is short, and never crashes, allocates or drops an event.
+
+## Other rules
+- A line is measured before each ring, which takes 16 ms on a meter that the lines share. A phone
+  that's plugged in after that isn't counted until the ring after, so rule 1 is about measured
+  loads. Leave some margin in the rating if that can happen.
+- A load of 0 is rung like any other, since electronic phones can measure 0. So an unplugged phone
+  isn't reported.
+- Rings start on 100 ms boundaries, first come, first served, with ties going to the lowest line.
+  Nobody passes a phone that's waiting for room, so a new call can delay another phone's next ring.
+- A ring that starts late counts its period from then. The longest wait for room is about 100 s.
+- A phone that's lifted before its first ring gives `lifted`, and is no longer called, since the
+  agent didn't mean to take that call. The program has to offer it to someone else.
+- A knock on the hook silences a ringing phone until the line has had no current for `settle`. The
+  ring then carries on from where it would have been.
+- A break lasts until current is steady again, and its length is its ticks without current.
+- A tick of overcurrent counts neither as current nor as a break. Such ticks add up to a short
+  unless `settle` passes without one.
+- A short ends a conversation with no `hung_up`, and is reported once however many tries it fails.
+- A phone that's off hook at start-up, or when its line is repaired, gives `lifted`.
+- Ringing has no time limit. The program decides when to give up.
