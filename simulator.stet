@@ -31,12 +31,18 @@ pub fn SimulatedCard.is_powered(self, line: Line) -> Bool { has(@powered, line) 
 
 // The true load on the generator.
 pub fn SimulatedCard.load(self) -> Int {
+  claim result == load_of_phones(@phones, @ringing)
+
   var total = 0
   for line in 0..line_count {
     if @is_ringing(line) { total += @phones[line].load }
   }
 
   total
+}
+
+internal spec fn load_of_phones(phones: [Phone; line_count], lines: Lines) -> Int {
+  range_list(0, line_count).sum(line => if has(lines, line) { Int(phones[line].load) } else { 0 })
 }
 
 fn SimulatedCard.closed_loops(self) -> Lines {
@@ -56,6 +62,14 @@ pub SimulatedCard is Card {
 
   // The driver calls this once a tick, so it's also the simulation's clock.
   fn set_ringing(edit self, lines: Lines) {
+    // This only returns if the ringing is harmless.
+    claim load_of_phones(@phones, lines) <= @rating
+    claim every line in 0..line_count {
+      if has(lines, line) {
+        @is_powered(line) and not @phones[line].is_lifted and not @phones[line].is_shorted
+      }
+    }
+
     @ringing = lines
     if @load() > @rating { panic("the ringing generator is overloaded") }
     if (lines & @closed_loops()) != 0 { panic("a lifted phone or a short is being rung") }
@@ -76,6 +90,7 @@ pub SimulatedCard is Card {
 
   fn read_meter(self) -> Load {
     measurement = @measurement else panic("a spoiled measurement was read")
+    if not @can_measure(measurement.line) { panic("a spoiled measurement was read") }
     if measurement.ticks_left > 0 { panic("the meter was read too soon") }
     @phones[measurement.line].load
   }
