@@ -47,13 +47,14 @@ Refusal is Shown {
   }
 }
 
+// The fields are visible inside the package so that the proofs in laws/ can describe them.
 pub type Driver {
-  hooks: Hooks,
-  shorts: Shorts,
-  ringer: Ringer,
-  meter: Meter,
+  internal readonly hooks: Hooks,
+  internal readonly shorts: Shorts,
+  internal readonly ringer: Ringer,
+  internal readonly meter: Meter,
   // The lines that have rung since they were last called.
-  rung: Lines = 0,
+  internal readonly rung: Lines = 0,
 }
   // Nobody is called while they're on the phone, or while their line is shorted.
   claim @ringer.called & (@hooks.off_hook | @shorts.shorted) == 0
@@ -72,8 +73,6 @@ pub fn Driver.new(rating: Rating, timing: Timing = Timing {}) -> Driver {
 }
 
 pub fn Driver.rating(self) -> Rating { @ringer.generator.rating }
-
-internal spec fn Driver.hook_state(self) -> Hooks { @hooks }
 
 pub fn Driver.is_off_hook(self, line: Line) -> Bool { has(@hooks.off_hook, line) }
 
@@ -104,6 +103,14 @@ pub fn Driver.tick(edit self) -> Events uses Card {
     load_of(ringing, old @ringer.generator.loads) <= (old self).rating()
   }
 
+  // Each ring uses up a measurement, and the only way to get another is to read the meter.
+  claim @ringer.generator.booked & ~(old @ringer).trusted() == 0
+  claim every line in 0..line_count {
+    if has(@ringer.measured & ~(old @ringer.measured), line) {
+      last Card.read_meter returned load and load == @load(line)
+    }
+  }
+
   // Every tick sets the relays, and rings no line on which it has just read current or overcurrent.
   claim Card.set_ringing.calls.size == 1
   claim before Card.set_ringing(ringing) {
@@ -122,8 +129,45 @@ pub fn Driver.tick(edit self) -> Events uses Card {
   claim every line in 0..line_count { result.count_on(line) <= 1 }
   claim result.lines() & @ringer.called == 0
 
-  current = Card.current()
-  overcurrent = Card.overcurrent()
+  events = @advance(Card.current(), Card.overcurrent())
+  proof generator.is_within_rating(@ringer.generator, @ringing())
+  Card.set_ringing(@ringing())
+  Card.set_power(~@shorts.cut)
+  spec called = @ringer.called
+  too_heavy = @measure()
+  proof no_event_is_called(events, too_heavy, called)
+  Events { ..events, too_heavy }
+}
+
+proof fn no_event_is_called(events: Events, too_heavy: Lines, called: Lines) {
+  require events.lines() & called == 0
+  claim Events { ..events, too_heavy }.lines() & (called & ~too_heavy) == 0
+}
+
+// The first sign of current silences a phone, well before it counts as an answer.
+fn Driver.ringing(self) -> Lines { @ringer.generator.ringing & @hooks.idle() }
+
+// The part of a tick that doesn't touch the card.
+inline fn Driver.advance(edit self, current: Lines, overcurrent: Lines) -> Events {
+  claim result.lines() & @ringer.called == 0
+
+  // Some of these are said twice, of words and of lines, since the proofs need both forms.
+  claim @hooks.idle() & (current | overcurrent | @shorts.cut | old @shorts.cut) == 0
+  claim every line in 0..line_count {
+    if has(@hooks.idle(), line) {
+      not has(current, line) and not has(@shorts.cut, line) and not has(old @shorts.cut, line)
+    }
+  }
+
+  claim @ringing() & old @shorts.cut == 0
+  claim every line in 0..line_count {
+    if has(@ringer.trusted(), line) { has((old @ringer).trusted(), line) }
+  }
+
+  claim @ringer.trusted() & ~(old @ringer).trusted() == 0
+  claim @ringer.measured & ~(old @ringer.measured) == 0
+  claim @ringer.generator.loads == old @ringer.generator.loads
+
   wiring = @shorts.step(overcurrent, @hooks.timing)
 
   // A line stays out of service for the tick of its repair, so that it has only that one event.
@@ -131,13 +175,7 @@ pub fn Driver.tick(edit self) -> Events uses Card {
   answered = hook.lifted & @ringer.called & @rung
   @ringer.stop(hook.lifted | wiring.shorted)
   @ringer.step()
-
-  // The first sign of current silences a phone, well before it counts as an answer.
-  ringing = @ringer.generator.ringing & @hooks.idle()
-  proof generator.is_within_rating(@ringer.generator, ringing)
-  Card.set_ringing(ringing)
-  Card.set_power(~@shorts.cut)
-  @rung |= ringing
+  @rung |= @ringing()
 
   Events {
     answered,
@@ -146,7 +184,6 @@ pub fn Driver.tick(edit self) -> Events uses Card {
     hung_up: hook.hung_up,
     shorted: wiring.shorted,
     repaired: wiring.repaired,
-    too_heavy: @measure(),
   }
 }
 

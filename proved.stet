@@ -1,9 +1,12 @@
 // Laws about whole runs of the driver. This file is only here for its proofs, and the package's
 // users can't import it.
 
+part laws/loads
+
 import ./card { Card }
-import ./driver/lines { has }
+import ./driver/lines { has, line_count }
 import ./linecard { Driver, Events, Line, Lines, Load, Rating, Rhythm, Timing }
+import ./simulator { SimulatedCard, load_of_phones }
 
 // Whatever the card might show on one tick.
 pub data Reading { closed: Lines, overloaded: Lines, load: Load }
@@ -26,11 +29,11 @@ pub fn no_break_has_two_events(rating: Rating, timing: Timing, steps: [Step], li
 
   var driver = Driver.new(rating, timing), ticks_of_current = 0, events_in_break = 0
   for step in steps {
-    invariant driver.hook_state().timing == timing
-    invariant driver.hook_state().current_ticks(line) <= ticks_of_current
+    invariant driver.hooks.timing == timing
+    invariant driver.hooks.current_ticks(line) <= ticks_of_current
     invariant 0 <= events_in_break <= 1
     invariant if events_in_break == 1 and driver.is_off_hook(line) {
-      driver.hook_state().break_length(line) == 0 and ticks_of_current >= timing.settle
+      driver.hooks.break_length(line) == 0 and ticks_of_current >= timing.settle
     }
 
     match step {

@@ -13,14 +13,14 @@ pub type Rating = generator.Rating
 // What's at the far end of one line.
 pub data Phone { load: Load = 100, is_lifted: Bool = false, is_shorted: Bool = false }
 
-data Measurement { line: Line, ticks_left: Size }
+internal data Measurement { line: Line, ticks_left: Size }
 
 pub type SimulatedCard {
   pub readonly rating: Rating,
   pub phones: [Phone; line_count] = [Phone {}; line_count],
   pub readonly powered: Lines = all_lines,
   pub readonly ringing: Lines = 0,
-  measurement: Measurement? = none,
+  internal readonly measurement: Measurement? = none,
 }
 
 pub fn SimulatedCard.new(rating: Rating) -> SimulatedCard { SimulatedCard { rating } }
@@ -46,10 +46,20 @@ internal spec fn load_of_phones(phones: [Phone; line_count], lines: Lines) -> In
 }
 
 fn SimulatedCard.closed_loops(self) -> Lines {
+  claim every line in 0..line_count {
+    has(result, line) == (@phones[line].is_lifted or @phones[line].is_shorted)
+  }
+
   bitmask_x32(line => @phones[line].is_lifted or @phones[line].is_shorted)
 }
 
 fn SimulatedCard.can_measure(self, line: Line) -> Bool {
+  claim result
+    == (@is_powered(line)
+      and not @is_ringing(line)
+      and not @phones[line].is_lifted
+      and not @phones[line].is_shorted)
+
   has(@powered & ~@closed_loops() & ~@ringing, line)
 }
 

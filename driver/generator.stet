@@ -28,6 +28,7 @@ pub type Generator {
   claim every slot in 0..horizon { @room[slot] + planned_load(@plans, @loads, slot) == @rating }
   claim every line in 0..line_count { has(@ringing, line) == has(@plans[line], 0) }
   claim every line in 0..line_count { has(@booked, line) == (@plans[line] != 0) }
+  claim @ringing & ~@booked == 0
 
 spec fn planned_load(plans: [Bursts], loads: [Load], slot: Line) -> Int {
   require plans.size == line_count, loads.size == line_count
@@ -63,6 +64,7 @@ pub simd fn Generator.book(edit self, line: Line, bursts: Bursts) -> Bool {
 
   claim @plans == if result { (old @plans).with_item_at(line, bursts) } else { old @plans }
   claim @booked & ~only(line) == old @booked & ~only(line)
+  claim result or @booked == old @booked
 
   load = @loads[line]
   full = bitmask_x32(slot => @room[slot] < load)
@@ -126,6 +128,9 @@ proof fn one_plan_changed(before: [Bursts], after: [Bursts], loads: [Load], line
 
 // A ring that was booked for the old load might not fit the new one, so it's given up.
 pub fn Generator.set_load(edit self, line: Line, load: Load) {
+  claim @loads == (old @loads).with_item_at(line, load)
+  claim @booked == old @booked & ~only(line)
+
   @release(line)
   @loads[line] = load
 }

@@ -6,10 +6,10 @@ import ./lines { Line, Lines, has, lowest, only }
 
 pub data Reading { line: Line, load: Load }
 
-type TicksLeft = Int where 0 <= it <= meter_ticks
+pub type TicksLeft = Int where 0 <= it <= meter_ticks
 
 // The meter is free when it has no ticks left, and `line` is then the last one that it was on.
-pub type Meter { line: Line = 31, ticks_left: TicksLeft = 0 }
+pub type Meter { pub readonly line: Line = 31, pub readonly ticks_left: TicksLeft = 0 }
 
 pub fn Meter.new() -> Meter { Meter {} }
 
@@ -17,6 +17,7 @@ pub fn Meter.new() -> Meter { Meter {} }
 // line drops out of those, its measurement is spoiled, and the meter moves on.
 pub fn Meter.step(edit self, wanted: Lines) -> Reading? {
   claim if result is some(reading) { has(wanted, reading.line) }
+  claim if @ticks_left > 0 { has(wanted, @line) }
 
   if @ticks_left == 0 or not has(wanted, @line) {
     @start_next(wanted)
@@ -31,6 +32,9 @@ pub fn Meter.step(edit self, wanted: Lines) -> Reading? {
 }
 
 fn Meter.start_next(edit self, wanted: Lines) {
+  claim @ticks_left == if wanted == 0 { 0 } else { meter_ticks }
+  claim wanted == 0 or has(wanted, @line)
+
   @ticks_left = 0
   if wanted == 0 { return }
   later = wanted & ~(only(@line) | (only(@line) - 1))

@@ -27,6 +27,8 @@ pub simd fn Queue.join(edit self, lines: Lines) {
 pub fn Queue.leave(edit self, lines: Lines) { @members &= ~lines }
 
 pub simd fn Queue.first(self) -> Line? {
+  claim if result is some(line) { has(@members, line) }
+
   front = @members & bitmask_x32(line => (@ahead[line] & @members) == 0)
   if front == 0 { none } else { lowest(front) }
 }

@@ -18,7 +18,7 @@ pub type Ringer {
   // The lines that have a call waiting to be answered.
   pub readonly called: Lines = 0,
   // The called lines whose load has been measured since their last ring began.
-  measured: Lines = 0,
+  pub readonly measured: Lines = 0,
   rhythms: [Rhythm; line_count] = [standard; line_count],
   // The slots until each line's next ring is due.
   waits: [u16; line_count] = [0; line_count],
@@ -26,6 +26,12 @@ pub type Ringer {
   tick: TickInSlot = 0,
 }
   claim (@generator.booked | @measured | @queue.members) & ~@called == 0
+  // A line only queues once it's been measured, and each ring uses up its measurement.
+  claim @queue.members & ~@measured == 0
+  claim @generator.booked & @measured == 0
+
+// The lines whose loads the ringer is counting on.
+pub spec fn Ringer.trusted(self) -> Lines { @measured | @generator.booked }
 
 pub fn Ringer.new(rating: Rating) -> Ringer {
   Ringer { generator: Generator.new(rating), queue: Queue.new() }
@@ -39,11 +45,15 @@ pub fn Ringer.call(edit self, line: Line, rhythm: Rhythm) {
 
 pub fn Ringer.stop(edit self, lines: Lines) {
   claim @called == old @called & ~lines
+  claim @measured == old @measured & ~lines
+  claim @generator.booked == old @generator.booked & ~lines
+  claim @generator.loads == old @generator.loads
 
   var left = lines & @called
   while left != 0 {
     decreases left
-    invariant @generator.booked & ~(left | (@called & ~lines)) == 0
+    invariant left & ~lines == 0
+    invariant @generator.booked == old @generator.booked & (left | ~lines)
 
     line = lowest(left)
     left = without_lowest(left)
@@ -56,13 +66,23 @@ pub fn Ringer.stop(edit self, lines: Lines) {
 }
 
 // The lines that are between rings, and can't have another until they've been measured.
-pub fn Ringer.unmeasured(self) -> Lines { @called & ~@measured & ~@generator.booked }
+pub fn Ringer.unmeasured(self) -> Lines {
+  claim result & @generator.ringing == 0
+
+  @called & ~@measured & ~@generator.booked
+}
 
 // Takes the load of an unmeasured line. Returns false, and ends the call, if the generator couldn't
 // ring that line even by itself.
 pub fn Ringer.set_load(edit self, line: Line, load: Load) -> Bool {
   claim result == (load <= @generator.rating)
   claim @called == if result { old @called } else { old @called & ~only(line) }
+  claim @generator.loads == (old @generator.loads).with_item_at(line, load)
+  claim @measured == (old @measured | only(line)) & @called
+  claim @generator.booked == old @generator.booked & ~only(line)
+  claim every other in 0..line_count {
+    if other != line and has(@trusted(), other) { has((old self).trusted(), other) }
+  }
 
   @generator.set_load(line, load)
   if load > @generator.rating {
@@ -75,6 +95,10 @@ pub fn Ringer.set_load(edit self, line: Line, load: Load) -> Bool {
 }
 
 pub fn Ringer.step(edit self) {
+  claim @trusted() & ~(old self).trusted() == 0
+  claim @measured & ~(old @measured) == 0
+  claim @generator.loads == old @generator.loads
+
   if @tick < slot_ticks - 1 {
     @tick += 1
   } else {
@@ -84,9 +108,18 @@ pub fn Ringer.step(edit self) {
 }
 
 fn Ringer.begin_slot(edit self) {
+  claim @trusted() & ~(old self).trusted() == 0
+  claim @measured & ~(old @measured) == 0
+  claim @generator.loads == old @generator.loads
+
   @generator.advance()
   @queue.join(@measured & count_down(edit @waits))
   for _ in 0..line_count {
+    invariant @queue.members & ~@measured == 0
+    invariant @generator.booked & @measured == 0
+    invariant @measured & ~(old @measured) == 0
+    invariant (@measured | @generator.booked) & ~(old self).trusted() == 0
+
     line = @queue.first() else break
     if not @generator.book(line, @rhythms[line].bursts) { break }
     @queue.leave(only(line))

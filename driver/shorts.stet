@@ -23,6 +23,7 @@ pub type Shorts {
   watched: Lines = 0,
   wiring: [Wiring; line_count] = [:sound; line_count],
 }
+  claim @cut & ~@shorted == 0
 
 pub fn Shorts.new() -> Shorts { Shorts {} }
 

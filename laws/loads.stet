@@ -1,0 +1,76 @@
+// Ties the driver's table of loads to the phones themselves, by running it on the simulated card.
+
+part of proved
+
+// What the program, or someone at a phone, might do.
+pub type Act =
+  | tick
+  | ring(Line, Rhythm)
+  | stop_ringing(Line)
+  | set_lifted(Line, Bool)
+  | set_shorted(Line, Bool)
+  | set_load(Line, Load)
+
+// The phones' true loads never add up to more than the rating, and only a phone that's truly too
+// heavy is reported as such. Nor does the card panic at anything else, such as a hasty measurement.
+// - A line's load may change at any time, except while it's being called.
+pub fn true_load_is_within_rating(rating: Rating, timing: Timing, acts: [Act]) -> Bool {
+  claim result
+  claim never panics
+
+  var driver = Driver.new(rating, timing), card = SimulatedCard.new(rating)
+  for act in acts {
+    invariant driver.rating() == rating and card.rating == rating
+    invariant card.powered == ~driver.shorts.cut
+    invariant meters_agree(driver, card)
+    invariant loads_agree(driver, card)
+
+    match act {
+      :ring(line, rhythm) => driver.ring(line, rhythm) catch _ { continue }
+      :stop_ringing(line) => driver.stop_ringing(line)
+      :set_lifted(line, is_lifted) => card.phones[line].is_lifted = is_lifted
+      :set_shorted(line, is_shorted) => card.phones[line].is_shorted = is_shorted
+      :set_load(line, load) => if not driver.is_called(line) { card.phones[line].load = load }
+      :tick => {
+        events = tick_on_phones(edit driver, edit card)
+        if card.load() > rating { return false }
+        for line in 0..line_count {
+          if has(events.too_heavy, line) and card.phones[line].load <= rating { return false }
+        }
+      }
+    }
+  }
+
+  true
+}
+
+fn tick_on_phones(edit driver: Driver, edit card: SimulatedCard) -> Events {
+  proved require driver.rating() == card.rating and card.powered == ~driver.shorts.cut
+  proved require meters_agree(driver, card) and loads_agree(driver, card)
+  claim never panics
+  claim card.phones == old card.phones and card.rating == old card.rating
+  claim driver.rating() == card.rating and card.powered == ~driver.shorts.cut
+  claim meters_agree(driver, card)
+  claim loads_agree(driver, card)
+  claim load_of_phones(card.phones, card.ringing) <= card.rating
+  claim every line in 0..line_count {
+    if has(result.too_heavy, line) { card.phones[line].load > card.rating }
+  }
+
+  with Card = edit card { driver.tick() }
+}
+
+// If the driver is waiting on a measurement, the card is making it, and it isn't spoiled.
+spec fn meters_agree(driver: Driver, card: SimulatedCard) -> Bool {
+  if driver.meter.ticks_left == 0 { return true }
+  measurement = card.measurement else return false
+  measurement.line == driver.meter.line and measurement.ticks_left == driver.meter.ticks_left
+}
+
+spec fn loads_agree(driver: Driver, card: SimulatedCard) -> Bool {
+  every line in 0..line_count {
+    if has(driver.ringer.trusted(), line) {
+      driver.ringer.generator.loads[line] == card.phones[line].load
+    }
+  }
+}
