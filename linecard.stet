@@ -86,6 +86,11 @@ pub fn Driver.load(self, line: Line) -> Load { @ringer.generator.loads[line] }
 
 // Rings a phone until the line has an event, or `stop_ringing` is called.
 pub fn Driver.ring(edit self, line: Line, rhythm: Rhythm = standard_ring) fails Refusal {
+  // A call is only refused for one of these reasons, and is otherwise taken.
+  claim fails
+    == ((old self).is_shorted(line) or (old self).is_off_hook(line) or (old self).is_called(line))
+  claim @ringer.called == if fails { old @ringer.called } else { old @ringer.called | only(line) }
+
   if @is_shorted(line) { fail :shorted }
   if @is_off_hook(line) { fail :off_hook }
   if @is_called(line) { fail :already_called }
@@ -125,23 +130,22 @@ pub fn Driver.tick(edit self) -> Events uses Card {
   claim before Card.set_ringing(ringing) { ringing & ~(old @ringer.called) == 0 }
   claim result.answered & ~(old @ringer.called) == 0
 
-  // No line has two events on one tick, and an event ends the line's ringing.
+  // No line has two events on one tick, and a tick ends just the calls whose lines have one.
   claim every line in 0..line_count { result.count_on(line) <= 1 }
-  claim result.lines() & @ringer.called == 0
+  claim @ringer.called == old @ringer.called & ~result.lines()
 
   events = @advance(Card.current(), Card.overcurrent())
   proof generator.is_within_rating(@ringer.generator, @ringing())
   Card.set_ringing(@ringing())
   Card.set_power(~@shorts.cut)
-  spec called = @ringer.called
   too_heavy = @measure()
-  proof no_event_is_called(events, too_heavy, called)
+  proof ends_calls(events, too_heavy, old @ringer.called)
   Events { ..events, too_heavy }
 }
 
-proof fn no_event_is_called(events: Events, too_heavy: Lines, called: Lines) {
-  require events.lines() & called == 0
-  claim Events { ..events, too_heavy }.lines() & (called & ~too_heavy) == 0
+proof fn ends_calls(events: Events, too_heavy: Lines, called: Lines) {
+  require events.too_heavy == 0
+  claim called & ~Events { ..events, too_heavy }.lines() == (called & ~events.lines()) & ~too_heavy
 }
 
 // The first sign of current silences a phone, well before it counts as an answer.
@@ -149,7 +153,13 @@ fn Driver.ringing(self) -> Lines { @ringer.generator.ringing & @hooks.idle() }
 
 // The part of a tick that doesn't touch the card.
 inline fn Driver.advance(edit self, current: Lines, overcurrent: Lines) -> Events {
-  claim result.lines() & @ringer.called == 0
+  claim @ringer.called == old @ringer.called & ~result.lines()
+  claim result.too_heavy == 0
+  claim @rung == old @rung | (@ringer.generator.ringing & @hooks.idle())
+  claim result.answered == (result.answered | result.lifted) & old @ringer.called & old @rung
+  claim every line in 0..line_count {
+    passes_on_hook(old self, self, result, line, current, overcurrent)
+  }
 
   // Some of these are said twice, of words and of lines, since the proofs need both forms.
   claim @hooks.idle() & (current | overcurrent | @shorts.cut | old @shorts.cut) == 0
@@ -187,10 +197,39 @@ inline fn Driver.advance(edit self, current: Lines, overcurrent: Lines) -> Event
   }
 }
 
+// A tick's events for a line are just what the hook detector's rules give.
+internal spec fn passes_on_hook(
+  was: Driver,
+  now: Driver,
+  events: Events,
+  line: Line,
+  current: Lines,
+  overcurrent: Lines,
+) -> Bool {
+  is_out = was.is_shorted(line) or now.is_shorted(line)
+  is_readable = not is_out and not has(overcurrent, line)
+  changes = hooks.Changes {
+    lifted: events.answered | events.lifted,
+    flashed: events.flashed,
+    hung_up: events.hung_up,
+  }
+
+  hooks.follows_rules(
+    was.hooks,
+    now.hooks,
+    changes,
+    line,
+    is_readable and has(current, line),
+    is_readable and not has(current, line),
+    is_out,
+  )
+}
+
 // Gives the meter its tick. Returns the line that it found too heavy to ring, if there is one.
 fn Driver.measure(edit self) -> Lines {
   claim result & ~(old @ringer.called) == 0
   claim @ringer.called == old @ringer.called & ~result
+  claim @ringer.generator.ringing == old @ringer.generator.ringing
 
   reading = @meter.step(@ringer.unmeasured() & @hooks.idle()) else return 0
   if @ringer.set_load(reading.line, reading.load) { 0 } else { only(reading.line) }

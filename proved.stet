@@ -1,11 +1,11 @@
 // Laws about whole runs of the driver. This file is only here for its proofs, and the package's
 // users can't import it.
 
-part laws/loads
+part laws/events, laws/loads
 
 import ./card { Card }
-import ./driver/lines { has, line_count }
-import ./linecard { Driver, Events, Line, Lines, Load, Rating, Rhythm, Timing }
+import ./driver/lines { all_lines, has, line_count }
+import ./linecard { Driver, Event, Events, Line, Lines, Load, Rating, Rhythm, Timing }
 import ./simulator { SimulatedCard, load_of_phones }
 
 // Whatever the card might show on one tick.
@@ -18,6 +18,41 @@ Reading is Card {
   fn set_ringing(self, _lines: Lines) {}
   fn start_meter(self, _line: Line) {}
   fn read_meter(self) -> Load { @load }
+}
+
+// A card that shows whatever it's given, and remembers what the driver has set.
+data Registers {
+  reading: Reading = Reading { closed: 0, overloaded: 0, load: 0 },
+  powered: Lines = all_lines,
+  ringing: Lines = 0,
+}
+
+Registers is Card {
+  fn current(self) -> Lines { @reading.closed }
+  fn overcurrent(self) -> Lines { @reading.overloaded }
+  fn set_power(edit self, lines: Lines) { @powered = lines }
+  fn set_ringing(edit self, lines: Lines) { @ringing = lines }
+  fn start_meter(self, _line: Line) {}
+  fn read_meter(self) -> Load { @reading.load }
+}
+
+fn Registers.tick(edit self, edit driver: Driver, reading: Reading) -> Events {
+  claim @ringing == driver.ringer.generator.ringing & driver.hooks.idle()
+  claim @powered == ~driver.shorts.cut
+  claim driver.rung == old driver.rung | @ringing
+  claim driver.ringer.called == old driver.ringer.called & ~result.lines()
+  claim result.answered
+    == (result.answered | result.lifted) & old driver.ringer.called & old driver.rung
+  claim result.shorted == driver.shorts.shorted & ~(old driver.shorts.shorted)
+  claim result.repaired == old driver.shorts.shorted & ~driver.shorts.shorted
+  claim driver.hooks.timing == old driver.hooks.timing
+  claim every line in 0..line_count { result.count_on(line) <= 1 }
+  claim every line in 0..line_count {
+    linecard.passes_on_hook(old driver, driver, result, line, reading.closed, reading.overloaded)
+  }
+
+  @reading = reading
+  with Card = edit self { driver.tick() }
 }
 
 pub type Step = tick(Reading) | ring(Line, Rhythm) | stop_ringing(Line)

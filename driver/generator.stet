@@ -82,6 +82,7 @@ pub simd fn Generator.book(edit self, line: Line, bursts: Bursts) -> Bool {
 pub simd fn Generator.release(edit self, line: Line) {
   claim @plans == (old @plans).with_item_at(line, 0)
   claim @booked == old @booked & ~only(line)
+  claim @ringing == old @ringing & ~only(line)
 
   spec released = @plans.with_item_at(line, 0)
   proof one_plan_changed(@plans, released, @loads, line)
@@ -130,6 +131,7 @@ proof fn one_plan_changed(before: [Bursts], after: [Bursts], loads: [Load], line
 pub fn Generator.set_load(edit self, line: Line, load: Load) {
   claim @loads == (old @loads).with_item_at(line, load)
   claim @booked == old @booked & ~only(line)
+  claim @ringing == old @ringing & ~only(line)
 
   @release(line)
   @loads[line] = load

@@ -48,11 +48,13 @@ pub fn Ringer.stop(edit self, lines: Lines) {
   claim @measured == old @measured & ~lines
   claim @generator.booked == old @generator.booked & ~lines
   claim @generator.loads == old @generator.loads
+  claim @generator.ringing == old @generator.ringing & ~lines
 
   var left = lines & @called
   while left != 0 {
     decreases left
     invariant left & ~lines == 0
+    invariant @generator.ringing == old @generator.ringing & (left | ~lines)
     invariant @generator.booked == old @generator.booked & (left | ~lines)
 
     line = lowest(left)
@@ -80,6 +82,7 @@ pub fn Ringer.set_load(edit self, line: Line, load: Load) -> Bool {
   claim @generator.loads == (old @generator.loads).with_item_at(line, load)
   claim @measured == (old @measured | only(line)) & @called
   claim @generator.booked == old @generator.booked & ~only(line)
+  claim @generator.ringing == old @generator.ringing & ~only(line)
   claim every other in 0..line_count {
     if other != line and has(@trusted(), other) { has((old self).trusted(), other) }
   }

@@ -1,0 +1,104 @@
+// Says, from outside the driver, exactly which events a line's hook gives.
+
+part of proved
+
+// What someone can tell of one line by watching the card, the program's calls and the events.
+data HookWatcher {
+  timing: Timing,
+  is_shorted: Bool = false,
+  is_in_use: Bool = false,
+  ticks_of_current: Int = 0,
+  break_length: Int = 0,
+  is_called: Bool = false,
+  has_rung: Bool = false,
+}
+
+// The event that's due on a tick when the line has current.
+fn HookWatcher.see_current(edit self) -> Event? {
+  @ticks_of_current += 1
+  if @ticks_of_current != @timing.settle { return none }
+  length = replace(edit @break_length, 0)
+  if replace(edit @is_in_use, true) {
+    if length >= @timing.shortest_flash { :flashed } else { none }
+  } else {
+    if @is_called and @has_rung { :answered } else { :lifted }
+  }
+}
+
+// The event that's due on a tick when it has none.
+fn HookWatcher.see_no_current(edit self) -> Event? {
+  @ticks_of_current = 0
+  if not @is_in_use { return none }
+  @break_length += 1
+  if @break_length < @timing.hang_up { return none }
+  (@is_in_use, @break_length) = (false, 0)
+  :hung_up
+}
+
+// Every answer, lift, flash and hang-up is reported on the very tick that the timings give, and no
+// others are. A call lasts until its line has an event, or the program stops it.
+// - It takes the driver's word for shorts and for `too_heavy`, which have laws of their own.
+pub fn hook_events_are_exact(rating: Rating, timing: Timing, steps: [Step], line: Line) -> Bool {
+  claim result
+
+  var driver = Driver.new(rating, timing), card = Registers {}, watcher = HookWatcher { timing }
+  for step in steps {
+    invariant watcher.describes(driver, line)
+
+    match step {
+      :ring(other, rhythm) => {
+        driver.ring(other, rhythm) catch _ { continue }
+        if other == line { (watcher.is_called, watcher.has_rung) = (true, false) }
+      }
+      :stop_ringing(other) => {
+        driver.stop_ringing(other)
+        if other == line { watcher.is_called = false }
+      }
+      :tick(reading) => if not watcher.check_tick(edit driver, edit card, reading, line) {
+        return false
+      }
+    }
+
+    if driver.is_called(line) != watcher.is_called { return false }
+    if driver.is_off_hook(line) != watcher.is_in_use { return false }
+  }
+
+  true
+}
+
+fn HookWatcher.check_tick(
+  edit self,
+  edit driver: Driver,
+  edit card: Registers,
+  reading: Reading,
+  line: Line,
+) -> Bool {
+  proved require @describes(driver, line)
+  claim result
+  claim @describes(driver, line)
+
+  event = card.tick(edit driver, reading).on(line)
+  var expected: Event? = none
+  if @is_shorted or event == :shorted {
+    (@is_in_use, @ticks_of_current, @break_length) = (false, 0, 0)
+    @is_shorted = event != :repaired
+  } else if has(reading.overloaded, line) {
+    @ticks_of_current = 0
+  } else {
+    expected = if has(reading.closed, line) { @see_current() } else { @see_no_current() }
+  }
+
+  if event is not none { @is_called = false }
+  if has(card.ringing, line) { @has_rung = true }
+  event == expected or (expected is none and event is some(:shorted | :repaired | :too_heavy))
+}
+
+spec fn HookWatcher.describes(self, driver: Driver, line: Line) -> Bool {
+  @timing == driver.hooks.timing
+    and @is_shorted == driver.is_shorted(line)
+    and @is_in_use == driver.is_off_hook(line)
+    and min(@ticks_of_current, Int(@timing.settle)) == driver.hooks.current_ticks(line)
+    and @break_length == driver.hooks.break_length(line)
+    and @is_called == driver.is_called(line)
+    and (not @is_called or @has_rung == has(driver.rung, line))
+}
