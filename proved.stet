@@ -1,10 +1,11 @@
 // Laws about whole runs of the driver. This file is only here for its proofs, and the package's
 // users can't import it.
 
-part laws/events, laws/loads
+part laws/events, laws/loads, laws/shorts
 
 import ./card { Card }
 import ./driver/lines { all_lines, has, line_count }
+import ./driver/shorts { Wiring }
 import ./linecard { Driver, Event, Events, Line, Lines, Load, Rating, Rhythm, Timing }
 import ./simulator { SimulatedCard, load_of_phones }
 
@@ -36,6 +37,7 @@ Registers is Card {
   fn read_meter(self) -> Load { @reading.load }
 }
 
+// One tick of the real driver, with the facts about it that the laws share.
 fn Registers.tick(edit self, edit driver: Driver, reading: Reading) -> Events {
   claim @ringing == driver.ringer.generator.ringing & driver.hooks.idle()
   claim @powered == ~driver.shorts.cut
@@ -45,6 +47,18 @@ fn Registers.tick(edit self, edit driver: Driver, reading: Reading) -> Events {
     == (result.answered | result.lifted) & old driver.ringer.called & old driver.rung
   claim result.shorted == driver.shorts.shorted & ~(old driver.shorts.shorted)
   claim result.repaired == old driver.shorts.shorted & ~driver.shorts.shorted
+  claim every line in 0..line_count {
+    driver.shorts.wiring[line]
+      == (old driver.shorts.wiring)[line].next(has(reading.overloaded, line), driver.hooks.timing)
+  }
+
+  claim every line in 0..line_count {
+    wiring = driver.shorts.wiring[line]
+    driver.is_shorted(line)
+      == (wiring is :cut(_) or ((old driver).is_shorted(line) and wiring is not :sound))
+  }
+
+  claim result.too_heavy & ~(old driver.ringer.called) == 0
   claim driver.hooks.timing == old driver.hooks.timing
   claim every line in 0..line_count { result.count_on(line) <= 1 }
   claim every line in 0..line_count {
@@ -62,7 +76,8 @@ pub type Step = tick(Reading) | ring(Line, Rhythm) | stop_ringing(Line)
 pub fn no_break_has_two_events(rating: Rating, timing: Timing, steps: [Step], line: Line) -> Bool {
   claim result
 
-  var driver = Driver.new(rating, timing), ticks_of_current = 0, events_in_break = 0
+  var driver = Driver.new(rating, timing), card = Registers {}
+  var ticks_of_current = 0, events_in_break = 0
   for step in steps {
     invariant driver.hooks.timing == timing
     invariant driver.hooks.current_ticks(line) <= ticks_of_current
@@ -82,7 +97,7 @@ pub fn no_break_has_two_events(rating: Rating, timing: Timing, steps: [Step], li
           ticks_of_current = 0
         }
 
-        events = with Card = reading { driver.tick() }
+        events = card.tick(edit driver, reading)
         events_in_break += Int(has(events.flashed, line)) + Int(has(events.hung_up, line))
         if events_in_break > 1 { return false }
       }

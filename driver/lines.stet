@@ -16,6 +16,7 @@ pub inline fn has(lines: Lines, line: Line) -> Bool { (lines >> line) & 1 == 1 }
 
 pub inline fn lowest(lines: Lines) -> Line {
   require lines != 0
+  claim has(lines, result)
 
   lines.trailing_zeros()
 }
@@ -23,6 +24,7 @@ pub inline fn lowest(lines: Lines) -> Line {
 pub inline fn without_lowest(lines: Lines) -> Lines {
   require lines != 0
   claim result < lines
+  claim result == lines & ~only(lowest(lines))
 
   lines & (lines - 1)
 }

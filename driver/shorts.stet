@@ -5,7 +5,7 @@ import ./timing { Ticks, Timing }
 
 pub data Changes { shorted: Lines = 0, repaired: Lines = 0 }
 
-type Wiring =
+pub type Wiring =
   | sound
   // The line has power, and hasn't yet been free of overcurrent for long enough to be trusted.
   | on_trial(Trial)
@@ -13,7 +13,7 @@ type Wiring =
   | cut(Ticks)
 
 // Overloaded ticks add up until the line is calm, so a short that flickers is still found.
-data Trial { overloaded: u16 = 0, calm: u16 = 0 }
+pub data Trial { overloaded: u16 = 0, calm: u16 = 0 }
 
 pub type Shorts {
   // The lines that were reported as shorted, and haven't been repaired since.
@@ -21,9 +21,12 @@ pub type Shorts {
   // The lines whose wiring is `cut`, and those whose wiring isn't `sound`.
   pub readonly cut: Lines = 0,
   watched: Lines = 0,
-  wiring: [Wiring; line_count] = [:sound; line_count],
+  pub readonly wiring: [Wiring; line_count] = [:sound; line_count],
 }
   claim @cut & ~@shorted == 0
+  claim @shorted & ~@watched == 0
+  claim every line in 0..line_count { has(@cut, line) == (@wiring[line] is :cut(_)) }
+  claim every line in 0..line_count { has(@watched, line) == (@wiring[line] is not :sound) }
 
 pub fn Shorts.new() -> Shorts { Shorts {} }
 
@@ -31,11 +34,38 @@ pub fn Shorts.new() -> Shorts { Shorts {} }
 pub fn Shorts.step(edit self, overcurrent: Lines, timing: Timing) -> Changes {
   claim result.shorted == @shorted & ~(old @shorted)
   claim result.repaired == old @shorted & ~@shorted
+  claim every line in 0..line_count {
+    @wiring[line] == (old @wiring)[line].next(has(overcurrent, line), timing)
+  }
+
+  // A line counts as shorted from its first cut until it's sound again.
+  claim every line in 0..line_count {
+    has(@shorted, line)
+      == (@wiring[line] is :cut(_) or (has(old @shorted, line) and @wiring[line] is not :sound))
+  }
 
   // Shorts are rare, so this only visits the lines that need it.
   var left = overcurrent | @watched, cut: Lines = 0, watched: Lines = 0
   while left != 0 {
     decreases left
+    invariant every n in 0..line_count {
+      @wiring[n]
+        == if has(left, n) {
+          (old @wiring)[n]
+        } else {
+          (old @wiring)[n].next(has(overcurrent, n), timing)
+        }
+    }
+
+    invariant every n in 0..line_count {
+      has(cut, n) == (not has(left, n) and @wiring[n] is :cut(_))
+    }
+
+    invariant every n in 0..line_count {
+      has(watched, n) == (not has(left, n) and @wiring[n] is not :sound)
+    }
+
+    invariant cut & ~watched == 0
 
     line = lowest(left)
     left = without_lowest(left)
@@ -50,7 +80,7 @@ pub fn Shorts.step(edit self, overcurrent: Lines, timing: Timing) -> Changes {
   changes
 }
 
-inline fn Wiring.next(self, is_overloaded: Bool, timing: Timing) -> Wiring {
+pub inline fn Wiring.next(self, is_overloaded: Bool, timing: Timing) -> Wiring {
   match self {
     :sound => if is_overloaded { Trial {}.next(true, timing) } else { :sound }
     :on_trial(trial) => trial.next(is_overloaded, timing)

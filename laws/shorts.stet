@@ -1,0 +1,112 @@
+// Says, from outside the driver, what happens to a line that draws too much current.
+
+part of proved
+
+// Whatever else happens, the wiring isn't left to burn, and a sound line isn't left dead:
+// - No line keeps its power after `short` ticks of overcurrent in a row.
+// - A line is only without power after it's been reported as shorted, and until it's repaired. All
+//   that time it isn't rung, and has no other event.
+// - A line that has never shown overcurrent is never reported as shorted.
+pub fn shorts_do_no_harm(rating: Rating, timing: Timing, steps: [Step], line: Line) -> Bool {
+  claim result
+
+  var driver = Driver.new(rating, timing), card = Registers {}
+  var hot_ticks = 0, was_ever_hot = false, is_reported = false
+  for step in steps {
+    invariant driver.hooks.timing == timing and card.powered == ~driver.shorts.cut
+    invariant is_reported == driver.is_shorted(line)
+    invariant was_ever_hot or driver.shorts.wiring[line] is :sound
+    invariant match driver.shorts.wiring[line] {
+      :sound => hot_ticks == 0
+      :on_trial(trial) => hot_ticks <= trial.overloaded
+      :cut(_) => true
+    }
+
+    match step {
+      :ring(other, rhythm) => driver.ring(other, rhythm) catch _ { continue }
+      :stop_ringing(other) => driver.stop_ringing(other)
+      :tick(reading) => {
+        is_hot = has(card.powered, line) and has(reading.overloaded, line)
+        hot_ticks = if is_hot { hot_ticks + 1 } else { 0 }
+        was_ever_hot = was_ever_hot or is_hot
+        event = card.tick(edit driver, reading).on(line)
+        if is_reported and event is not none and event != :repaired { return false }
+        if event == :shorted { is_reported = true }
+        if event == :repaired { is_reported = false }
+
+        if hot_ticks >= timing.short and has(card.powered, line) { return false }
+        if not has(card.powered, line) and not is_reported { return false }
+        if is_reported and (has(card.ringing, line) or not was_ever_hot) { return false }
+      }
+    }
+  }
+
+  true
+}
+
+// What someone can tell of one line's wiring by watching its overcurrent.
+data WiringWatcher {
+  timing: Timing,
+  is_shorted: Bool = false,
+  overloaded_ticks: Int = 0,
+  calm_ticks: Int = 0,
+  ticks_until_power: Int = 0,
+}
+
+// The event that's due on this tick.
+fn WiringWatcher.see(edit self, is_overloaded: Bool) -> Event? {
+  if @ticks_until_power > 0 {
+    @ticks_until_power -= 1
+    return none
+  }
+
+  if is_overloaded {
+    (@overloaded_ticks, @calm_ticks) = (@overloaded_ticks + 1, 0)
+    if @overloaded_ticks < @timing.short { return none }
+    (@overloaded_ticks, @ticks_until_power) = (0, Int(@timing.retry))
+    if replace(edit @is_shorted, true) { none } else { :shorted }
+  } else {
+    @calm_ticks += 1
+    if @calm_ticks < @timing.settle { return none }
+    @overloaded_ticks = 0
+    if replace(edit @is_shorted, false) { :repaired } else { none }
+  }
+}
+
+// Shorts and repairs are reported, and the power is cut and restored, on the very ticks that the
+// timings give. That includes a short that flickers.
+pub fn short_events_are_exact(rating: Rating, timing: Timing, steps: [Step], line: Line) -> Bool {
+  claim result
+
+  var driver = Driver.new(rating, timing), card = Registers {}, watcher = WiringWatcher { timing }
+  for step in steps {
+    invariant watcher.timing == driver.hooks.timing
+    invariant watcher.is_shorted == driver.is_shorted(line)
+    invariant watcher.describes(driver.shorts.wiring[line])
+
+    match step {
+      :ring(other, rhythm) => driver.ring(other, rhythm) catch _ { continue }
+      :stop_ringing(other) => driver.stop_ringing(other)
+      :tick(reading) => {
+        expected = watcher.see(has(reading.overloaded, line))
+        events = card.tick(edit driver, reading)
+        if has(events.shorted, line) != (expected == :shorted) { return false }
+        if has(events.repaired, line) != (expected == :repaired) { return false }
+        if has(card.powered, line) != (watcher.ticks_until_power == 0) { return false }
+        if driver.is_shorted(line) != watcher.is_shorted { return false }
+      }
+    }
+  }
+
+  true
+}
+
+spec fn WiringWatcher.describes(self, wiring: Wiring) -> Bool {
+  match wiring {
+    :sound => @ticks_until_power == 0 and @overloaded_ticks == 0
+    :on_trial(trial) => @ticks_until_power == 0
+      and @overloaded_ticks == trial.overloaded
+      and @calm_ticks == trial.calm
+    :cut(ticks) => @ticks_until_power == ticks and @overloaded_ticks == 0 and @calm_ticks == 0
+  }
+}
