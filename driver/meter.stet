@@ -2,7 +2,7 @@
 
 import ../card { Card, meter_ticks }
 import ./generator { Load }
-import ./lines { Line, Lines, has, lowest, only }
+import ./lines { Line, Lines, has, line_count, lowest, only }
 
 pub data Reading { line: Line, load: Load }
 
@@ -13,11 +13,33 @@ pub type Meter { pub readonly line: Line = 31, pub readonly ticks_left: TicksLef
 
 pub fn Meter.new() -> Meter { Meter {} }
 
+// The most ticks that a line can still have to wait for its reading.
+pub spec fn Meter.ticks_until_read(self, line: Line) -> Int {
+  claim 1 <= result <= longest_wait
+
+  if @ticks_left == 0 { longest_wait } else { @ticks_left + meter_ticks * distance(@line, line) }
+}
+
+// One tick to start, and then a measurement of each line.
+pub const longest_wait = 1 + meter_ticks * line_count
+
+spec fn distance(from: Line, to: Line) -> Int {
+  if to >= from { to - from } else { to + line_count - from }
+}
+
 // Takes the lines that need measuring and are fit for it: on hook, powered and not ringing. If a
 // line drops out of those, its measurement is spoiled, and the meter moves on.
 pub fn Meter.step(edit self, wanted: Lines) -> Reading? {
   claim if result is some(reading) { has(wanted, reading.line) }
   claim if @ticks_left > 0 { has(wanted, @line) }
+
+  // Each tick brings every wanted line closer to its reading.
+  claim every line in 0..line_count {
+    if has(wanted, line) {
+      (result is some(reading) and reading.line == line)
+        or @ticks_until_read(line) < (old self).ticks_until_read(line)
+    }
+  }
 
   if @ticks_left == 0 or not has(wanted, @line) {
     @start_next(wanted)
@@ -34,6 +56,9 @@ pub fn Meter.step(edit self, wanted: Lines) -> Reading? {
 fn Meter.start_next(edit self, wanted: Lines) {
   claim @ticks_left == if wanted == 0 { 0 } else { meter_ticks }
   claim wanted == 0 or has(wanted, @line)
+  claim every line in 0..line_count {
+    if has(wanted, line) and line != old @line { distance(@line, line) < distance(old @line, line) }
+  }
 
   @ticks_left = 0
   if wanted == 0 { return }

@@ -2,18 +2,41 @@
 // would keep it, so any set of lines can join or leave in constant time.
 
 import masks { bitmask_x32 }
-import ./lines { Line, Lines, has, line_count, lowest, only }
+import ./lines { Line, Lines, all_lines, has, line_count, lowest, only }
 
 pub type Queue {
   pub readonly members: Lines = 0,
   // For each member, the lines that were there before it. Some of those may have left since.
   ahead: [Lines; line_count] = [0; line_count],
 }
+  // The members are in one order, with no ties and no circles.
+  claim every a in 0..line_count {
+    every b in 0..line_count { are_in_order(@members, a, @ahead[a], b, @ahead[b]) }
+  }
+
+spec fn are_in_order(members: Lines, a: Line, before_a: Lines, b: Line, before_b: Lines) -> Bool {
+  if not has(members, a) or not has(members, b) { return true }
+  if a == b { return not has(before_a, b) }
+  has(before_a, b) != has(before_b, a)
+    and (not has(before_a, b) or (before_b & members & ~before_a) == 0)
+}
+
+// The members that will be served before a line.
+pub spec fn Queue.before(self, line: Line) -> Lines { @ahead[line] & @members }
+
+pub spec fn Queue.position(self, line: Line) -> Int { @before(line).count_ones() }
 
 pub fn Queue.new() -> Queue { Queue {} }
 
 // Adds those of the lines that aren't waiting already, the lowest first.
 pub simd fn Queue.join(edit self, lines: Lines) {
+  claim @members == old @members | lines
+
+  // Nobody pushes in.
+  claim every line in 0..line_count {
+    if has(old @members, line) { @before(line) == (old self).before(line) }
+  }
+
   members = @members
   joining = lines & ~members
   for line in 0..line_count {
@@ -24,11 +47,41 @@ pub simd fn Queue.join(edit self, lines: Lines) {
   @members |= joining
 }
 
-pub fn Queue.leave(edit self, lines: Lines) { @members &= ~lines }
+pub fn Queue.leave(edit self, lines: Lines) {
+  claim @members == old @members & ~lines
+  claim every line in 0..line_count { @position(line) <= (old self).position(line) }
+  claim every line in 0..line_count {
+    if ((old self).before(line) & lines) != 0 { @position(line) < (old self).position(line) }
+  }
+
+  @members &= ~lines
+}
 
 pub simd fn Queue.first(self) -> Line? {
+  claim (result is none) == (@members == 0)
   claim if result is some(line) { has(@members, line) }
+  claim if result is some(first) {
+    every line in 0..line_count {
+      if has(@members, line) and line != first { has(@before(line), first) }
+    }
+  }
 
   front = @members & bitmask_x32(line => (@ahead[line] & @members) == 0)
+  proof if @members != 0 { has_a_front(self, lowest(@members)) }
   if front == 0 { none } else { lowest(front) }
+}
+
+// Going forward from any member ends at one that has nobody before it.
+proof fn has_a_front(queue: Queue, line: Line) {
+  require has(queue.members, line)
+  decreases queue.before(line)
+  claim any first in 0..line_count { has(queue.members, first) and queue.before(first) == 0 }
+
+  if queue.before(line) != 0 { has_a_front(queue, lowest(queue.before(line))) }
+}
+
+// A member has at most the other 31 before it, and fewer unless every line is waiting.
+pub proof fn position_is_bounded(queue: Queue, line: Line) {
+  require has(queue.members, line)
+  claim 0 <= queue.position(line) <= if queue.members == all_lines { 31 } else { 30 }
 }
