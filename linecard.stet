@@ -155,6 +155,7 @@ fn Driver.ringing(self) -> Lines { @ringer.generator.ringing & @hooks.idle() }
 inline fn Driver.advance(edit self, current: Lines, overcurrent: Lines) -> Events {
   claim @ringer.called == old @ringer.called & ~result.lines()
   claim result.too_heavy == 0
+  claim every line in 0..line_count { result.count_on(line) <= 1 }
   claim @rung == old @rung | (@ringer.generator.ringing & @hooks.idle())
   claim result.answered == (result.answered | result.lifted) & old @ringer.called & old @rung
   claim every line in 0..line_count {

@@ -14,6 +14,9 @@ pub type Rhythm {
   // The slots from the start of one ring to the start of the next.
   pub readonly period: u16,
 }
+  // It starts with a burst, and ends with a pause.
+  claim @bursts & 1 == 1
+  claim @bursts.bit_width() < @period
 
 pub type RhythmError = not_in_pairs | not_whole_slots | ring_too_long | period_too_long
 
@@ -34,13 +37,23 @@ pub fn Rhythm.new(stretches: [Duration]) -> Rhythm fails RhythmError {
 
   var bursts: Bursts = 0, period: u16 = 0
   for index, stretch in stretches {
+    invariant index == 0 or bursts & 1 == 1
+    invariant index > 0 or period == 0
+    invariant bursts.bit_width() <= period
+    invariant index == 0 or index % 2 == 1 or bursts.bit_width() < period
+
     slots = stretch.ms() / slot_ticks
     if slots <= 0 or stretch != Duration.from_ms(slots * slot_ticks) { fail :not_whole_slots }
 
     end = period + slots
     if index % 2 == 0 {
       if end > horizon { fail :ring_too_long }
-      for slot in Int(period)..end { bursts |= u32(1) << slot }
+      for slot in Int(period)..end {
+        invariant slot == 0 or bursts & 1 == 1
+        invariant bursts.bit_width() <= slot
+
+        bursts |= u32(1) << slot
+      }
     }
 
     period = u16.of(end) else fail :period_too_long

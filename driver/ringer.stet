@@ -7,11 +7,11 @@
 
 import masks { bitmask_x32 }
 import ./generator { Generator, Load, Rating }
-import ./lines { Line, Lines, has, line_count, lowest, only, without_lowest }
+import ./lines { Line, Lines, all_lines, has, line_count, lowest, only, without_lowest }
 import ./queue { Queue }
-import ./rhythm { Rhythm, slot_ticks, standard }
+import ./rhythm { Rhythm, horizon, slot_ticks, standard }
 
-type TickInSlot = Int where 0 <= it < slot_ticks
+pub type TickInSlot = Int where 0 <= it < slot_ticks
 
 pub type Ringer {
   pub readonly generator: Generator,
@@ -19,16 +19,96 @@ pub type Ringer {
   pub readonly called: Lines = 0,
   // The called lines whose load has been measured since their last ring began.
   pub readonly measured: Lines = 0,
-  rhythms: [Rhythm; line_count] = [standard; line_count],
+  pub readonly rhythms: [Rhythm; line_count] = [standard; line_count],
   // The slots until each line's next ring is due.
-  waits: [u16; line_count] = [0; line_count],
+  pub readonly waits: [u16; line_count] = [0; line_count],
   queue: Queue,
-  tick: TickInSlot = 0,
+  pub readonly tick: TickInSlot = 0,
 }
   claim (@generator.booked | @measured | @queue.members) & ~@called == 0
   // A line only queues once it's been measured, and each ring uses up its measurement.
   claim @queue.members & ~@measured == 0
   claim @generator.booked & @measured == 0
+  // The front line only waits while another rings, so they can't all be waiting.
+  claim @queue.members != all_lines
+  claim every line in 0..line_count {
+    is_on_schedule(@generator, @measured, @queue.members, line, @rhythms[line], @waits[line])
+  }
+
+spec fn is_on_schedule(
+  generator: Generator,
+  measured: Lines,
+  queued: Lines,
+  line: Line,
+  rhythm: Rhythm,
+  wait: u16,
+) -> Bool {
+  generator.plans[line].bit_width() <= wait <= rhythm.period
+    and (not has(queued, line) or wait == 0)
+    and (not has(measured, line) or generator.loads[line] <= generator.rating)
+}
+
+// The most slots that a line waits for room: one whole ring of each other line.
+pub const longest_wait = (line_count - 1) * horizon
+
+// The most ticks until a measured line's ring starts.
+pub spec fn Ringer.ticks_until_turn(self, line: Line) -> Int {
+  slots = if has(@queue.members, line) {
+    @queue.position(line) * horizon + @generator.busy_slots
+  } else {
+    max(Int(@waits[line]), 1) + longest_wait
+  }
+
+  slots * slot_ticks - @tick
+}
+
+pub proof fn turn_is_bounded(ringer: Ringer, line: Line) {
+  claim 1
+    <= ringer.ticks_until_turn(line)
+    <= ringer.ticks_until_due(line) + (1 + longest_wait) * slot_ticks
+
+  if has(ringer.queue.members, line) { queue.position_is_bounded(ringer.queue, line) }
+}
+
+pub spec fn Ringer.ticks_until_due(self, line: Line) -> Int {
+  max(Int(@waits[line]) * slot_ticks - @tick, 0)
+}
+
+// A line's rhythm and ring are as they were.
+pub spec fn keeps_ring(was: Ringer, now: Ringer, line: Line) -> Bool {
+  now.tick == was.tick
+    and now.rhythms[line] == was.rhythms[line]
+    and now.waits[line] == was.waits[line]
+    and now.generator.plans[line] == was.generator.plans[line]
+}
+
+// What was done for other lines has cost this one nothing.
+pub spec fn keeps_turn(was: Ringer, now: Ringer, line: Line) -> Bool {
+  keeps_ring(was, now, line)
+    and has(now.measured, line) == has(was.measured, line)
+    and now.ticks_until_turn(line) <= was.ticks_until_turn(line)
+}
+
+// What a tick does to one line. Either its next ring starts, or it carries on and gets closer.
+pub spec fn moves_on(was: Ringer, now: Ringer, line: Line) -> Bool {
+  rhythm = was.rhythms[line]
+  if now.rhythms[line] != rhythm or now.tick != (was.tick + 1) % slot_ticks { return false }
+
+  plan = now.generator.plans[line]
+  if has(was.measured, line) and not has(now.measured, line) {
+    return now.tick == 0
+      and was.waits[line] <= 1
+      and now.waits[line] == rhythm.period
+      and plan == rhythm.bursts
+  }
+
+  is_new_slot = now.tick == 0
+  plan == (if is_new_slot { was.generator.plans[line] >> 1 } else { was.generator.plans[line] })
+    and now.waits[line]
+      == (if is_new_slot { max(Int(was.waits[line]) - 1, 0) } else { was.waits[line] })
+    and has(now.measured, line) == has(was.measured, line)
+    and (not has(now.measured, line) or now.ticks_until_turn(line) < was.ticks_until_turn(line))
+}
 
 // The lines whose loads the ringer is counting on.
 pub spec fn Ringer.trusted(self) -> Lines { @measured | @generator.booked }
@@ -38,6 +118,11 @@ pub fn Ringer.new(rating: Rating) -> Ringer {
 }
 
 pub fn Ringer.call(edit self, line: Line, rhythm: Rhythm) {
+  proved require not has(@called, line)
+  claim @called == old @called | only(line)
+  claim @rhythms[line] == rhythm and @waits[line] == 0 and not has(@trusted(), line)
+  claim every other in 0..line_count { other == line or keeps_turn(old self, self, other) }
+
   @called |= only(line)
   @rhythms[line] = rhythm
   @waits[line] = 0
@@ -49,11 +134,16 @@ pub fn Ringer.stop(edit self, lines: Lines) {
   claim @generator.booked == old @generator.booked & ~lines
   claim @generator.loads == old @generator.loads
   claim @generator.ringing == old @generator.ringing & ~lines
+  claim every line in 0..line_count { has(lines, line) or keeps_turn(old self, self, line) }
 
   var left = lines & @called
   while left != 0 {
     decreases left
     invariant left & ~lines == 0
+    invariant every n in 0..line_count {
+      @generator.plans[n] == if has(lines & ~left, n) { 0 } else { (old @generator.plans)[n] }
+    }
+
     invariant @generator.ringing == old @generator.ringing & (left | ~lines)
     invariant @generator.booked == old @generator.booked & (left | ~lines)
 
@@ -87,37 +177,69 @@ pub fn Ringer.set_load(edit self, line: Line, load: Load) -> Bool {
     if other != line and has(@trusted(), other) { has((old self).trusted(), other) }
   }
 
-  @generator.set_load(line, load)
-  if load > @generator.rating {
-    @stop(only(line))
-    return false
-  }
+  claim every other in 0..line_count { other == line or keeps_turn(old self, self, other) }
+  claim has(old @generator.booked, line) or keeps_ring(old self, self, line)
 
+  fits = load <= @generator.rating
+  if not fits { @stop(only(line)) }
+  @generator.set_load(line, load)
   @measured |= only(line) & @called
-  true
+  fits
 }
 
 pub fn Ringer.step(edit self) {
   claim @trusted() & ~(old self).trusted() == 0
   claim @measured & ~(old @measured) == 0
   claim @generator.loads == old @generator.loads
+  claim every line in 0..line_count { moves_on(old self, self, line) }
 
-  if @tick < slot_ticks - 1 {
-    @tick += 1
-  } else {
-    @tick = 0
-    @begin_slot()
-  }
+  if @tick < slot_ticks - 1 { @tick += 1 } else { @begin_slot() }
 }
 
 fn Ringer.begin_slot(edit self) {
+  proved require @tick == slot_ticks - 1
+  claim every line in 0..line_count { moves_on(old self, self, line) }
   claim @trusted() & ~(old self).trusted() == 0
   claim @measured & ~(old @measured) == 0
   claim @generator.loads == old @generator.loads
 
+  @tick = 0
   @generator.advance()
   @queue.join(@measured & count_down(edit @waits))
-  for _ in 0..line_count {
+  spec start = self
+  prove every line in 0..line_count {
+    if has(@queue.members, line) { @queue.position(line) <= 31 }
+  } by {
+    if has(@queue.members, line) { queue.position_is_bounded(@queue, line) }
+  }
+
+  prove every line in 0..line_count {
+    if has(old @queue.members, line) { @queue.position(line) == (old @queue).position(line) }
+  }
+
+  for served in 0..line_count {
+    invariant @generator.booked == 0
+      or @generator.busy_slots < old @generator.busy_slots
+      or served > 0
+    invariant served == 0 or @queue.members != all_lines
+    invariant every n in 0..line_count {
+      if has(@queue.members, n) {
+        has(start.queue.members, n) and @queue.position(n) + served <= start.queue.position(n)
+      }
+    }
+
+    invariant every n in 0..line_count {
+      if has(start.queue.members & ~@queue.members, n) {
+        not has(@measured, n)
+          and @waits[n] == @rhythms[n].period
+          and @generator.plans[n] == @rhythms[n].bursts
+      } else {
+        has(@measured, n) == has(old @measured, n)
+          and @waits[n] == start.waits[n]
+          and @generator.plans[n] == start.generator.plans[n]
+      }
+    }
+
     invariant @queue.members & ~@measured == 0
     invariant @generator.booked & @measured == 0
     invariant @measured & ~(old @measured) == 0
@@ -129,10 +251,28 @@ fn Ringer.begin_slot(edit self) {
     @measured &= ~only(line)
     @waits[line] = @rhythms[line].period
   }
+
+  prove @queue.members != all_lines
+  prove every line in 0..line_count {
+    if has(@queue.members, line) { @queue.position(line) <= 30 }
+  } by {
+    if has(@queue.members, line) { queue.position_is_bounded(@queue, line) }
+  }
+
+  prove @queue.members == 0 or @generator.booked != 0
+  prove every line in 0..line_count {
+    if has(@queue.members, line) and has(old @queue.members, line) {
+      @queue.position(line) * horizon + @generator.busy_slots
+        < (old @queue).position(line) * horizon + old @generator.busy_slots
+    }
+  }
 }
 
 // Takes a slot off each wait that isn't over. Returns the lines whose waits are now over.
 simd fn count_down(edit waits: [u16; line_count]) -> Lines {
+  claim every line in 0..line_count { waits[line] == max((old waits)[line] - 1, 0) }
+  claim every line in 0..line_count { has(result, line) == (waits[line] == 0) }
+
   for line in 0..line_count { waits[line] -= u16(waits[line] > 0) }
   bitmask_x32(line => waits[line] == 0)
 }
