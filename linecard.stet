@@ -134,6 +134,11 @@ pub fn Driver.tick(edit self) -> Events uses Card {
   claim every line in 0..line_count { result.count_on(line) <= 1 }
   claim @ringer.called == old @ringer.called & ~result.lines()
 
+  // No call is left standing still. laws/turns.stet adds this up to a limit on the wait.
+  claim every line in 0..line_count {
+    if @is_called(line) { serves_call(old self, self, line) }
+  }
+
   events = @advance(Card.current(), Card.overcurrent())
   proof generator.is_within_rating(@ringer.generator, @ringing())
   Card.set_ringing(@ringing())
@@ -155,6 +160,11 @@ fn Driver.ringing(self) -> Lines { @ringer.generator.ringing & @hooks.idle() }
 inline fn Driver.advance(edit self, current: Lines, overcurrent: Lines) -> Events {
   claim @ringer.called == old @ringer.called & ~result.lines()
   claim result.too_heavy == 0
+  claim @meter == old @meter
+  claim every line in 0..line_count {
+    if @is_called(line) { ringer.moves_on(old @ringer, @ringer, line) }
+  }
+
   claim every line in 0..line_count { result.count_on(line) <= 1 }
   claim @rung == old @rung | (@ringer.generator.ringing & @hooks.idle())
   claim result.answered == (result.answered | result.lifted) & old @ringer.called & old @rung
@@ -226,11 +236,35 @@ internal spec fn passes_on_hook(
   )
 }
 
+// A tick has moved a called line on. If the line is fit for the meter, that has served it too.
+internal spec fn serves_call(was: Driver, now: Driver, line: Line) -> Bool {
+  if has(was.ringer.measured, line) { return ringer.moves_on(was.ringer, now.ringer, line) }
+  is_fit = has(now.hooks.idle() & ~now.ringer.generator.booked, line)
+  ringer.carries_on(was.ringer, now.ringer, line)
+    and if has(now.ringer.measured, line) {
+      is_fit
+    } else {
+      not is_fit or now.meter.ticks_until_read(line) < was.meter.ticks_until_read(line)
+    }
+}
+
 // Gives the meter its tick. Returns the line that it found too heavy to ring, if there is one.
 fn Driver.measure(edit self) -> Lines {
   claim result & ~(old @ringer.called) == 0
   claim @ringer.called == old @ringer.called & ~result
   claim @ringer.generator.ringing == old @ringer.generator.ringing
+  claim @ringer.generator.booked == old @ringer.generator.booked
+  claim every line in 0..line_count {
+    if @is_called(line) {
+      if not has((old @ringer).unmeasured() & @hooks.idle(), line) {
+        ringer.keeps_turn(old @ringer, @ringer, line)
+      } else {
+        ringer.keeps_ring(old @ringer, @ringer, line)
+          and (has(@ringer.measured, line)
+            or @meter.ticks_until_read(line) < (old @meter).ticks_until_read(line))
+      }
+    }
+  }
 
   reading = @meter.step(@ringer.unmeasured() & @hooks.idle()) else return 0
   if @ringer.set_load(reading.line, reading.load) { 0 } else { only(reading.line) }

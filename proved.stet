@@ -1,10 +1,12 @@
 // Laws about whole runs of the driver. This file is only here for its proofs, and the package's
 // users can't import it.
 
-part laws/events, laws/loads, laws/shorts
+part laws/events, laws/loads, laws/shorts, laws/turns
 
 import ./card { Card }
 import ./driver/lines { all_lines, has, line_count }
+import ./driver/meter
+import ./driver/ringer
 import ./driver/shorts { Wiring }
 import ./linecard { Driver, Event, Events, Line, Lines, Load, Rating, Rhythm, Timing }
 import ./simulator { SimulatedCard, load_of_phones }
@@ -56,6 +58,10 @@ fn Registers.tick(edit self, edit driver: Driver, reading: Reading) -> Events {
     wiring = driver.shorts.wiring[line]
     driver.is_shorted(line)
       == (wiring is :cut(_) or ((old driver).is_shorted(line) and wiring is not :sound))
+  }
+
+  claim every line in 0..line_count {
+    if driver.is_called(line) { linecard.serves_call(old driver, driver, line) }
   }
 
   claim result.too_heavy & ~(old driver.ringer.called) == 0

@@ -38,6 +38,14 @@ pub spec fn Hooks.current_ticks(self, line: Line) -> Int {
   if has(@closed, line) { @held[line] } else { 0 }
 }
 
+// The same, of ticks with no current.
+pub spec fn Hooks.quiet_ticks(self, line: Line) -> Int {
+  claim 0 <= result <= @timing.settle
+  claim has(@idle(), line) == (result == @timing.settle and not has(@off_hook, line))
+
+  if has(@open, line) { @held[line] } else { 0 }
+}
+
 pub spec fn Hooks.break_length(self, line: Line) -> Int { @broken[line] }
 
 // What a tick does to one line.
@@ -66,6 +74,8 @@ pub spec fn follows_rules(
     and has(changes.hung_up, line) == is_hang_up
     and has(now.off_hook, line) == ((was_off_hook or is_made) and not is_hang_up and not is_shorted)
     and now.current_ticks(line) == current_ticks
+    and now.quiet_ticks(line)
+      == (if is_open { min(was.quiet_ticks(line) + 1, Int(was.timing.settle)) } else { 0 })
     and now.break_length(line) == (if is_made or is_hang_up or is_shorted { 0 } else { length })
 }
 

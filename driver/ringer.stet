@@ -89,25 +89,36 @@ pub spec fn keeps_turn(was: Ringer, now: Ringer, line: Line) -> Bool {
     and now.ticks_until_turn(line) <= was.ticks_until_turn(line)
 }
 
-// What a tick does to one line. Either its next ring starts, or it carries on and gets closer.
+// What a tick does to one line. If it's been measured, its next ring starts or gets closer.
 pub spec fn moves_on(was: Ringer, now: Ringer, line: Line) -> Bool {
-  rhythm = was.rhythms[line]
-  if now.rhythms[line] != rhythm or now.tick != (was.tick + 1) % slot_ticks { return false }
-
-  plan = now.generator.plans[line]
-  if has(was.measured, line) and not has(now.measured, line) {
-    return now.tick == 0
-      and was.waits[line] <= 1
-      and now.waits[line] == rhythm.period
-      and plan == rhythm.bursts
+  if not has(was.measured, line) {
+    return carries_on(was, now, line) and not has(now.measured, line)
   }
 
-  is_new_slot = now.tick == 0
-  plan == (if is_new_slot { was.generator.plans[line] >> 1 } else { was.generator.plans[line] })
-    and now.waits[line]
-      == (if is_new_slot { max(Int(was.waits[line]) - 1, 0) } else { was.waits[line] })
-    and has(now.measured, line) == has(was.measured, line)
-    and (not has(now.measured, line) or now.ticks_until_turn(line) < was.ticks_until_turn(line))
+  if not has(now.measured, line) { return starts_ring(was, now, line) }
+  carries_on(was, now, line) and now.ticks_until_turn(line) < was.ticks_until_turn(line)
+}
+
+pub spec fn starts_ring(was: Ringer, now: Ringer, line: Line) -> Bool {
+  was.tick == slot_ticks - 1
+    and now.tick == 0
+    and now.rhythms[line] == was.rhythms[line]
+    and was.waits[line] <= 1
+    and now.waits[line] == was.rhythms[line].period
+    and now.generator.plans[line] == was.rhythms[line].bursts
+}
+
+// A tick has passed for a line's present ring, and for the pause after it.
+pub spec fn carries_on(was: Ringer, now: Ringer, line: Line) -> Bool {
+  (plan, wait) = (was.generator.plans[line], Int(was.waits[line]))
+  now.rhythms[line] == was.rhythms[line]
+    and if was.tick < slot_ticks - 1 {
+      now.tick == was.tick + 1 and now.generator.plans[line] == plan and now.waits[line] == wait
+    } else {
+      now.tick == 0
+        and now.generator.plans[line] == plan >> 1
+        and now.waits[line] == max(wait - 1, 0)
+    }
 }
 
 // The lines whose loads the ringer is counting on.
