@@ -1,7 +1,7 @@
 // Laws about whole runs of the driver. This file is only here for its proofs, and the package's
 // users can't import it.
 
-part laws/events, laws/loads, laws/shorts, laws/turns
+part laws/events, laws/loads, laws/rhythms, laws/shorts, laws/turns
 
 import ./card { Card }
 import ./driver/lines { all_lines, has, line_count }

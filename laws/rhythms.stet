@@ -1,0 +1,113 @@
+// Says, from outside the driver, what a ring sounds like.
+
+part of proved
+
+// Follows one call by the line's ringing relay.
+data Listener {
+  rhythm: Rhythm,
+  // How far the latest ring has got, in slots of 100 ticks. Until there is one, it counts as over.
+  slot: Size,
+  tick: Size = 0,
+}
+
+// Takes one tick. Returns false if the relay breaks the rhythm.
+fn Listener.hear(edit self, is_ringing: Bool) -> Bool {
+  (@slot, @tick) = if @tick == 99 { (@slot + 1, 0) } else { (@slot, @tick + 1) }
+  if @slot < @rhythm.period {
+    return is_ringing == (@slot < 32 and has(@rhythm.bursts, @slot))
+  }
+
+  if is_ringing { (@slot, @tick) = (0, 0) }
+  true
+}
+
+// Once a ring has started, each of its bursts and pauses lasts exactly as long as the rhythm says,
+// and the next ring doesn't start before the period is up. The other lines can do anything.
+// - It stops listening to a call at the first current or overcurrent on its line.
+pub fn every_ring_keeps_its_shape(
+  rating: Rating,
+  timing: Timing,
+  steps: [Step],
+  line: Line,
+) -> Bool {
+  claim result
+
+  var driver = Driver.new(rating, timing), card = Registers {}
+  var listener = Listener { rhythm: linecard.standard_ring, slot: 0 }, is_listening = false
+  for step in steps {
+    invariant if is_listening and driver.is_called(line) { listener.describes(driver, line) }
+
+    match step {
+      :ring(other, rhythm) => {
+        driver.ring(other, rhythm) catch _ {
+          prove if is_listening and driver.is_called(line) { listener.describes(driver, line) }
+          continue
+        }
+
+        if other == line {
+          proof shifts_on(rhythm.bursts, rhythm.period)
+          (listener, is_listening) = (Listener { rhythm, slot: rhythm.period }, true)
+        }
+
+        prove if is_listening and driver.is_called(line) { listener.describes(driver, line) }
+      }
+      :stop_ringing(other) => {
+        driver.stop_ringing(other)
+        prove if is_listening and driver.is_called(line) { listener.describes(driver, line) }
+      }
+      :tick(reading) => {
+        spec was = driver
+        _ = card.tick(edit driver, reading)
+        if has(reading.closed | reading.overloaded, line) { is_listening = false }
+        if not is_listening or not driver.is_called(line) { continue }
+        prove not was.is_shorted(line)
+          and not driver.is_shorted(line)
+          and not driver.is_off_hook(line)
+        prove driver.hooks.quiet_ticks(line) >= was.hooks.quiet_ticks(line)
+        if not listener.follow(has(card.ringing, line), proof_only(was), driver, line) {
+          return false
+        }
+      }
+    }
+  }
+
+  true
+}
+
+fn Listener.follow(
+  edit self,
+  is_ringing: Bool,
+  was: ProofOnly<Driver>,
+  now: Driver,
+  line: Line,
+) -> Bool {
+  proved require @describes(was, line) and linecard.serves_call(was, now, line)
+  proved require not has(was.hooks.idle(), line) or has(now.hooks.idle(), line)
+  proved require is_ringing == has(now.ringer.generator.ringing & now.hooks.idle(), line)
+  claim result
+  claim @describes(now, line)
+
+  proof shifts_on(@rhythm.bursts, @slot)
+  proof shifts_on(@rhythm.bursts, @slot + 1)
+  @hear(is_ringing)
+}
+
+spec fn Listener.describes(self, driver: Driver, line: Line) -> Bool {
+  state = driver.ringer
+  state.rhythms[line] == @rhythm
+    and (not has(state.trusted(), line) or has(driver.hooks.idle(), line))
+    and state.waits[line] == max(Int(@rhythm.period) - @slot, 0)
+    and state.generator.plans[line] == bursts_left(@rhythm.bursts, @slot)
+    and (@slot >= @rhythm.period or state.tick == @tick)
+}
+
+spec fn bursts_left(bursts: u32, slot: Int) -> u32 {
+  if 0 <= slot < 32 { bursts >> slot } else { 0 }
+}
+
+proof fn shifts_on(bursts: u32, slot: Int) {
+  require slot >= 0
+  claim bursts_left(bursts, slot + 1) == bursts_left(bursts, slot) >> 1
+  claim has(bursts_left(bursts, slot), 0) == (slot < 32 and has(bursts, slot))
+  claim if bursts.bit_width() <= slot { bursts_left(bursts, slot) == 0 }
+}
