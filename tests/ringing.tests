@@ -1,4 +1,5 @@
 import linecard { Line, Rhythm, british_ring }
+import random
 import ./office { Office }
 
 fn office_with_a_ringing_phone(line: Line) -> Office {
@@ -116,6 +117,30 @@ test "the longest wait is for 31 other phones that each need the whole generator
 
   for line, starts in office.burst_starts(204_800) {
     expect starts == [100 + 3200 * line, 100 + 3200 * (line + 32)]
+  }
+}
+
+// The proved limit allows every other line the longest ring. This one goes by their real lengths.
+test "with any loads and rhythms, a phone waits for at most one ring of each of the others" {
+  var rng = random.new(each(0..8)), office = Office.new()
+  rings = List.filled_by(32, _ => 100 * (1 + rng.below(32)))
+  pauses = List.filled_by(32, _ => 100 * (1 + rng.below(40)))
+  for line in 0..32 {
+    office.card.phones[line].load = [u16(0), 100, 250, 251, 499, 500][rng.below(6)]
+    office.driver.ring(line, Rhythm.new([1ms * rings[line], 1ms * pauses[line]]))
+  }
+
+  // Measuring every line takes 512 ticks, and a ring then waits for the start of a slot.
+  ticks = 3 * rings.sum()
+  for line, starts in office.burst_starts(ticks) {
+    longest_wait = 612 + rings.sum() - rings[line]
+    var due = 0
+    for start in starts {
+      expect due <= start <= due + longest_wait
+      due = start + rings[line] + pauses[line]
+    }
+
+    expect ticks <= due + longest_wait
   }
 }
 
