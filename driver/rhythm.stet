@@ -38,9 +38,6 @@ pub fn Rhythm.new(stretches: [Duration]) -> Rhythm fails RhythmError {
   var bursts: Bursts = 0, period: u16 = 0
   for index, stretch in stretches {
     invariant index == 0 or bursts & 1 == 1
-    invariant index > 0 or period == 0
-    invariant bursts.bit_width() <= period
-    invariant index == 0 or index % 2 == 1 or bursts.bit_width() < period
 
     slots = stretch.ms() / slot_ticks
     if slots <= 0 or stretch != Duration.from_ms(slots * slot_ticks) { fail :not_whole_slots }

@@ -269,8 +269,6 @@ fn Ringer.begin_slot(edit self) {
   prove @queue.members != all_lines
   prove every line in 0..line_count {
     if has(@queue.members, line) { @queue.position(line) <= 30 }
-  } by {
-    if has(@queue.members, line) { queue.position_is_bounded(@queue, line) }
   }
 
   prove @queue.members == 0 or @generator.booked != 0

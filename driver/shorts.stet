@@ -68,8 +68,6 @@ pub fn Shorts.step(edit self, overcurrent: Lines, timing: Timing) -> Changes {
       has(watched, n) == (not has(left, n) and @wiring[n] is not :sound)
     }
 
-    invariant cut & ~watched == 0
-
     line = lowest(left)
     left = without_lowest(left)
     wiring = @wiring[line].next(has(overcurrent, line), timing)

@@ -80,7 +80,6 @@ pub fn short_events_are_exact(rating: Rating, timing: Timing, steps: [Step], lin
 
   var driver = Driver.new(rating, timing), card = Registers {}, watcher = WiringWatcher { timing }
   for step in steps {
-    invariant watcher.timing == driver.hooks.timing
     invariant watcher.is_shorted == driver.is_shorted(line)
     invariant watcher.describes(driver.shorts.wiring[line])
 

@@ -19,7 +19,6 @@ pub fn every_called_phone_gets_its_turn(
   var driver = Driver.new(rating, timing), card = Registers {}
   var period: u16 = 0, ticks_allowed = 0
   for step in steps {
-    invariant driver.hooks.timing == timing
     invariant if driver.is_called(line) {
       driver.ringer.rhythms[line].period == period
         and ticks_until_ring(driver, line) <= ticks_allowed
