@@ -5,6 +5,8 @@
 // that had to wait counts its period from its late start, so rhythms that collide slide apart until
 // they fit, and then stay that way. Nobody passes the front line, so a heavy one isn't starved.
 
+part ringer_terms
+
 import cost
 import masks { bitmask_x32 }
 import ./generator { Generator, Load, Rating }
@@ -35,95 +37,6 @@ pub type Ringer {
   claim every line in 0..line_count {
     is_on_schedule(@generator, @measured, @queue.members, line, @rhythms[line], @waits[line])
   }
-
-spec fn is_on_schedule(
-  generator: Generator,
-  measured: Lines,
-  queued: Lines,
-  line: Line,
-  rhythm: Rhythm,
-  wait: u16,
-) -> Bool {
-  generator.plans[line].bit_width() <= wait <= rhythm.period
-    and (not has(queued, line) or wait == 0)
-    and (not has(measured, line) or generator.loads[line] <= generator.rating)
-}
-
-// The most slots that a line waits for room: one whole ring of each other line.
-pub const longest_wait = (line_count - 1) * horizon
-
-// The most ticks until a measured line's ring starts.
-pub spec fn Ringer.ticks_until_turn(self, line: Line) -> Int {
-  slots = if has(@queue.members, line) {
-    @queue.position(line) * horizon + @generator.busy_slots
-  } else {
-    max(Int(@waits[line]), 1) + longest_wait
-  }
-
-  slots * slot_ticks - @tick
-}
-
-pub proof fn turn_is_bounded(ringer: Ringer, line: Line) {
-  claim 1
-    <= ringer.ticks_until_turn(line)
-    <= ringer.ticks_until_due(line) + (1 + longest_wait) * slot_ticks
-
-  if has(ringer.queue.members, line) { queue.position_is_bounded(ringer.queue, line) }
-}
-
-pub spec fn Ringer.ticks_until_due(self, line: Line) -> Int {
-  max(Int(@waits[line]) * slot_ticks - @tick, 0)
-}
-
-// A line's rhythm and ring are as they were.
-pub spec fn keeps_ring(was: Ringer, now: Ringer, line: Line) -> Bool {
-  now.tick == was.tick
-    and now.rhythms[line] == was.rhythms[line]
-    and now.waits[line] == was.waits[line]
-    and now.generator.plans[line] == was.generator.plans[line]
-}
-
-// What was done for other lines has cost this one nothing.
-pub spec fn keeps_turn(was: Ringer, now: Ringer, line: Line) -> Bool {
-  keeps_ring(was, now, line)
-    and has(now.measured, line) == has(was.measured, line)
-    and now.ticks_until_turn(line) <= was.ticks_until_turn(line)
-}
-
-// What a tick does to one line. If it's been measured, its next ring starts or gets closer.
-pub spec fn moves_on(was: Ringer, now: Ringer, line: Line) -> Bool {
-  if not has(was.measured, line) {
-    return carries_on(was, now, line) and not has(now.measured, line)
-  }
-
-  if not has(now.measured, line) { return starts_ring(was, now, line) }
-  carries_on(was, now, line) and now.ticks_until_turn(line) < was.ticks_until_turn(line)
-}
-
-pub spec fn starts_ring(was: Ringer, now: Ringer, line: Line) -> Bool {
-  was.tick == slot_ticks - 1
-    and now.tick == 0
-    and now.rhythms[line] == was.rhythms[line]
-    and was.waits[line] <= 1
-    and now.waits[line] == was.rhythms[line].period
-    and now.generator.plans[line] == was.rhythms[line].bursts
-}
-
-// A tick has passed for a line's present ring, and for the pause after it.
-pub spec fn carries_on(was: Ringer, now: Ringer, line: Line) -> Bool {
-  (plan, wait) = (was.generator.plans[line], Int(was.waits[line]))
-  now.rhythms[line] == was.rhythms[line]
-    and if was.tick < slot_ticks - 1 {
-      now.tick == was.tick + 1 and now.generator.plans[line] == plan and now.waits[line] == wait
-    } else {
-      now.tick == 0
-        and now.generator.plans[line] == plan >> 1
-        and now.waits[line] == max(wait - 1, 0)
-    }
-}
-
-// The lines whose loads the ringer is counting on.
-pub spec fn Ringer.trusted(self) -> Lines { @measured | @generator.booked }
 
 pub fn Ringer.new(rating: Rating) -> Ringer {
   Ringer { generator: Generator.new(rating), queue: Queue.new() }
@@ -266,6 +179,7 @@ fn Ringer.begin_slot(edit self) {
     @waits[line] = @rhythms[line].period
   }
 
+  // Whoever is still waiting has either moved up the queue, or seen the busy slots go down by one.
   prove @queue.members != all_lines
   prove every line in 0..line_count {
     if has(@queue.members, line) { @queue.position(line) <= 30 }
