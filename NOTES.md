@@ -13,8 +13,11 @@
 2. A phone stops ringing on the first tick after it's lifted.
 3. A break in current gives at most one event, so a tap to transfer is never also a hang-up.
 4. Every phone that's called gets its turn to ring, and each ring keeps its rhythm's shape.
+   If its line is left alone, its first ring comes within 100 s plus `settle`.
 5. Shorted wiring is never rung or taken for an answer. It's reported, and its power is cut.
 6. The timer routine is short, and never crashes, allocates or drops an event.
+7. The simulated card panics at an overload, at ringing a line that's lifted, shorted or unpowered,
+   and at misuse of the meter.
 
 ## Other rules
 - A line is measured before each ring, which takes 16 ms on a meter that the lines share. A phone
@@ -24,11 +27,12 @@
   isn't reported.
 - Rings start on 100 ms boundaries, first come, first served, with ties going to the lowest line.
   Nobody passes a phone that's waiting for room, so a new call can delay another phone's next ring.
-- A ring that starts late counts its period from then. The longest wait for room is about 100 s.
+- A ring that starts late counts its period from then. The longest wait for room is 99.2 s, which
+  is one ring of each other line.
 - A phone that's lifted before its first ring gives `lifted`, and is no longer called, since the
   agent didn't mean to take that call. The program has to offer it to someone else.
 - A knock on the hook silences a ringing phone until the line has had no current for `settle`. The
-  ring then carries on from where it would have been.
+  ring then carries on from where it would have been, so a short one can be missed altogether.
 - A break lasts until current is steady again, and its length is its ticks without current.
 - A tick of overcurrent counts neither as current nor as a break. Such ticks add up to a short
   unless `settle` passes without one.

@@ -55,20 +55,36 @@ The rhythm is `standard_ring` (2 s on and 4 s off) unless you pass `double_ring`
     line 6, load 400  ................................................................................
 
 ## What's proved
-These hold whatever the card reports, and in any order of calls.
-- The measured loads of the phones that ring together never exceed the rating. That the measurements are the right ones is only tested.
+These hold for any rating, timings and rhythms, and in any order of calls. All but the first hold whatever the card reports. The laws about whole runs are in proved.stet and laws/.
+
+**The generator**
+- On the simulated card, the true loads of the phones that ring together never exceed the rating, and only a phone that's truly too heavy gives `too_heavy`. The driver never makes that card panic. Phones may be lifted or shorted at any time, but the proof stops if a line's load changes while it's being called.
+- On any card, each ring needs a new reading of the meter, and the readings of the phones that ring together never exceed the rating.
+
+**Ringing**
+- Only a called phone rings. A call is refused only if the line is off hook, shorted or already called, and lasts until the line has an event or you stop it.
 - Every tick sets the ringing relays, and leaves out each line on which it has just read current or overcurrent. So ringing stops on the first tick after a phone is lifted.
+- Whatever the other lines do, a called phone rings within 100 s plus `settle`, unless its call ends first. After that, it's never silent for longer than that plus its rhythm's period. Current or overcurrent on its own line starts the longer wait again.
+- Each burst and pause of a ring is exactly as long as its `Rhythm` says, and no ring starts before the last one's period is up. This covers a call until the first current or overcurrent on its line.
+
+**Events**
+- `answered`, `lifted`, `flashed`, `hung_up`, `shorted` and `repaired` are each reported on exactly the ticks that the timings give. A line has at most one event on a tick.
 - A break in current gives at most one flash or hang-up, and never both, even if the contact bounces.
-- The hook detector finds a lift, a flash or a hang-up exactly when the timings say so. That `tick` passes each one on is only tested.
-- Only a called phone is rung or answered. A line has at most one event on a tick, and is no longer called after it.
-- The driver's own part of a tick always finishes, and never panics or touches the heap.
+- No line keeps its power after `short` ticks of overcurrent in a row. The power goes and returns on exactly the ticks that the timings give, even if the short flickers.
+- A line is only without power between `shorted` and `repaired`, and in that time it isn't rung and has no other event. One that has never shown overcurrent never gives `shorted`.
+
+**The tick and the simulator**
+- The driver's own part of a tick never panics or touches the heap. It finishes within 6,000 steps, where a step is roughly one pass of a loop or one lane of a vector. That limits its work, and its time is only measured.
+- The simulated card never lets a tick go by with an overload, or with a lifted, shorted or unpowered line ringing. It panics instead.
 
 ## What's only tested
-- That called phones do ring, in turn and in their rhythms, and are measured before each ring.
-- Finding shorts, cutting their power and noticing repairs.
-- Telling `answered` from `lifted`, and building a `Rhythm`.
+- That a phone rings promptly when there's room, and that phones which fit keep their exact period. The proved limit is only the worst case.
+- That ties go to the lowest line, and how a ring carries on after a knock on the hook.
+- That a load which changes during a call is counted once the line is next measured.
+- That `Rhythm.new` lays out the bursts and pauses that it's given, and that `Events.each` visits every event.
+- That the simulated card panics if the meter is read too soon or on a line that's in use. The proof that the driver does neither rests on this.
 
-The tests compare the driver, tick by tick, with a plain one that handles a line at a time. The simulated card panics at a true overload, at ringing a lifted phone or a short, and at misuse of the meter.
+The tests compare the driver, tick by tick, with a plain one that handles a line at a time. Nothing here checks a real card, your provider for it, or that `tick` is called once a millisecond.
 
 ## Speed
 bench/main.stet runs a day of ticks on all 32 lines. On an x86-64 server with AVX-512, and leaving out the card's registers, a tick takes about 10 ns, or 20 ns with every hook chattering and 65 ns with every line flickering into a short. The busiest tick that it times starts 32 rings, in about 0.4 µs.
