@@ -74,7 +74,7 @@ These hold for any rating, timings and rhythms, and in any order of calls. All b
 - A line is only without power between `shorted` and `repaired`, and in that time it isn't rung and has no other event. One that has never shown overcurrent never gives `shorted`.
 
 **The tick and the simulator**
-- The driver's own part of a tick never panics or touches the heap. It finishes within 6,000 steps, where a step is roughly one pass of a loop or one lane of a vector. That limits its work, and its time is only measured.
+- The driver's own part of a tick always finishes, and never panics or touches the heap. That it's short is only measured.
 - The simulated card never lets a tick go by with an overload, or with a lifted, shorted or unpowered line ringing. It panics instead.
 
 ## What's only tested

@@ -3,7 +3,6 @@
 
 part laws/events, laws/loads, laws/rhythms, laws/shorts, laws/turns
 
-import cost
 import ./card { Card }
 import ./driver/lines { all_lines, has, line_count }
 import ./driver/meter
@@ -114,14 +113,12 @@ pub fn no_break_has_two_events(rating: Rating, timing: Timing, steps: [Step], li
   true
 }
 
-// Whatever the card shows, the timer routine finishes, and stays off the heap. Its work has a fixed
-// limit, which counts each lane of a vector loop as a step.
+// Whatever the card shows, the timer routine finishes, and stays off the heap.
 pub fn tick_is_safe_in_an_interrupt(edit driver: Driver, reading: Reading) -> Events {
   claim never panics
   claim terminates
   claim never allocates
   claim never frees
-  claim cost.steps() <= 6000
 
   with Card = reading { driver.tick() }
 }

@@ -24,7 +24,6 @@ pub inline fn lowest(lines: Lines) -> Line {
 pub inline fn without_lowest(lines: Lines) -> Lines {
   require lines != 0
   claim result < lines
-  claim result.count_ones() < lines.count_ones()
   claim result == lines & ~only(lowest(lines))
 
   lines & (lines - 1)

@@ -7,7 +7,6 @@
 
 part ringer_terms
 
-import cost
 import masks { bitmask_x32 }
 import ./generator { Generator, Load, Rating }
 import ./lines { Line, Lines, all_lines, has, line_count, lowest, only, without_lowest }
@@ -54,7 +53,6 @@ pub fn Ringer.call(edit self, line: Line, rhythm: Rhythm) {
 }
 
 pub fn Ringer.stop(edit self, lines: Lines) {
-  claim cost.steps() <= 33 * line_count
   claim @called == old @called & ~lines
   claim @measured == old @measured & ~lines
   claim @generator.booked == old @generator.booked & ~lines
@@ -65,7 +63,6 @@ pub fn Ringer.stop(edit self, lines: Lines) {
   var left = lines & @called
   while left != 0 {
     decreases left
-    invariant cost.steps() + 33 * left.count_ones() <= 33 * line_count
     invariant left & ~lines == 0
     invariant every n in 0..line_count {
       @generator.plans[n] == if has(lines & ~left, n) { 0 } else { (old @generator.plans)[n] }

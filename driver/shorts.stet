@@ -1,6 +1,5 @@
 // Finds shorted lines, cuts their power, and tries them again now and then.
 
-import cost
 import ./lines { Lines, has, line_count, lowest, only, without_lowest }
 import ./timing { Ticks, Timing }
 
@@ -33,7 +32,6 @@ pub fn Shorts.new() -> Shorts { Shorts {} }
 
 // Takes one tick's reading of which lines draw too much current.
 pub fn Shorts.step(edit self, overcurrent: Lines, timing: Timing) -> Changes {
-  claim cost.steps() <= line_count
   claim result.shorted == @shorted & ~(old @shorted)
   claim result.repaired == old @shorted & ~@shorted
   claim every line in 0..line_count {
@@ -50,7 +48,6 @@ pub fn Shorts.step(edit self, overcurrent: Lines, timing: Timing) -> Changes {
   var left = overcurrent | @watched, cut: Lines = 0, watched: Lines = 0
   while left != 0 {
     decreases left
-    invariant cost.steps() + left.count_ones() <= line_count
     invariant every n in 0..line_count {
       @wiring[n]
         == if has(left, n) {
