@@ -75,6 +75,29 @@ test "a line is measured before every ring, and dropped if it's too heavy" {
   expect office.run(6000) == "4 too_heavy at 16" and not office.driver.is_called(4)
 }
 
+test "a second bell that's plugged in during a pause is counted before the next ring" {
+  var office = Office.new()
+  expect office.run(100) == ""
+  for line in 0..5 { office.driver.ring(line) }
+  expect office.run(2500) == "" and office.card.ringing == 0
+  office.card.phones[0].load = 200
+
+  // They no longer all fit, so the last line waits for the others.
+  expect office.burst_starts(6000)[..5] == [[3600], [3600], [3600], [3600], [5600]]
+}
+
+test "a line that becomes too heavy as it waits for room is never rung" {
+  var office = Office.new()
+  for line in 0..32 {
+    office.card.phones[line].load = 500
+    office.driver.ring(line)
+  }
+
+  expect office.run(1000) == ""
+  office.card.phones[31].load = 2000
+  expect office.run(70_000).starts_with("31 too_heavy at ") and not office.driver.is_called(31)
+}
+
 test "fifteen bell phones keep an exact rhythm on a generator for five" {
   var office = Office.new()
   for line in 0..15 { office.driver.ring(line) }
