@@ -248,6 +248,13 @@ internal spec fn serves_call(was: Driver, now: Driver, line: Line) -> Bool {
     }
 }
 
+// A tick hasn't read a line's load. If the line is fit for the meter, its reading has got closer.
+internal spec fn waits_for_meter(was: Driver, now: Driver, line: Line) -> Bool {
+  is_fit = has(now.ringer.called & now.hooks.idle() & ~now.ringer.generator.booked, line)
+  now.load(line) == was.load(line)
+    and (not is_fit or now.meter.ticks_until_read(line) < was.meter.ticks_until_read(line))
+}
+
 // Gives the meter its tick. Returns the line that it found too heavy to ring, if there is one.
 fn Driver.measure(edit self) -> Lines {
   claim result & ~(old @ringer.called) == 0

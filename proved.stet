@@ -12,22 +12,14 @@ import ./linecard { Driver, Event, Events, Line, Lines, Load, Rating, Rhythm, Ti
 import ./simulator { SimulatedCard, load_of_phones }
 
 // Whatever the card might show on one tick.
-pub data Reading { closed: Lines, overloaded: Lines, load: Load }
-
-Reading is Card {
-  fn current(self) -> Lines { @closed }
-  fn overcurrent(self) -> Lines { @overloaded }
-  fn set_power(self, _lines: Lines) {}
-  fn set_ringing(self, _lines: Lines) {}
-  fn start_meter(self, _line: Line) {}
-  fn read_meter(self) -> Load { @load }
-}
+pub data Reading { closed: Lines, overloaded: Lines, loads: [Load; line_count] }
 
 // A card that shows whatever it's given, and remembers what the driver has set.
-data Registers {
-  reading: Reading = Reading { closed: 0, overloaded: 0, load: 0 },
+pub data Registers {
+  reading: Reading = Reading { closed: 0, overloaded: 0, loads: [0; line_count] },
   powered: Lines = all_lines,
   ringing: Lines = 0,
+  metered: Line = 0,
 }
 
 Registers is Card {
@@ -35,8 +27,13 @@ Registers is Card {
   fn overcurrent(self) -> Lines { @reading.overloaded }
   fn set_power(edit self, lines: Lines) { @powered = lines }
   fn set_ringing(edit self, lines: Lines) { @ringing = lines }
-  fn start_meter(self, _line: Line) {}
-  fn read_meter(self) -> Load { @reading.load }
+  fn start_meter(edit self, line: Line) { @metered = line }
+  fn read_meter(self) -> Load { @reading.loads[@metered] }
+}
+
+// If the driver is waiting on a measurement, the meter is on the line that it thinks.
+spec fn Registers.has_meter_of(self, driver: Driver) -> Bool {
+  driver.meter.ticks_left == 0 or driver.meter.line == @metered
 }
 
 // One tick of the real driver, with the facts about it that the laws share.
@@ -69,6 +66,13 @@ fn Registers.tick(edit self, edit driver: Driver, reading: Reading) -> Events {
   claim every line in 0..line_count { result.count_on(line) <= 1 }
   claim every line in 0..line_count {
     linecard.passes_on_hook(old driver, driver, result, line, reading.closed, reading.overloaded)
+  }
+
+  claim if (old self).has_meter_of(old driver) { @has_meter_of(driver) }
+  claim every line in 0..line_count {
+    if (old self).has_meter_of(old driver) and driver.load(line) != reading.loads[line] {
+      linecard.waits_for_meter(old driver, driver, line)
+    }
   }
 
   @reading = reading
@@ -114,11 +118,11 @@ pub fn no_break_has_two_events(rating: Rating, timing: Timing, steps: [Step], li
 }
 
 // Whatever the card shows, the timer routine finishes, and stays off the heap.
-pub fn tick_is_safe_in_an_interrupt(edit driver: Driver, reading: Reading) -> Events {
+pub fn tick_is_safe_in_an_interrupt(edit driver: Driver, edit card: Registers) -> Events {
   claim never panics
   claim terminates
   claim never allocates
   claim never frees
 
-  with Card = reading { driver.tick() }
+  with Card = edit card { driver.tick() }
 }

@@ -74,3 +74,62 @@ spec fn loads_agree(driver: Driver, card: SimulatedCard) -> Bool {
     }
   }
 }
+
+// The delay that NOTES.md promises, in ticks. It covers a turn on the meter for every line.
+const promised_delay = 520
+
+// A load that changes during a call is counted within `settle` and 520 ms, and from then on. So no
+// ring that starts after that can overload the generator with it. The other lines can do anything.
+// - The time starts again at a ring, or at current or overcurrent on the line itself.
+pub fn a_changed_load_is_soon_counted(
+  rating: Rating,
+  timing: Timing,
+  steps: [Step],
+  line: Line,
+) -> Bool {
+  claim result
+
+  var driver = Driver.new(rating, timing), card = Registers {}
+  var load: Load = 0, ticks_waited = 0, must_be_counted = false
+  for step in steps {
+    invariant driver.hooks.timing == timing and card.has_meter_of(driver)
+    invariant driver.load(line) == load
+      or (not must_be_counted
+        and ticks_waited + ticks_until_counted(driver, line) <= promised_delay + timing.settle)
+
+    match step {
+      :ring(other, rhythm) => driver.ring(other, rhythm) catch _ { continue }
+      :stop_ringing(other) => driver.stop_ringing(other)
+      :tick(reading) => {
+        if reading.loads[line] != load {
+          (load, ticks_waited, must_be_counted) = (reading.loads[line], 0, false)
+        }
+
+        _ = card.tick(edit driver, reading)
+        is_left_alone = not has(reading.closed | reading.overloaded, line)
+        ticks_waited = if is_left_alone and is_between_rings(driver, line) {
+          ticks_waited + 1
+        } else {
+          0
+        }
+
+        if ticks_waited >= promised_delay + timing.settle { must_be_counted = true }
+        if must_be_counted and driver.load(line) != load { return false }
+      }
+    }
+  }
+
+  true
+}
+
+fn is_between_rings(driver: Driver, line: Line) -> Bool {
+  driver.is_called(line) and not has(driver.ringer.generator.booked, line)
+}
+
+// The most ticks until the meter is read on a line that's left alone between rings.
+spec fn ticks_until_counted(driver: Driver, line: Line) -> Int {
+  claim 1 <= result <= driver.hooks.timing.settle + meter.longest_wait
+
+  settling = driver.hooks.timing.settle - driver.hooks.quiet_ticks(line)
+  if settling == 0 { driver.meter.ticks_until_read(line) } else { settling + meter.longest_wait }
+}
