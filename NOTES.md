@@ -5,11 +5,16 @@
   invented here, after North American practice. Does the bank's equipment need others?
 - What should happen when more phones are called than the generator can keep in rhythm? Here they
   take turns, so every phone rings and the pauses grow. No call is refused for want of room.
+- Can a phone be plugged into a line that's being called? The meter only reads a silent line, so one
+  that's plugged in during a ring, or in the 0.54 s before it, isn't counted until the next, and can
+  overload the generator for that ring. Here the only defense is a margin in the rating. Closing the
+  gap would take a card that senses its generator's own load.
 - Is lifting a phone after a hang-up a second event of the same break? Here it isn't: it belongs to
   the current that follows, and starts a new call.
 
 ## Rules that must always hold
-1. The phones that ring together never load the generator beyond its rating.
+1. The phones that ring together never load the generator beyond its rating. A load that changes
+   between rings is counted within 520 ms plus `settle`, if its line is left alone.
 2. A phone stops ringing on the first tick after it's lifted.
 3. A break in current gives at most one event, so a tap to transfer is never also a hang-up.
 4. Every phone that's called gets its turn to ring, and each ring keeps its rhythm's shape.
@@ -20,9 +25,9 @@
    and at misuse of the meter.
 
 ## Other rules
-- A line is measured before each ring, which takes 16 ms on a meter that the lines share. A phone
-  that's plugged in after that isn't counted until the ring after, so rule 1 is about measured
-  loads. Leave some margin in the rating if that can happen.
+- The called lines that are between rings take turns on the one meter, for 16 ms each, until their
+  rings start. So with many calls, a first ring can take 0.62 s even if there's room, and a pause
+  between rings that's under 0.6 s can be stretched.
 - A load of 0 is rung like any other, since electronic phones can measure 0. So an unplugged phone
   isn't reported.
 - Rings start on 100 ms boundaries, first come, first served, with ties going to the lowest line.

@@ -58,7 +58,8 @@ The rhythm is `standard_ring` (2 s on and 4 s off) unless you pass `double_ring`
 These hold for any rating, timings and rhythms, and in any order of calls. All but the first hold whatever the card reports. The laws about whole runs are in proved.stet and laws/.
 
 **The generator**
-- On the simulated card, the true loads of the phones that ring together never exceed the rating, and only a phone that's truly too heavy gives `too_heavy`. The driver never makes that card panic. Phones may be lifted or shorted at any time, but the proof stops if a line's load changes while it's being called.
+- On the simulated card, the true loads of the phones that ring together never exceed the rating, and only a phone that's truly too heavy gives `too_heavy`. The driver never makes that card panic. Phones may be lifted or shorted at any time, but this proof stops if a line's load changes while it's being called.
+- A load that does change during a call is counted once its line has been between rings for 520 ms plus `settle`, with no current or overcurrent. A ring that starts sooner, or has already started, can overload the generator, so leave a margin in the rating if phones may be plugged in during calls.
 - On any card, each ring needs a new reading of the meter, and the readings of the phones that ring together never exceed the rating.
 
 **Ringing**
@@ -78,9 +79,8 @@ These hold for any rating, timings and rhythms, and in any order of calls. All b
 - The simulated card never lets a tick go by with an overload, or with a lifted, shorted or unpowered line ringing. It panics instead.
 
 ## What's only tested
-- That a phone rings promptly when there's room, and that phones which fit keep their exact period. The proved limit is only the worst case.
+- That a phone rings within 0.62 s when there's room, and that phones which fit keep their exact period if they pause for at least 0.6 s between rings. The proved limit is only the worst case.
 - That ties go to the lowest line, and how a ring carries on after a knock on the hook.
-- That a load which changes during a call is counted once the line is next measured.
 - That `Rhythm.new` lays out the bursts and pauses that it's given, and that `Events.each` visits every event.
 - That the simulated card panics if the meter is read too soon or on a line that's in use. The proof that the driver does neither rests on this.
 

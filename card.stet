@@ -28,7 +28,8 @@ pub port Card {
   set_ringing(lines: Lines)
 
   // Moves the card's one load meter to a line, which has to stay powered, on hook and silent until
-  // it's read. The meter has a small signal of its own, and takes nothing from the generator.
+  // it's read. The driver may give a measurement up, and ring the line or move the meter instead.
+  // The meter has a small signal of its own, and takes nothing from the generator.
   start_meter(line: Line)
 
   // The line's load, rounded up, once `meter_ticks` have passed. It's 65,535 if it's off the scale.

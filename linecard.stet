@@ -111,7 +111,8 @@ pub fn Driver.tick(edit self) -> Events uses Card {
   // Each ring uses up a measurement, and the only way to get another is to read the meter.
   claim @ringer.generator.booked & ~(old @ringer).trusted() == 0
   claim every line in 0..line_count {
-    if has(@ringer.measured & ~(old @ringer.measured), line) {
+    if has(@ringer.measured & ~(old @ringer.measured), line)
+        or @load(line) != (old self).load(line) {
       last Card.read_meter returned load and load == @load(line)
     }
   }
@@ -256,6 +257,7 @@ internal spec fn waits_for_meter(was: Driver, now: Driver, line: Line) -> Bool {
 }
 
 // Gives the meter its tick. Returns the line that it found too heavy to ring, if there is one.
+// A load can change at any time, so a line is measured again and again until its ring starts.
 fn Driver.measure(edit self) -> Lines {
   claim result & ~(old @ringer.called) == 0
   claim @ringer.called == old @ringer.called & ~result
@@ -263,7 +265,8 @@ fn Driver.measure(edit self) -> Lines {
   claim @ringer.generator.booked == old @ringer.generator.booked
   claim every line in 0..line_count {
     if @is_called(line) {
-      if not has((old @ringer).unmeasured() & @hooks.idle(), line) {
+      if has(old @ringer.measured, line)
+          or not has((old @ringer).between_rings() & @hooks.idle(), line) {
         ringer.keeps_turn(old @ringer, @ringer, line)
       } else {
         ringer.keeps_ring(old @ringer, @ringer, line)
@@ -273,6 +276,14 @@ fn Driver.measure(edit self) -> Lines {
     }
   }
 
-  reading = @meter.step(@ringer.unmeasured() & @hooks.idle()) else return 0
+  claim every line in 0..line_count {
+    waits_for_meter(old self, self, line)
+      or (old @meter.line == line
+        and old @meter.ticks_left > 0
+        and last Card.read_meter returned load
+        and load == @load(line))
+  }
+
+  reading = @meter.step(@ringer.between_rings() & @hooks.idle()) else return 0
   if @ringer.set_load(reading.line, reading.load) { 0 } else { only(reading.line) }
 }

@@ -55,16 +55,17 @@ fn time_day(name: Str, first: Rig, act: fn(edit Registers, Size)) {
 fn noise(now: Size) -> Lines { u32.wrap((u64(now) *% 0x9e37_79b9_7f4a_7c15) >> 32) }
 
 // The next tick starts 32 rings. The lines are called a slot apart, each with a period that's a
-// slot shorter, so that their second rings all fall due together.
+// slot shorter, so that their second rings all fall due together. The rings are long, so that each
+// new call has the meter to itself.
 fn about_to_start() -> Rig {
   var rig = quiet(3200)
   for line in 0..32 {
-    rhythm = Rhythm.new([2s, 4s - 100ms * line]) catch problem { panic("{problem}") }
+    rhythm = Rhythm.new([3200ms, 4s - 100ms * line]) catch problem { panic("{problem}") }
     rig.driver.ring(line, rhythm) catch refusal { panic("{refusal}") }
     for _ in 0..100 { _ = rig.tick() }
   }
 
-  for _ in 3200..6099 { _ = rig.tick() }
+  for _ in 3200..7299 { _ = rig.tick() }
   rig
 }
 

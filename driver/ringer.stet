@@ -3,7 +3,8 @@
 // Each ring is booked by itself. A line is measured, waits until its next ring is due, joins a
 // queue, and starts once it's at the front and the generator has room for all of that ring. A line
 // that had to wait counts its period from its late start, so rhythms that collide slide apart until
-// they fit, and then stay that way. Nobody passes the front line, so a heavy one isn't starved.
+// they fit, and then stay that way. Nobody passes the front line, so a heavy one isn't starved. A
+// line's load may be measured again at any time before its ring starts.
 
 part ringer_terms
 
@@ -81,15 +82,15 @@ pub fn Ringer.stop(edit self, lines: Lines) {
   @measured &= ~lines
 }
 
-// The lines that are between rings, and can't have another until they've been measured.
-pub fn Ringer.unmeasured(self) -> Lines {
+// The called lines that are waiting for a ring, whether or not they've been measured for it yet.
+pub fn Ringer.between_rings(self) -> Lines {
   claim result & @generator.ringing == 0
 
-  @called & ~@measured & ~@generator.booked
+  @called & ~@generator.booked
 }
 
-// Takes the load of an unmeasured line. Returns false, and ends the call, if the generator couldn't
-// ring that line even by itself.
+// Takes the load of a line that's between rings. Returns false, and ends the call, if the generator
+// couldn't ring that line even by itself.
 pub fn Ringer.set_load(edit self, line: Line, load: Load) -> Bool {
   claim result == (load <= @generator.rating)
   claim @called == if result { old @called } else { old @called & ~only(line) }
@@ -103,6 +104,9 @@ pub fn Ringer.set_load(edit self, line: Line, load: Load) -> Bool {
 
   claim every other in 0..line_count { other == line or keeps_turn(old self, self, other) }
   claim has(old @generator.booked, line) or keeps_ring(old self, self, line)
+
+  // A line that's measured again keeps its place.
+  claim if result and has(old @measured, line) { keeps_turn(old self, self, line) }
 
   fits = load <= @generator.rating
   if not fits { @stop(only(line)) }

@@ -6,7 +6,7 @@ fn chart(rating: Rating, calls: [(Load, Rhythm)], slots: Int) -> List<Text> {
   for line, (_, rhythm) in calls { ringer.call(line, rhythm) }
   for _ in 0..slots {
     for line, (load, _) in calls {
-      if has(ringer.unmeasured(), line) { _ = ringer.set_load(line, load) }
+      if has(ringer.between_rings(), line) { _ = ringer.set_load(line, load) }
     }
 
     for _ in 0..slot_ticks { ringer.step() }

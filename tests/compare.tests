@@ -67,11 +67,13 @@ fn Pair.disturb(edit self, edit rng: random.Rng, line: Line) {
   }
 }
 
+fn any_load(edit rng: random.Rng) -> u16 { [u16(0), 40, 100, 150, 300, 301][rng.below(6)] }
+
 // Runs an office in which something happens about every `gap` ticks. Returns the kinds of event
 // that came up.
 fn compare(seed: u32, timing: Timing, gap: Int, ticks: Int) -> Set<Text> {
   var rng = random.new(seed), pair = Pair.new(300, timing), line: Line = 0
-  for edit phone in pair.card.phones { phone.load = [u16(0), 40, 100, 150, 300, 301][rng.below(6)] }
+  for edit phone in pair.card.phones { phone.load = any_load(edit rng) }
   for _ in 0..ticks {
     if rng.below(gap) == 0 {
       // Staying on the same line makes bounces and flashes.
@@ -94,6 +96,18 @@ test "they agree in a frantic office" (seed: u32, a: Brief, b: Brief, c: Brief, 
 
 test "they agree in an office where phones have time to ring" (seed: u32) {
   _ = compare(seed, Timing { shortest_flash: 30, hang_up: 120, retry: 200 }, 15, 2500)
+}
+
+test "they agree when loads change during calls" (seed: u32) {
+  var rng = random.new(seed), pair = Pair.new(300, Timing {})
+
+  // No driver could see a change in mid-ring, so this card's own generator has room to spare.
+  pair.card = SimulatedCard.new(65_534)
+  for _ in 0..2500 {
+    if rng.below(15) == 0 { pair.disturb(edit rng, rng.below(32)) }
+    if rng.below(15) == 0 { pair.card.phones[rng.below(32)].load = any_load(edit rng) }
+    pair.tick()
+  }
 }
 
 test "they agree for two minutes with the default timings, and every kind of event comes up" {

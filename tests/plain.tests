@@ -159,15 +159,16 @@ fn PlainDriver.load_in(self, slot: Int) -> Int {
 }
 
 fn PlainDriver.needs_meter(self, n: Int) -> Bool {
-  @is_called(n) and not @lines[n].is_measured and @lines[n].slots.is_empty() and @is_idle(n)
+  @is_called(n) and @lines[n].slots.is_empty() and @is_idle(n)
 }
 
 // Returns a line that has turned out to be too heavy.
 fn PlainDriver.measure(edit self, loads: [Int]) -> Int? {
   n = @meter_line
-  var too_heavy: Int? = none
+  var too_heavy: Int? = none, choices = 32
   if @meter_ready is some(ready) and @needs_meter(n) {
     if @now < ready { return none }
+    choices = 31  // The meter doesn't go straight back to the line that it has just read.
     (@lines[n].load, @lines[n].is_measured) = (loads[n], true)
     if loads[n] > @rating {
       @stop(n)
@@ -176,7 +177,7 @@ fn PlainDriver.measure(edit self, loads: [Int]) -> Int? {
   }
 
   @meter_ready = none
-  for offset in 1..=32 {
+  for offset in 1..=choices {
     if not @needs_meter((n + offset) % 32) { continue }
     (@meter_line, @meter_ready) = ((n + offset) % 32, @now + 16)
     break

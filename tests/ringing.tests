@@ -125,6 +125,16 @@ test "32 light phones all keep their rhythm" {
   }
 }
 
+test "with every other line on the meter, a phone that fits rings promptly and keeps its period" {
+  var office = Office.new(3200)
+  for line in 0..31 { office.driver.ring(line, Rhythm.new([100ms, 60s])) }
+  expect office.run(1000 + 37 * each(0..14)) == ""
+  office.driver.ring(31, Rhythm.new([100ms, 600ms]))
+  starts = office.burst_starts(4000)[31]
+  expect starts[0] <= 620
+  expect starts[..5].map(tick => tick - starts[0]) == [0, 700, 1400, 2100, 2800]
+}
+
 test "hurried rhythms don't keep the meter from the last line" {
   var office = Office.new(3200)
   for line in 0..32 { office.driver.ring(line, Rhythm.new([100ms, 100ms])) }
