@@ -75,6 +75,14 @@ test "a line that's lifted, shorted or unpowered can't be rung, though the other
   }
 }
 
+test "a ringing line's power can't be cut" {
+  var card = SimulatedCard.new(500)
+  card.set_ringing(only(4))
+  expect outcome(card, (edit scratch) => scratch.set_power(only(4))) == "ok"
+  expect outcome(card, (edit scratch) => scratch.set_power(~only(4)))
+    == "a line without power is being rung"
+}
+
 test "a phone that's lifted as it rings has to be silent on the next tick" {
   var card = SimulatedCard.new(500)
   card.set_ringing(only(4))
@@ -118,6 +126,15 @@ test "one tick of use spoils a measurement, however long it then waits" {
   card.phones[4] = Phone {}
   card.set_power(all_lines)
   for _ in 0..meter_ticks { card.set_ringing(0) }
+  expect reading(card) == "a spoiled measurement was read"
+}
+
+test "a cut in power spoils a measurement, even if it's over before the next tick" {
+  var card = measuring(meter_ticks)
+  card.set_power(only(4))
+  expect reading(card) == "ok"
+  card.set_power(~only(4))
+  card.set_power(all_lines)
   expect reading(card) == "a spoiled measurement was read"
 }
 
