@@ -22,6 +22,10 @@ pub type SimulatedCard {
   pub readonly ringing: Lines = 0,
   internal readonly measurement: Measurement? = none,
 }
+  // Whatever order the driver writes its registers in, no line rings without power, and no
+  // measurement outlasts a cut or a ring.
+  claim @ringing & ~@powered == 0
+  claim if @measurement is some(measurement) { has(@powered & ~@ringing, measurement.line) }
 
 pub fn SimulatedCard.new(rating: Rating) -> SimulatedCard { SimulatedCard { rating } }
 
