@@ -21,7 +21,8 @@ pub port Card {
   // The lines that draw more current than any phone could.
   overcurrent() readonly -> Lines
 
-  // Powers these lines and no others. They all have power at first.
+  // Powers these lines and no others. They all have power at first. Stop ringing a line before
+  // cutting its power.
   set_power(lines: Lines)
 
   // Connects these lines and no others to the ringing generator, all in one step.

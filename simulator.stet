@@ -72,7 +72,14 @@ pub SimulatedCard is Card {
 
   fn overcurrent(self) -> Lines { @powered & bitmask_x32(line => @phones[line].is_shorted) }
 
-  fn set_power(edit self, lines: Lines) { @powered = lines }
+  fn set_power(edit self, lines: Lines) {
+    if (@ringing & ~lines) != 0 { panic("a line without power is being rung") }
+    if @measurement is some(measurement) and not has(lines, measurement.line) {
+      @measurement = none
+    }
+
+    @powered = lines
+  }
 
   // The driver calls this once a tick, so it's also the simulation's clock.
   fn set_ringing(edit self, lines: Lines) {
@@ -84,16 +91,16 @@ pub SimulatedCard is Card {
       }
     }
 
+    if (lines & ~@powered) != 0 { panic("a line without power is being rung") }
+    measurement = @measurement.take()
     @ringing = lines
     if @load() > @rating { panic("the ringing generator is overloaded") }
     if (lines & @closed_loops()) != 0 { panic("a lifted phone or a short is being rung") }
-    if (lines & ~@powered) != 0 { panic("a line without power is being rung") }
 
-    Measurement { line, ticks_left } = @measurement else return
-    @measurement = if @can_measure(line) {
-      Measurement { line, ticks_left: max(ticks_left - 1, 0) }
-    } else {
-      none
+    // A measurement only carries on if nothing has spoiled it.
+    Measurement { line, ticks_left } = measurement else return
+    if @can_measure(line) {
+      @measurement = Measurement { line, ticks_left: max(ticks_left - 1, 0) }
     }
   }
 
