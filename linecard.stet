@@ -111,8 +111,13 @@ pub fn Driver.tick(edit self) -> Events uses Card {
   // Each ring uses up a measurement, and the only way to get another is to read the meter.
   claim @ringer.generator.booked & ~(old @ringer).trusted() == 0
   claim every line in 0..line_count {
-    if has(@ringer.measured & ~(old @ringer.measured), line)
-        or @load(line) != (old self).load(line) {
+    if has(@ringer.measured & ~(old @ringer.measured), line) {
+      last Card.read_meter returned load and load == @load(line)
+    }
+  }
+
+  claim every line in 0..line_count {
+    if @load(line) != (old self).load(line) {
       last Card.read_meter returned load and load == @load(line)
     }
   }
@@ -126,6 +131,9 @@ pub fn Driver.tick(edit self) -> Events uses Card {
   claim before Card.set_ringing(ringing) {
     last Card.overcurrent returned overloaded and ringing & overloaded == 0
   }
+
+  // The power is set just once, so the laws on what it's left at also rule out a blink.
+  claim Card.set_power.calls.size == 1
 
   // Only a phone that's being called is rung, or answered.
   claim before Card.set_ringing(ringing) { ringing & ~(old @ringer.called) == 0 }
