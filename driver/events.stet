@@ -57,6 +57,6 @@ pub fn Events.each<E>(self, visit: fn(Line, Event) fails E) fails E {
 
     line = lowest(left)
     left = without_lowest(left)
-    if @on(line) is some(event) { visit(line, event) }
+    visit(line, @on(line) else panic("each of these lines has an event"))
   }
 }
