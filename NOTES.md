@@ -9,6 +9,14 @@
   that's plugged in during a ring, or in the 0.54 s before it, isn't counted until the next, and can
   overload the generator for that ring. Here the only defense is a margin in the rating. Closing the
   gap would take a card that senses its generator's own load.
+- Should a short that keeps letting go be reported? Here `settle` without overcurrent clears it. So
+  a line that's shorted for 49 ms in every 69 keeps its power, and its call never rings or ends. One
+  that only shorts under ringing is rung again every 21 ms. Neither has an event. Needing a longer
+  calm would catch both, but could take a few surges for a short.
+- Should many tiny breaks add up? Here they do, unless current is steady for `settle` between them,
+  so that a bouncing hook is still one break. But a line that drops out for 1 ms in every 20 gives
+  `hung_up` after 22 s, or `flashed` if it clears after 5 s. A 0 on a dial with 20 pulses a second
+  gives `flashed` too. Timing only the longest gap would ignore those, but could miss a bouncy tap.
 - Is lifting a phone after a hang-up a second event of the same break? Here it isn't: it belongs to
   the current that follows, and starts a new call.
 
@@ -30,7 +38,8 @@
   between rings that's under 0.6 s can be stretched.
 - A load of 0 is rung like any other, since electronic phones can measure 0. So an unplugged phone
   isn't reported.
-- Rings start on 100 ms boundaries, first come, first served, with ties going to the lowest line.
+- Rings start on 100 ms boundaries, first come, first served, with ties going to the lowest line. A
+  call takes its place once it's been measured, so calls within 0.62 s of each other can swap.
   Nobody passes a phone that's waiting for room, so a new call can delay another phone's next ring.
 - A ring that starts late counts its period from then. The longest wait for room is 99.2 s, which
   is one ring of each other line.

@@ -35,7 +35,7 @@ For real hardware, provide the six operations of the `Card` port in card.stet. O
 |-|-|-|
 | `answered` | A called phone that has rung draws steady current for 20 ms. | `settle` |
 | `lifted` | Any other phone does. | `settle` |
-| `flashed` | Steady current returns after a break of 250 to 1,099 ms. Shorter breaks are ignored. | `shortest_flash` |
+| `flashed` | Steady current returns after a break of 250 to 1,099 ms. Shorter breaks are ignored, but gaps that are less than 20 ms apart add up to one break. | `shortest_flash` |
 | `hung_up` | A break reaches 1,100 ms. | `hang_up` |
 | `shorted` | A line has drawn too much current for 50 ms. Its power is cut. | `short` |
 | `repaired` | A shorted line, which is tried every 5 s, has stopped doing so. | `retry` |
@@ -71,12 +71,12 @@ These hold for any rating, timings and rhythms, and in any order of calls. All b
 **Events**
 - `answered`, `lifted`, `flashed`, `hung_up`, `shorted` and `repaired` are each reported on exactly the ticks that the timings give. A line has at most one event on a tick.
 - A break in current gives at most one flash or hang-up, and never both, even if the contact bounces.
-- No line keeps its power after `short` ticks of overcurrent in a row. The power goes and returns on exactly the ticks that the timings give, even if the short flickers.
+- No line keeps its power after `short` ticks of overcurrent in a row. The power goes and returns on exactly the ticks that the timings give, even if the short flickers. But a briefer short is forgotten once `settle` passes without it, however often it comes back.
 - A line is only without power between `shorted` and `repaired`, and in that time it isn't rung and has no other event. One that has never shown overcurrent never gives `shorted`.
 
 **The tick and the simulator**
 - The driver's own part of a tick always finishes, and never panics or touches the heap. That it's short is only measured.
-- The simulated card never lets a tick go by with an overload, or with a lifted, shorted or unpowered line ringing. It panics instead.
+- The simulated card never lets a tick go by with an overload, or with a lifted, shorted or unpowered line ringing. It panics instead. Its clock is `set_ringing`, which a driver has to call on every tick.
 
 ## What's only tested
 - That a phone rings within 0.62 s when there's room, and that phones which fit keep their exact period if they pause for at least 0.6 s between rings. The proved limit is only the worst case.
@@ -84,7 +84,7 @@ These hold for any rating, timings and rhythms, and in any order of calls. All b
 - That `Rhythm.new` lays out the bursts and pauses that it's given, and that `Events.each` visits every event.
 - That the simulated card panics if the meter is read too soon or on a line that's in use. The proof that the driver does neither rests on this.
 
-The tests compare the driver, tick by tick, with a plain one that handles a line at a time. Nothing here checks a real card, your provider for it, or that `tick` is called once a millisecond.
+The tests compare the driver, tick by tick, with a plain one that handles a line at a time. Nothing here checks a real card, your provider for it, or that `tick` is called once a millisecond. The proofs and tests also take the lines to hold still during each call of `tick`.
 
 ## Speed
 bench/main.stet runs a day of ticks on all 32 lines. On an x86-64 server with AVX-512, and leaving out the card's registers, a tick takes about 10 ns, or 20 ns with every hook chattering and 65 ns with every line flickering into a short. The busiest tick that it times starts 32 rings, in about 0.4 µs.
