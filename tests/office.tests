@@ -1,6 +1,6 @@
 // A driver and a simulated card, for the other tests to use.
 
-import linecard { Driver, Rating }
+import linecard { Driver, Events, Rating }
 import linecard/card { Card }
 import linecard/simulator { SimulatedCard }
 
@@ -10,12 +10,15 @@ pub fn Office.new(rating: Rating = 500) -> Office {
   Office { driver: Driver.new(rating), card: SimulatedCard.new(rating) }
 }
 
+pub fn Office.tick(edit self) -> Events {
+  with Card = edit @card { @driver.tick() }
+}
+
 // Runs some ticks, and lists their events. The first of them is tick 1.
 pub fn Office.run(edit self, ticks: Int) -> Text {
   var seen = List<Text>()
   for tick in 1..=ticks {
-    events = with Card = edit @card { @driver.tick() }
-    events.each((line, event) => seen.push("{line} {event.name} at {tick}"))
+    @tick().each((line, event) => seen.push("{line} {event.name} at {tick}"))
   }
 
   seen.join(", ")

@@ -1,4 +1,32 @@
+import linecard { Rhythm, british_ring, standard_ring }
 import ./office { Office }
+
+// Runs some ticks on which line 0 is shorted whenever `is_shorted` says, given the office and the
+// tick's number. Lists the events, and each tick on which the line's power goes or returns.
+fn play(edit office: Office, ticks: Int, is_shorted: fn(Office, Int) -> Bool) -> Text {
+  var seen = List<Text>()
+  for tick in 1..=ticks {
+    had_power = office.card.is_powered(0)
+    office.card.phones[0].is_shorted = is_shorted(office, tick)
+    office.tick().each((line, event) => seen.push("{line} {event.name} at {tick}"))
+    if office.card.is_powered(0) != had_power {
+      seen.push("{if had_power { "off" } else { "on" }} at {tick}")
+    }
+  }
+
+  seen.join(", ")
+}
+
+fn short_under_ringing(rhythm: Rhythm) -> Text {
+  var office = Office.new()
+  office.driver.ring(0, rhythm) catch refusal { panic("{refusal}") }
+  play(edit office, 60_000, (now, _) => now.card.is_ringing(0))
+}
+
+fn two_surges(gap: Int) -> Text {
+  var office = Office.new()
+  play(edit office, 20_000, (_, tick) => tick <= 30 or 30 + gap < tick <= 60 + gap)
+}
 
 test "a short is reported once, loses its power, and is tried again until it's repaired" {
   var office = Office.new()
@@ -48,4 +76,36 @@ test "cutting a lifted phone's power isn't a hang-up or a flash" {
   office.card.phones[31].is_shorted = false
   office.card.phones[31].is_lifted = true
   expect office.run(6000) == "31 repaired at 5020, 31 lifted at 5040"
+}
+
+test "a short that only shows under ringing is reported, and passes its retry" {
+  expect short_under_ringing(standard_ring)
+    == "0 shorted at 1130, off at 1130, on at 6130, 0 repaired at 9130"
+  expect short_under_ringing(british_ring)
+    == "0 shorted at 3290, off at 3290, on at 8290, 0 repaired at 11290"
+}
+
+test "a short that keeps letting go is reported once, and is never rung" {
+  var office = Office.new()
+  office.driver.ring(0)
+  seen = play(edit office, 60_000, (now, tick) => {
+    expect not now.card.is_ringing(0)
+    (tick - 1) % 69 < 49
+  })
+
+  expect seen.split_text(", ").filter(item => item.starts_with("0 ")) == ["0 shorted at 70"]
+  expect office.driver.is_shorted(0) and not office.driver.is_called(0)
+}
+
+test "surges add up unless the line is calm for 3 s between them" {
+  expect two_surges(3000) == ""
+  expect two_surges(2999) == "0 shorted at 3049, off at 3049, on at 8049, 0 repaired at 11049"
+}
+
+test "a line that has had a surge is rung and answered as usual" {
+  var office = Office.new()
+  office.driver.ring(0)
+  expect play(edit office, 100, (_, tick) => tick <= 49) == "" and office.card.is_ringing(0)
+  office.card.phones[0].is_lifted = true
+  expect office.run(5000) == "0 answered at 20"
 }
