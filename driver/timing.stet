@@ -10,8 +10,10 @@ pub data Timing {
   shortest_flash: Ticks = 250,
   // A break this long is a hang-up.
   hang_up: Ticks = 1100,
-  // Overcurrent for this long is a short. Anything briefer is a surge, as when a line charges up.
+  // This much overcurrent in all is a short. Anything less is a surge, as when a line charges up.
   short: Ticks = 50,
+  // This long without overcurrent clears a line of its surges, or repairs a shorted one.
+  calm: Ticks = 3000,
   // How long a shorted line is left without power before it's tried again.
   retry: Ticks = 5000,
 } where shortest_flash < hang_up

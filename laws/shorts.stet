@@ -3,7 +3,8 @@
 part of proved
 
 // Whatever else happens, the wiring isn't left to burn, and a sound line isn't left dead:
-// - No line keeps its power after `short` ticks of overcurrent in a row.
+// - No line keeps its power after `short` ticks of overcurrent with no `calm` between them.
+// - No line is called repaired until it has had power and no overcurrent for `calm` ticks in a row.
 // - A line is only without power after it's been reported as shorted, and until it's repaired. All
 //   that time it isn't rung, and has no other event.
 // - A line that has never shown overcurrent is never reported as shorted.
@@ -11,14 +12,15 @@ pub fn shorts_do_no_harm(rating: Rating, timing: Timing, steps: [Step], line: Li
   claim result
 
   var driver = Driver.new(rating, timing), card = Registers {}
-  var hot_ticks = 0, was_ever_hot = false, is_reported = false
+  var hot_ticks = 0, calm_ticks = 0, was_ever_hot = false, is_reported = false
   for step in steps {
     invariant driver.hooks.timing == timing and card.powered == ~driver.shorts.cut
     invariant is_reported == driver.is_shorted(line)
     invariant was_ever_hot or driver.shorts.wiring[line] is :sound
+    invariant calm_ticks >= 0
     invariant match driver.shorts.wiring[line] {
       :sound => hot_ticks == 0
-      :on_trial(trial) => hot_ticks <= trial.overloaded
+      :on_trial(trial) => hot_ticks <= trial.overloaded and calm_ticks >= trial.calm
       :cut(_) => true
     }
 
@@ -26,8 +28,10 @@ pub fn shorts_do_no_harm(rating: Rating, timing: Timing, steps: [Step], line: Li
       :ring(other, rhythm) => driver.ring(other, rhythm) catch _ { continue }
       :stop_ringing(other) => driver.stop_ringing(other)
       :tick(reading) => {
-        is_hot = has(card.powered, line) and has(reading.overloaded, line)
-        hot_ticks = if is_hot { hot_ticks + 1 } else { 0 }
+        has_power = has(card.powered, line)
+        is_hot = has_power and has(reading.overloaded, line)
+        calm_ticks = if has_power and not is_hot { calm_ticks + 1 } else { 0 }
+        hot_ticks = if has_power and calm_ticks < timing.calm { hot_ticks + Int(is_hot) } else { 0 }
         was_ever_hot = was_ever_hot or is_hot
         event = card.tick(edit driver, reading).on(line)
         if is_reported and event is not none and event != :repaired { return false }
@@ -35,6 +39,7 @@ pub fn shorts_do_no_harm(rating: Rating, timing: Timing, steps: [Step], line: Li
         if event == :repaired { is_reported = false }
 
         if hot_ticks >= timing.short and has(card.powered, line) { return false }
+        if event == :repaired and calm_ticks < timing.calm { return false }
         if not has(card.powered, line) and not is_reported { return false }
         if is_reported and (has(card.ringing, line) or not was_ever_hot) { return false }
       }
@@ -67,7 +72,7 @@ fn WiringWatcher.see(edit self, is_overloaded: Bool) -> Event? {
     if replace(edit @is_shorted, true) { none } else { :shorted }
   } else {
     @calm_ticks += 1
-    if @calm_ticks < @timing.settle { return none }
+    if @calm_ticks < @timing.calm { return none }
     @overloaded_ticks = 0
     if replace(edit @is_shorted, false) { :repaired } else { none }
   }
