@@ -9,10 +9,6 @@
   that's plugged in during a ring, or in the 0.54 s before it, isn't counted until the next, and can
   overload the generator for that ring. Here the only defense is a margin in the rating. Closing the
   gap would take a card that senses its generator's own load.
-- Should a short that keeps letting go be reported? Here `settle` without overcurrent clears it. So
-  a line that's shorted for 49 ms in every 69 keeps its power, and its call never rings or ends. One
-  that only shorts under ringing is rung again every 21 ms. Neither has an event. Needing a longer
-  calm would catch both, but could take a few surges for a short.
 - Should many tiny breaks add up? Here they do, unless current is steady for `settle` between them,
   so that a bouncing hook is still one break. But a line that drops out for 1 ms in every 20 gives
   `hung_up` after 22 s, or `flashed` if it clears after 5 s. A 0 on a dial with 20 pulses a second
@@ -27,7 +23,8 @@
 3. A break in current gives at most one event, so a tap to transfer is never also a hang-up.
 4. Every phone that's called gets its turn to ring, and each ring keeps its rhythm's shape.
    If its line is left alone, its first ring comes within 100 s plus `settle`.
-5. Shorted wiring is never rung or taken for an answer. It's reported, and its power is cut.
+5. Shorted wiring is never rung or taken for an answer. A line is reported and loses its power once
+   it has had `short` ticks of overcurrent with no `calm` between them.
 6. The timer routine is short, and never crashes, allocates or drops an event.
 7. The simulated card panics at an overload, at ringing a line that's lifted, shorted or unpowered,
    and at misuse of the meter.
@@ -48,8 +45,9 @@
 - A knock on the hook silences a ringing phone until the line has had no current for `settle`. The
   ring then carries on from where it would have been, so a short one can be missed altogether.
 - A break lasts until current is steady again, and its length is its ticks without current.
-- A tick of overcurrent counts neither as current nor as a break. Such ticks add up to a short
-  unless `settle` passes without one.
+- A tick of overcurrent counts neither as current nor as a break. Until such ticks add up to a short,
+  the line is rung and has events like any other, so a surge silences a ring just as a knock does.
+- Each try of a shorted line counts its overcurrent, and its calm, from 0.
 - A short ends a conversation with no `hung_up`, and is reported once however many tries it fails.
 - A phone that's off hook at start-up, or when its line is repaired, gives `lifted`.
 - Ringing has no time limit. The program decides when to give up.

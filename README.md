@@ -37,22 +37,24 @@ For real hardware, provide the six operations of the `Card` port in card.stet. O
 | `lifted` | Any other phone does. | `settle` |
 | `flashed` | Steady current returns after a break of 250 to 1,099 ms. Shorter breaks are ignored, but gaps that are less than 20 ms apart add up to one break. | `shortest_flash` |
 | `hung_up` | A break reaches 1,100 ms. | `hang_up` |
-| `shorted` | A line has drawn too much current for 50 ms. Its power is cut. | `short` |
-| `repaired` | A shorted line, which is tried every 5 s, has stopped doing so. | `retry` |
+| `shorted` | A line has drawn too much current for 50 ms in all, without 3 s of calm in between. Its power is cut. | `short`, `calm` |
+| `repaired` | A shorted line, which is tried every 5 s, has had power for 3 s without doing so. | `retry`, `calm` |
 | `too_heavy` | A called line's load is over the rating by itself. | |
+
+Shorts that are further apart than `calm` are forgotten, so one that's briefer than `short` each time is never reported. A shorted line isn't rung while it's tried, so a short that needs ringing to show passes its retry, and is only found again by another call.
 
 The rhythm is `standard_ring` (2 s on and 4 s off) unless you pass `double_ring`, `triple_ring`, `british_ring` or your own, such as `Rhythm.new([1s, 4s])`. Bursts and pauses are multiples of 100 ms, and one ring's bursts have to end within 3.2 s. A ring that doesn't fit waits its turn, so a generator for five bells keeps 15 in exact rhythm, and rings all 32 with longer pauses.
 
 ## The demo
 `stet build demo/main.stet -o tmp/demo && tmp/demo` calls seven phones on a generator rated for 300, and charts them. Here `#` is ringing, `=` is lifted and `x` is a cut in power.
 
-    line 0, load 100  ##########....................##########....................##########..........
-    line 1, load 100  ####..####....................####==========...============.....................
-    line 2, load 100  ##.##.####....................##.##.####....................##.##.####..........
-    line 3, load 200  ..........##########....................##########....................##########
-    line 4, load  50  ..........##.##..........##.##..........##.##..........##.##..........##.##.....
-    line 5, load 100  ...............##########....................####.xxxxxxxxxxxxxxxxxxxxxxxxx.....
-    line 6, load 400  ................................................................................
+    line 0, load 100  ##########....................##########....................##########....................#####
+    line 1, load 100  ####..####....................####==========...============....................................
+    line 2, load 100  ##.##.####....................##.##.####....................##.##.####....................##.##
+    line 3, load 200  ..........##########....................##########....................##########...............
+    line 4, load  50  ..........##.##..........##.##..........##.##..........##.##..........##.##..........##.##.....
+    line 5, load 100  ...............##########....................####.xxxxxxxxxxxxxxxxxxxxxxxxx....................
+    line 6, load 400  ...............................................................................................
 
 ## What's proved
 These hold for any rating, timings and rhythms, and in any order of calls. All but the first hold whatever the card reports. The laws about whole runs are in proved.stet and laws/.
@@ -71,7 +73,7 @@ These hold for any rating, timings and rhythms, and in any order of calls. All b
 **Events**
 - `answered`, `lifted`, `flashed`, `hung_up`, `shorted` and `repaired` are each reported on exactly the ticks that the timings give. A line has at most one event on a tick.
 - A break in current gives at most one flash or hang-up, and never both, even if the contact bounces.
-- No line keeps its power after `short` ticks of overcurrent in a row. The power goes and returns on exactly the ticks that the timings give, even if the short flickers. But a briefer short is forgotten once `settle` passes without it, however often it comes back.
+- No line keeps its power after `short` ticks of overcurrent with no `calm` between them, or is `repaired` before it has been calm for that long. The power goes and returns on exactly the ticks that the timings give, even if the short flickers.
 - A line is only without power between `shorted` and `repaired`, and in that time it isn't rung and has no other event. One that has never shown overcurrent never gives `shorted`.
 
 **The tick and the simulator**

@@ -48,7 +48,7 @@ fn main() {
   }
 
   var peak = 0
-  for now in 1..=16_000 {
+  for now in 1..=19_000 {
     act(edit card, now)
     events = with Card = edit card { driver.tick() }
     events.each(

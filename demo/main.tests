@@ -11,7 +11,7 @@ test "the demo reports each event, and fills the generator without overloading i
     " 9619 ms  line 1 flashed",
     "10049 ms  line 5 shorted",
     "13099 ms  line 1 hung_up",
-    "15069 ms  line 5 repaired",
+    "18049 ms  line 5 repaired",
   ]
 
   expect printed.ends_with("The load peaked at 300, and the generator is rated for 300.\n")

@@ -91,7 +91,7 @@ inline fn Trial.next(self, is_overloaded: Bool, timing: Timing) -> Wiring {
     if @overloaded >= timing.short - 1 { return :cut(timing.retry) }
     :on_trial(Trial { overloaded: @overloaded + 1, calm: 0 })
   } else {
-    if @calm >= timing.settle - 1 { return :sound }
+    if @calm >= timing.calm - 1 { return :sound }
     :on_trial(Trial { overloaded: @overloaded, calm: @calm + 1 })
   }
 }

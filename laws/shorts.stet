@@ -20,7 +20,7 @@ pub fn shorts_do_no_harm(rating: Rating, timing: Timing, steps: [Step], line: Li
     invariant calm_ticks >= 0
     invariant match driver.shorts.wiring[line] {
       :sound => hot_ticks == 0
-      :on_trial(trial) => hot_ticks <= trial.overloaded and calm_ticks >= trial.calm
+      :on_trial(trial) => hot_ticks <= trial.overloaded < timing.short and calm_ticks >= trial.calm
       :cut(_) => true
     }
 

@@ -89,13 +89,20 @@ fn compare(seed: u32, timing: Timing, gap: Int, ticks: Int) -> Set<Text> {
 
 type Brief = u16 where 1 <= it <= 30
 
-test "they agree in a frantic office" (seed: u32, a: Brief, b: Brief, c: Brief, d: Brief) {
-  timing = Timing { settle: a, shortest_flash: b, hang_up: b + c, short: d, retry: 3 * c }
+test "they agree in a frantic office" (
+  seed: u32,
+  a: Brief,
+  b: Brief,
+  c: Brief,
+  d: Brief,
+  e: Brief,
+) {
+  timing = Timing { settle: a, shortest_flash: b, hang_up: b + c, short: d, calm: e, retry: 3 * c }
   _ = compare(seed, timing, 2, 600)
 }
 
 test "they agree in an office where phones have time to ring" (seed: u32) {
-  _ = compare(seed, Timing { shortest_flash: 30, hang_up: 120, retry: 200 }, 15, 2500)
+  _ = compare(seed, Timing { shortest_flash: 30, hang_up: 120, calm: 100, retry: 200 }, 15, 2500)
 }
 
 test "they agree when loads change during calls" (seed: u32) {

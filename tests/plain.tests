@@ -110,7 +110,7 @@ fn PlainDriver.watch_wiring(edit self, n: Int, sense: Sense) -> Text? {
   }
 
   line.calm_ticks += 1
-  if line.calm_ticks < @timing.settle { return none }
+  if line.calm_ticks < @timing.calm { return none }
   line.overloaded_ticks = 0
   if replace(edit line.is_shorted, false) { "repaired" } else { none }
 }

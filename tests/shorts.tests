@@ -37,7 +37,7 @@ test "a short is reported once, loses its power, and is tried again until it's r
   // Each try takes 5,000 ticks without power and 50 with it.
   expect office.run(3 * 5050) == ""
   office.card.phones[9].is_shorted = false
-  expect office.run(6000) == "9 repaired at 5020"
+  expect office.run(9000) == "9 repaired at 8000"
   expect office.card.powered == 0xffff_ffff and not office.driver.is_shorted(9)
 }
 
@@ -47,7 +47,7 @@ test "a brief surge is neither a short nor a lift" {
     office.card.phones[0].is_shorted = true
     expect office.run(49) == ""
     office.card.phones[0].is_shorted = false
-    expect office.run(20) == ""
+    expect office.run(3000) == ""
   }
 }
 
@@ -75,7 +75,7 @@ test "cutting a lifted phone's power isn't a hang-up or a flash" {
   expect not office.driver.is_off_hook(31)
   office.card.phones[31].is_shorted = false
   office.card.phones[31].is_lifted = true
-  expect office.run(6000) == "31 repaired at 5020, 31 lifted at 5040"
+  expect office.run(9000) == "31 repaired at 8000, 31 lifted at 8020"
 }
 
 test "a short that only shows under ringing is reported, and passes its retry" {
