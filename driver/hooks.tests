@@ -46,6 +46,35 @@ test "a rotary dial's pulses don't add up to a flash" {
   expect play([100, 60, 40, 60, 40, 60, 40, 60, 40, 60, 40, 60, 40]) == "lifted 20"
 }
 
+// A phone that's in use loses its current some number of times, and then has steady current.
+fn pulses(count: Int, without: Int, between: Int) -> Text {
+  play(List.filled_by(2 * count + 1, index => {
+    if index == 0 or index == 2 * count { 100 } else if index % 2 == 1 { without } else { between }
+  }))
+}
+
+test "crackle is neither a flash nor a hang-up, for 5 s or for 60 s" {
+  expect pulses(each(250, 3000), 1, 19) == "lifted 20"
+}
+
+test "a 0 on a fast rotary dial isn't a flash" { expect pulses(10, 33, 17) == "lifted 20" }
+
+test "current in a break counts against it" {
+  expect play([100, 130, 10, 130, 2000]) == "lifted 20, flashed 390"
+  expect play([100, 130, 11, 130, 2000]) == "lifted 20"
+  expect play([100, 600, 10, 2000]) == "lifted 20, hung up 1220"
+}
+
+test "a break that was ever long enough is a flash, and the next starts afresh" {
+  expect play([100, 250, 10, 1, 2000]) == "lifted 20, flashed 381"
+  expect play([100, 250, 10, 1, 20, 249, 2000]) == "lifted 20, flashed 381"
+}
+
+test "a line that lacks current more than half of the time still adds up" {
+  expect pulses(2000, 10, 10) == "lifted 20"
+  expect pulses(240, 11, 10) == "lifted 20, flashed 5150"
+}
+
 test "the shortest and the longest timings work" {
   quick = Timing { settle: 1, shortest_flash: 1, hang_up: 2 }
   expect play([1, 1, 1, 2], timing: quick) == "lifted 1, flashed 3, hung up 5"
