@@ -9,6 +9,8 @@ data HookWatcher {
   is_in_use: Bool = false,
   ticks_of_current: Int = 0,
   break_length: Int = 0,
+  // The most that the length has been in this break.
+  longest: Int = 0,
   is_called: Bool = false,
   has_rung: Bool = false,
 }
@@ -16,10 +18,12 @@ data HookWatcher {
 // The event that's due on a tick when the line has current.
 fn HookWatcher.see_current(edit self) -> Event? {
   @ticks_of_current += 1
+  @break_length = max(@break_length - 1, 0)
   if @ticks_of_current != @timing.settle { return none }
-  length = replace(edit @break_length, 0)
+  @break_length = 0
+  longest = replace(edit @longest, 0)
   if replace(edit @is_in_use, true) {
-    if length >= @timing.shortest_flash { :flashed } else { none }
+    if longest >= @timing.shortest_flash { :flashed } else { none }
   } else {
     if @is_called and @has_rung { :answered } else { :lifted }
   }
@@ -30,8 +34,9 @@ fn HookWatcher.see_no_current(edit self) -> Event? {
   @ticks_of_current = 0
   if not @is_in_use { return none }
   @break_length += 1
+  @longest = max(@longest, @break_length)
   if @break_length < @timing.hang_up { return none }
-  (@is_in_use, @break_length) = (false, 0)
+  (@is_in_use, @break_length, @longest) = (false, 0, 0)
   :hung_up
 }
 
@@ -80,7 +85,7 @@ fn HookWatcher.check_tick(
   event = card.tick(edit driver, reading).on(line)
   var expected: Event? = none
   if @is_shorted or event == :shorted {
-    (@is_in_use, @ticks_of_current, @break_length) = (false, 0, 0)
+    (@is_in_use, @ticks_of_current, @break_length, @longest) = (false, 0, 0, 0)
     @is_shorted = event != :repaired
   } else if has(reading.overloaded, line) {
     @ticks_of_current = 0
@@ -101,4 +106,49 @@ spec fn HookWatcher.describes(self, driver: Driver, line: Line) -> Bool {
     and @break_length == driver.hooks.break_length(line)
     and @is_called == driver.is_called(line)
     and (not @is_called or @has_rung == has(driver.rung, line))
+}
+
+// A bad line doesn't transfer or drop a call. If each gap since the current was last steady has
+// been too short for a flash, and followed by at least as much current, there's no flash or
+// hang-up.
+// - Overcurrent isn't part of a gap, or of the current that follows one.
+pub fn crackle_gives_no_event(rating: Rating, timing: Timing, steps: [Step], line: Line) -> Bool {
+  claim result
+
+  var driver = Driver.new(rating, timing), card = Registers {}
+  var is_crackle = true, gap = 0, current_since_gap = 0, ticks_of_current = 0
+  for step in steps {
+    invariant driver.hooks.timing == timing
+    invariant gap >= 0 and current_since_gap >= 0 and ticks_of_current >= 0
+    invariant not driver.is_off_hook(line)
+      or driver.hooks.current_ticks(line) >= min(ticks_of_current, Int(timing.settle))
+    invariant if is_crackle {
+      gap < timing.shortest_flash
+        and driver.hooks.break_length(line) <= max(gap - current_since_gap, 0)
+    }
+
+    match step {
+      :ring(other, rhythm) => driver.ring(other, rhythm) catch _ { continue }
+      :stop_ringing(other) => driver.stop_ringing(other)
+      :tick(reading) => {
+        if has(reading.overloaded, line) {
+          ticks_of_current = 0
+        } else if has(reading.closed, line) {
+          ticks_of_current += 1
+          current_since_gap += 1
+        } else {
+          if 0 < current_since_gap < gap { is_crackle = false }
+          gap = if current_since_gap > 0 { 1 } else { gap + 1 }
+          (ticks_of_current, current_since_gap) = (0, 0)
+          if gap >= timing.shortest_flash { is_crackle = false }
+        }
+
+        events = card.tick(edit driver, reading)
+        if is_crackle and has(events.flashed | events.hung_up, line) { return false }
+        if ticks_of_current >= timing.settle { (is_crackle, gap) = (true, 0) }
+      }
+    }
+  }
+
+  true
 }
