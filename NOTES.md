@@ -9,10 +9,6 @@
   that's plugged in during a ring, or in the 0.54 s before it, isn't counted until the next, and can
   overload the generator for that ring. Here the only defense is a margin in the rating. Closing the
   gap would take a card that senses its generator's own load.
-- Should many tiny breaks add up? Here they do, unless current is steady for `settle` between them,
-  so that a bouncing hook is still one break. But a line that drops out for 1 ms in every 20 gives
-  `hung_up` after 22 s, or `flashed` if it clears after 5 s. A 0 on a dial with 20 pulses a second
-  gives `flashed` too. Timing only the longest gap would ignore those, but could miss a bouncy tap.
 - Is lifting a phone after a hang-up a second event of the same break? Here it isn't: it belongs to
   the current that follows, and starts a new call.
 
@@ -20,7 +16,8 @@
 1. The phones that ring together never load the generator beyond its rating. A load that changes
    between rings is counted within 520 ms plus `settle`, if its line is left alone.
 2. A phone stops ringing on the first tick after it's lifted.
-3. A break in current gives at most one event, so a tap to transfer is never also a hang-up.
+3. A break in current gives at most one event, so a tap to transfer is never also a hang-up. Gaps
+   that are each too short for a flash, and followed by at least as much current, give none.
 4. Every phone that's called gets its turn to ring, and each ring keeps its rhythm's shape.
    If its line is left alone, its first ring comes within 100 s plus `settle`.
 5. Shorted wiring is never rung or taken for an answer. A line is reported and loses its power once
@@ -44,7 +41,6 @@
   agent didn't mean to take that call. The program has to offer it to someone else.
 - A knock on the hook silences a ringing phone until the line has had no current for `settle`. The
   ring then carries on from where it would have been, so a short one can be missed altogether.
-- A break lasts until current is steady again, and its length is its ticks without current.
 - A tick of overcurrent counts neither as current nor as a break. Until such ticks add up to a short,
   the line is rung and has events like any other, so a surge silences a ring just as a knock does.
 - Each try of a shorted line counts its overcurrent, and its calm, from 0.

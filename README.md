@@ -35,11 +35,13 @@ For real hardware, provide the six operations of the `Card` port in card.stet. O
 |-|-|-|
 | `answered` | A called phone that has rung draws steady current for 20 ms. | `settle` |
 | `lifted` | Any other phone does. | `settle` |
-| `flashed` | Steady current returns after a break of 250 to 1,099 ms. Shorter breaks are ignored, but gaps that are less than 20 ms apart add up to one break. | `shortest_flash` |
-| `hung_up` | A break reaches 1,100 ms. | `hang_up` |
+| `flashed` | Steady current returns after a break whose count reached 250 at any time, but never 1,100. | `shortest_flash` |
+| `hung_up` | A break's count reaches 1,100. | `hang_up` |
 | `shorted` | A line has drawn too much current for 50 ms in all, without 3 s of calm in between. Its power is cut. | `short`, `calm` |
 | `repaired` | A shorted line, which is tried every 5 s, has had power for 3 s without doing so. | `retry`, `calm` |
 | `too_heavy` | A called line's load is over the rating by itself. | |
+
+A break lasts until current is steady again. Its count starts from 0, goes up one for each tick without current, and goes down one for each tick with current, never below 0. So a clean break's count is its length in milliseconds, and crackle doesn't add up. But a line that lacks current more than half of the time still does, and can give `flashed` or `hung_up`.
 
 Shorts that are further apart than `calm` are forgotten, so one that's briefer than `short` each time is never reported. A shorted line isn't rung while it's tried, so a short that needs ringing to show passes its retry, and is only found again by another call.
 
@@ -73,6 +75,7 @@ These hold for any rating, timings and rhythms, and in any order of calls. All b
 **Events**
 - `answered`, `lifted`, `flashed`, `hung_up`, `shorted` and `repaired` are each reported on exactly the ticks that the timings give. A line has at most one event on a tick.
 - A break in current gives at most one flash or hang-up, and never both, even if the contact bounces.
+- Gaps that are each too short for a flash, and followed by at least as much current, give neither.
 - No line keeps its power after `short` ticks of overcurrent with no `calm` between them, or is `repaired` before it has been calm for that long. The power goes and returns on exactly the ticks that the timings give, even if the short flickers.
 - A line is only without power between `shorted` and `repaired`, and in that time it isn't rung and has no other event. One that has never shown overcurrent never gives `shorted`.
 

@@ -93,7 +93,9 @@ pub fn no_break_has_two_events(rating: Rating, timing: Timing, steps: [Step], li
     invariant driver.hooks.current_ticks(line) <= ticks_of_current
     invariant 0 <= events_in_break <= 1
     invariant if events_in_break == 1 and driver.is_off_hook(line) {
-      driver.hooks.break_length(line) == 0 and ticks_of_current >= timing.settle
+      driver.hooks.break_length(line) == 0
+        and not driver.hooks.is_long_enough(line)
+        and ticks_of_current >= timing.settle
     }
 
     match step {

@@ -1,7 +1,8 @@
 // Tells lifts, flashes and hang-ups apart, on all the lines at once.
 //
-// A break lasts from one stretch of steady current to the next, and its length is the number of
-// ticks in it that had no current. So a bouncing contact can't split one break into two.
+// A break lasts from one stretch of steady current to the next, so a bouncing contact can't split
+// it in two. Its length goes up for each tick without current and down for each tick with it, so
+// crackle doesn't add up.
 
 import masks { bitmask_x32 }
 import ./lines { Line, Lines, all_lines, has, line_count }
@@ -21,9 +22,12 @@ pub type Hooks {
   steady: Lines = 0,
   // The length so far of each lifted phone's break.
   broken: [u16; line_count] = [0; line_count],
+  // The lines whose break has reached `timing.shortest_flash`, even if it has fallen back since.
+  long_enough: Lines = 0,
 }
   claim @closed & @open == 0
   claim @steady & @closed & ~@off_hook == 0
+  claim @long_enough & (~@off_hook | (@steady & @closed)) == 0
   claim every line in 0..line_count {
     has(@steady, line) == (has(@closed | @open, line) and @held[line] == @timing.settle)
   }
@@ -48,6 +52,8 @@ pub spec fn Hooks.quiet_ticks(self, line: Line) -> Int {
 
 pub spec fn Hooks.break_length(self, line: Line) -> Int { @broken[line] }
 
+pub spec fn Hooks.is_long_enough(self, line: Line) -> Bool { has(@long_enough, line) }
+
 // What a tick does to one line.
 pub spec fn follows_rules(
   was: Hooks,
@@ -66,17 +72,20 @@ pub spec fn follows_rules(
 
   is_made = current_ticks == was.timing.settle
   was_off_hook = has(was.off_hook, line)
-  length = was.break_length(line) + (if is_open and was_off_hook { 1 } else { 0 })
+  length = max(was.break_length(line) + Int(is_open and was_off_hook) - Int(is_closed), 0)
   is_hang_up = length == was.timing.hang_up
+  is_over = is_made or is_hang_up or is_shorted
 
   has(changes.lifted, line) == (is_made and not was_off_hook)
-    and has(changes.flashed, line) == (is_made and length >= was.timing.shortest_flash)
+    and has(changes.flashed, line) == (is_made and was.is_long_enough(line))
     and has(changes.hung_up, line) == is_hang_up
     and has(now.off_hook, line) == ((was_off_hook or is_made) and not is_hang_up and not is_shorted)
     and now.current_ticks(line) == current_ticks
     and now.quiet_ticks(line)
       == (if is_open { min(was.quiet_ticks(line) + 1, Int(was.timing.settle)) } else { 0 })
-    and now.break_length(line) == (if is_made or is_hang_up or is_shorted { 0 } else { length })
+    and now.break_length(line) == (if is_over { 0 } else { length })
+    and now.is_long_enough(line)
+      == (not is_over and (was.is_long_enough(line) or length >= was.timing.shortest_flash))
 }
 
 pub fn Hooks.new(timing: Timing) -> Hooks { Hooks { timing } }
@@ -115,9 +124,11 @@ pub fn Hooks.step(edit self, current: Lines, overcurrent: Lines, shorted: Lines)
 
   steady = count_held(edit @held, unchanged, @timing.settle) & readable
   made = steady & closed
-  (long_enough, hung_up) = count_breaks(edit @broken, open & @off_hook, made | shorted, @timing)
-  changes = Changes { lifted: made & ~@off_hook, flashed: made & long_enough, hung_up }
+  ended = made | shorted
+  (long_enough, hung_up) = count_breaks(edit @broken, open & @off_hook, closed, ended, @timing)
+  changes = Changes { lifted: made & ~@off_hook, flashed: made & @long_enough, hung_up }
   (@closed, @open, @steady) = (closed, open, steady)
+  @long_enough = (@long_enough | long_enough) & ~(ended | hung_up)
   @off_hook = (@off_hook | made) & ~(hung_up | shorted)
   changes
 }
@@ -138,30 +149,31 @@ simd fn count_held(edit held: [u16; line_count], unchanged: Lines, settle: u16) 
   bitmask_x32(line => held[line] == settle)
 }
 
-// Adds a tick to the breaks that are growing, and forgets those that have ended or are now
-// hang-ups. Returns the lines whose breaks were long enough for a flash, and those that hung up.
+// Counts a tick for or against each break, and forgets those that have ended or are now hang-ups.
+// Returns the lines whose breaks are now long enough for a flash, and those that hung up.
 simd fn count_breaks(
   edit broken: [u16; line_count],
   growing: Lines,
+  shrinking: Lines,
   ended: Lines,
   timing: Timing,
 ) -> (Lines, Lines) {
+  proved require growing & shrinking == 0
   claim every line in 0..line_count {
-    length = (old broken)[line] + (if has(growing, line) { 1 } else { 0 })
-    has(result.0, line) == ((old broken)[line] >= timing.shortest_flash)
+    length = max((old broken)[line] + Int(has(growing, line)) - Int(has(shrinking, line)), 0)
+    has(result.0, line) == (broken[line] >= timing.shortest_flash)
       and has(result.1, line) == (has(growing, line) and length >= timing.hang_up)
       and broken[line] == if has(ended | result.1, line) { 0 } else { length }
   }
 
-  long_enough = bitmask_x32(line => broken[line] >= timing.shortest_flash)
   hung_up = growing & bitmask_x32(line => broken[line] >= timing.hang_up - 1)
   for line in 0..line_count {
     broken[line] = if has(ended | hung_up, line) {
       0
     } else {
-      broken[line] + u16(has(growing, line))
+      (broken[line] + u16(has(growing, line))).saturating_sub(u16(has(shrinking, line)))
     }
   }
 
-  (long_enough, hung_up)
+  (bitmask_x32(line => broken[line] >= timing.shortest_flash), hung_up)
 }

@@ -35,7 +35,7 @@ test "a break's length decides what it means" {
 
 test "a bounce doesn't split a break" {
   expect play([100, 300, 19, 300, 100]) == "lifted 20, flashed 739"
-  expect play([100, 600, 19, 2000]) == "lifted 20, hung up 1219"
+  expect play([100, 600, 19, 2000]) == "lifted 20, hung up 1238"
 }
 
 test "two taps with steady current between them are two flashes" {

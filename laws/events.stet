@@ -104,6 +104,8 @@ spec fn HookWatcher.describes(self, driver: Driver, line: Line) -> Bool {
     and @is_in_use == driver.is_off_hook(line)
     and min(@ticks_of_current, Int(@timing.settle)) == driver.hooks.current_ticks(line)
     and @break_length == driver.hooks.break_length(line)
+    and @break_length <= @longest
+    and (@longest >= @timing.shortest_flash) == driver.hooks.is_long_enough(line)
     and @is_called == driver.is_called(line)
     and (not @is_called or @has_rung == has(driver.rung, line))
 }
@@ -124,6 +126,7 @@ pub fn crackle_gives_no_event(rating: Rating, timing: Timing, steps: [Step], lin
       or driver.hooks.current_ticks(line) >= min(ticks_of_current, Int(timing.settle))
     invariant if is_crackle {
       gap < timing.shortest_flash
+        and not driver.hooks.is_long_enough(line)
         and driver.hooks.break_length(line) <= max(gap - current_since_gap, 0)
     }
 

@@ -11,6 +11,7 @@ pub type PlainLine {
   sense: Sense? = none,
   pub is_off_hook: Bool = false,
   break_length: Int = 0,
+  longest_length: Int = 0,
 
   pub is_shorted: Bool = false,
   overloaded_ticks: Int = 0,
@@ -105,7 +106,7 @@ fn PlainDriver.watch_wiring(edit self, n: Int, sense: Sense) -> Text? {
     (line.overloaded_ticks, line.calm_ticks) = (line.overloaded_ticks + 1, 0)
     if line.overloaded_ticks < @timing.short { return none }
     (line.overloaded_ticks, line.power_returns) = (0, @now + @timing.retry)
-    (line.is_off_hook, line.break_length) = (false, 0)
+    (line.is_off_hook, line.break_length, line.longest_length) = (false, 0, 0)
     return if replace(edit line.is_shorted, true) { none } else { "shorted" }
   }
 
@@ -119,8 +120,10 @@ fn PlainDriver.watch_hook(edit self, n: Int, sense: Sense?) -> Text? {
   edit line = @lines[n]
   if sense != line.sense { (line.sense, line.since) = (sense, @now) }
 
+  if sense == :current and line.break_length > 0 { line.break_length -= 1 }
   if sense == :current and @now - line.since + 1 == @timing.settle {
-    length = replace(edit line.break_length, 0)
+    length = line.longest_length
+    (line.break_length, line.longest_length) = (0, 0)
     if replace(edit line.is_off_hook, true) {
       return if length >= @timing.shortest_flash { "flashed" } else { none }
     }
@@ -130,6 +133,7 @@ fn PlainDriver.watch_hook(edit self, n: Int, sense: Sense?) -> Text? {
 
   if sense != :no_current or not line.is_off_hook { return none }
   line.break_length += 1
+  line.longest_length = max(line.longest_length, line.break_length)
   if line.break_length < @timing.hang_up { return none }
   line.is_off_hook = false
   "hung_up"
