@@ -11,12 +11,27 @@ import ./driver/shorts { Wiring }
 import ./linecard { Driver, Event, Events, Line, Lines, Load, Rating, Rhythm, Timing }
 import ./simulator { SimulatedCard, load_of_phones }
 
-// Whatever the card might show on one tick.
-pub data Reading { closed: Lines, overloaded: Lines, loads: [Load; line_count] }
+// Whatever the card might show on one tick. The lines don't hold still, so they may show something
+// else later in it, once the relays have been set.
+pub data Reading {
+  closed: Lines = 0,
+  overloaded: Lines = 0,
+  closed_later: Lines = 0,
+  overloaded_later: Lines = 0,
+  loads: [Load; line_count] = [0; line_count],
+}
+
+fn Reading.is_in_use_later(self, line: Line) -> Bool {
+  has(@closed_later | @overloaded_later, line)
+}
+
+fn Reading.is_left_alone(self, line: Line) -> Bool {
+  not has(@closed | @overloaded, line) and not @is_in_use_later(line)
+}
 
 // A card that shows whatever it's given, and remembers what the driver has set.
 pub data Registers {
-  reading: Reading = Reading { closed: 0, overloaded: 0, loads: [0; line_count] },
+  reading: Reading = Reading {},
   powered: Lines = all_lines,
   ringing: Lines = 0,
   metered: Line = 0,
@@ -26,7 +41,12 @@ Registers is Card {
   fn current(self) -> Lines { @reading.closed }
   fn overcurrent(self) -> Lines { @reading.overloaded }
   fn set_power(edit self, lines: Lines) { @powered = lines }
-  fn set_ringing(edit self, lines: Lines) { @ringing = lines }
+
+  fn set_ringing(edit self, lines: Lines) {
+    @ringing = lines
+    (@reading.closed, @reading.overloaded) = (@reading.closed_later, @reading.overloaded_later)
+  }
+
   fn start_meter(edit self, line: Line) { @metered = line }
   fn read_meter(self) -> Load { @reading.loads[@metered] }
 }
@@ -58,7 +78,9 @@ fn Registers.tick(edit self, edit driver: Driver, reading: Reading) -> Events {
   }
 
   claim every line in 0..line_count {
-    if driver.is_called(line) { linecard.serves_call(old driver, driver, line) }
+    if driver.is_called(line) and not reading.is_in_use_later(line) {
+      linecard.serves_call(old driver, driver, line)
+    }
   }
 
   claim result.too_heavy & ~(old driver.ringer.called) == 0
@@ -71,7 +93,8 @@ fn Registers.tick(edit self, edit driver: Driver, reading: Reading) -> Events {
   claim if (old self).has_meter_of(old driver) { @has_meter_of(driver) }
   claim every line in 0..line_count {
     if (old self).has_meter_of(old driver) and driver.load(line) != reading.loads[line] {
-      linecard.waits_for_meter(old driver, driver, line)
+      driver.load(line) == (old driver).load(line)
+        and (reading.is_in_use_later(line) or linecard.waits_for_meter(old driver, driver, line))
     }
   }
 

@@ -75,6 +75,20 @@ spec fn loads_agree(driver: Driver, card: SimulatedCard) -> Bool {
   }
 }
 
+// What the meter reads on a line that's lifted or shorted counts for nothing, even if the line was
+// idle as the tick began. It ends no call, changes no load and allows no ring.
+pub fn a_spoiled_reading_counts_for_nothing(edit driver: Driver, edit card: Registers) -> Events {
+  claim every line in 0..line_count {
+    if not (old card.reading).is_left_alone(line) {
+      not has(result.too_heavy, line)
+        and driver.load(line) == (old driver).load(line)
+        and not has(driver.ringer.measured & ~(old driver.ringer.measured), line)
+    }
+  }
+
+  with Card = edit card { driver.tick() }
+}
+
 // The delay that NOTES.md promises, in ticks. It covers a turn on the meter for every line.
 const promised_delay = 520
 
@@ -106,8 +120,7 @@ pub fn a_changed_load_is_soon_counted(
         }
 
         _ = card.tick(edit driver, reading)
-        is_left_alone = not has(reading.closed | reading.overloaded, line)
-        ticks_waited = if is_left_alone and is_between_rings(driver, line) {
+        ticks_waited = if reading.is_left_alone(line) and is_between_rings(driver, line) {
           ticks_waited + 1
         } else {
           0

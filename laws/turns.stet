@@ -37,7 +37,7 @@ pub fn every_called_phone_gets_its_turn(
         _ = card.tick(edit driver, reading)
         if not driver.is_called(line) { continue }
         proof wait_is_bounded(driver, line)
-        if has(card.ringing | reading.closed | reading.overloaded, line) {
+        if has(card.ringing, line) or not reading.is_left_alone(line) {
           ticks_allowed = promised_wait + timing.settle + 100 * Int(period)
         } else {
           proof quiet_tick_shortens_wait(was, driver, line)

@@ -123,3 +123,40 @@ test "a false reading that's low doesn't let a heavy phone ring" {
   run.until(3000)
   expect run.card.rung == 0 and run.events == ["0 too_heavy at 106"]
 }
+
+type Calls = Int where 1 <= it <= 32
+type FittingLoad = u16 where it <= 500
+
+test "whenever a lift or a short comes, and whatever the meter makes of it, it's the only event" (
+  calls: Calls,
+  load: FittingLoad,
+  false_load: Load,
+  trouble: Trouble,
+  delay: u8,
+) {
+  // Every line has been measured by now, and some are between rings.
+  var before = Run.new(calls, load, false_load)
+  before.until(2100 + delay)
+
+  // The meter is read once in every 17 ticks at least, and no tick has more than 8 operations.
+  for _ in 0..17 {
+    (line, tick) = (before.card.metered, before.now + 1)
+    for operations in 1..=8 {
+      var run = copy before
+      run.disturb(tick, Plan { trouble, line, operations })
+      run.until(tick + 50)
+      expect run.driver.load(line) == load
+
+      // A tick's second operation is to read the overcurrent.
+      expect run.events == [
+        match trouble {
+          :lifted if (run.card.rung >> line) & 1 == 1 => "{line} answered at {tick + 20}"
+          :lifted => "{line} lifted at {tick + 20}"
+          :shorted => "{line} shorted at {tick + if operations == 1 { 49 } else { 50 }}"
+        },
+      ]
+    }
+
+    before.until(tick)
+  }
+}
