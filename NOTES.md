@@ -25,11 +25,15 @@
 6. The timer routine is short, and never crashes, allocates or drops an event.
 7. The simulated card panics at an overload, at ringing a line that's lifted, shorted or unpowered,
    and at misuse of the meter.
+8. A phone that fits the rating never gives `too_heavy` because it's being answered. A reading that's
+   taken as its line is lifted or shorted ends no call, changes no load and allows no ring.
 
 ## Other rules
 - The called lines that are between rings take turns on the one meter, for 16 ms each, until their
   rings start. So with many calls, a first ring can take 0.62 s even if there's room, and a pause
   between rings that's under 0.6 s can be stretched.
+- A reading is checked against the line's current straight after it's taken, so a good one counts on
+  that same tick. A line whose reading is thrown away waits for its next turn on the meter.
 - A load of 0 is rung like any other, since electronic phones can measure 0. So an unplugged phone
   isn't reported.
 - Rings start on 100 ms boundaries, first come, first served, with ties going to the lowest line. A

@@ -21,7 +21,7 @@ fn main() {
 }
 ```
 
-For real hardware, provide the six operations of the `Card` port in card.stet. Only `tick` uses them. The driver has no lock, so if `tick` runs in an interrupt, mask it around your other calls.
+For real hardware, provide the six operations of the `Card` port in card.stet. Only `tick` uses them. It may ask for `current` and `overcurrent` twice, so read the registers afresh each time. The driver has no lock, so if `tick` runs in an interrupt, mask it around your other calls.
 
 | Call | What it does |
 |-|-|
@@ -59,12 +59,13 @@ The rhythm is `standard_ring` (2 s on and 4 s off) unless you pass `double_ring`
     line 6, load 400  ...............................................................................................
 
 ## What's proved
-These hold for any rating, timings and rhythms, and in any order of calls. All but the first hold whatever the card reports. The laws about whole runs are in proved.stet and laws/.
+These hold for any rating, timings and rhythms, and in any order of calls. All but the first hold whatever the card reports. The lines may change during a tick, and events go by what it reads first. The laws about whole runs are in proved.stet and laws/.
 
 **The generator**
-- On the simulated card, the true loads of the phones that ring together never exceed the rating, and only a phone that's truly too heavy gives `too_heavy`. The driver never makes that card panic. Phones may be lifted or shorted at any time, but this proof stops if a line's load changes while it's being called.
+- On the simulated card, the true loads of the phones that ring together never exceed the rating, and only a phone that's truly too heavy gives `too_heavy`. The driver never makes that card panic. Phones may be lifted or shorted between any two ticks, but this proof stops if a line's load changes while it's being called.
 - A load that does change during a call is counted once its line has been between rings for 520 ms plus `settle`, with no current or overcurrent. A ring that starts sooner, or has already started, can overload the generator, so leave a margin in the rating if phones may be plugged in during calls.
 - On any card, each ring needs a new reading of the meter, and the readings of the phones that ring together never exceed the rating.
+- A reading counts for nothing if the card shows current or overcurrent on its line straight afterward, and every reading is checked. It gives no `too_heavy`, changes no load and allows no ring. So a lift or a short that comes as the meter is read, and lasts, is never taken for a load.
 
 **Ringing**
 - Only a called phone rings. A call is refused only if the line is off hook, shorted or already called, and lasts until the line has an event or you stop it.
@@ -89,7 +90,7 @@ These hold for any rating, timings and rhythms, and in any order of calls. All b
 - That `Rhythm.new` lays out the bursts and pauses that it's given, and that `Events.each` visits every event.
 - That the simulated card panics if the meter is read too soon or on a line that's in use. The proof that the driver does neither rests on this.
 
-The tests compare the driver, tick by tick, with a plain one that handles a line at a time. Nothing here checks a real card, your provider for it, or that `tick` is called once a millisecond. The proofs and tests also take the lines to hold still during each call of `tick`.
+The tests compare the driver, tick by tick, with a plain one that handles a line at a time. Nothing here checks a real card, your provider for it, or that `tick` is called once a millisecond. The simulated card holds its lines still during a tick, so other tests use one that doesn't. The driver can't see a contact that closes and opens again between two of its looks at the current, so one that spans just the reading of the meter would still spoil it.
 
 ## Speed
 bench/main.stet runs a day of ticks on all 32 lines. On an x86-64 server with AVX-512, and leaving out the card's registers, a tick takes about 10 ns, or 20 ns with every hook chattering and 65 ns with every line flickering into a short. The busiest tick that it times starts 32 rings, in about 0.4 µs.

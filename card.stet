@@ -13,6 +13,9 @@ pub type Load = generator.Load
 // The ticks that the load meter takes to settle.
 pub const meter_ticks = 16
 
+// The driver asks for `current` and `overcurrent` again after it reads the meter, to see whether
+// the reading was spoiled. So they have to show the lines as they are now, and not as the tick
+// began.
 pub port Card {
   // The lines that draw loop current, as a lifted phone does. The card filters out the ringing
   // voltage, so a lift shows at once even in the middle of a ring.
@@ -29,7 +32,8 @@ pub port Card {
   set_ringing(lines: Lines)
 
   // Moves the card's one load meter to a line, which has to stay powered, on hook and silent until
-  // it's read. The driver may give a measurement up, and ring the line or move the meter instead.
+  // it's read, or the reading means nothing. A line can be lifted or shorted just before either
+  // call. The driver may give a measurement up, and ring the line or move the meter instead.
   // The meter has a small signal of its own, and takes nothing from the generator.
   start_meter(line: Line)
 

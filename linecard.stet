@@ -122,6 +122,17 @@ pub fn Driver.tick(edit self) -> Events uses Card {
     }
   }
 
+  // A reading only counts if the card shows afterward that the line is still idle, and it's only
+  // thrown away if the card shows that it isn't.
+  claim after Card.read_meter returned _ { Card.current called and Card.overcurrent called }
+  claim if @meter.spoiled is some(line) { is_seen_in_use(line) }
+  claim every line in 0..line_count {
+    if is_seen_in_use(line) {
+      not has(result.too_heavy | (@ringer.measured & ~(old @ringer.measured)), line)
+        and @load(line) == (old self).load(line)
+    }
+  }
+
   // Every tick sets the relays, and rings no line on which it has just read current or overcurrent.
   claim Card.set_ringing.calls.size == 1
   claim before Card.set_ringing(ringing) {
@@ -155,6 +166,12 @@ pub fn Driver.tick(edit self) -> Events uses Card {
   too_heavy = @measure()
   proof ends_calls(events, too_heavy, old @ringer.called)
   Events { ..events, too_heavy }
+}
+
+// When the card was last asked, it showed current or overcurrent on a line.
+spec fn is_seen_in_use(line: Line) -> Bool {
+  (last Card.current returned lifted and has(lifted, line))
+    or (last Card.overcurrent returned overloaded and has(overloaded, line))
 }
 
 proof fn ends_calls(events: Events, too_heavy: Lines, called: Lines) {
@@ -253,15 +270,14 @@ internal spec fn serves_call(was: Driver, now: Driver, line: Line) -> Bool {
     and if has(now.ringer.measured, line) {
       is_fit
     } else {
-      not is_fit or now.meter.ticks_until_read(line) < was.meter.ticks_until_read(line)
+      not is_fit or meter.moves_on(was.meter, now.meter, line)
     }
 }
 
-// A tick hasn't read a line's load. If the line is fit for the meter, its reading has got closer.
+// A tick hasn't changed a line's load. If the line is fit for the meter, that has served it.
 internal spec fn waits_for_meter(was: Driver, now: Driver, line: Line) -> Bool {
   is_fit = has(now.ringer.called & now.hooks.idle() & ~now.ringer.generator.booked, line)
-  now.load(line) == was.load(line)
-    and (not is_fit or now.meter.ticks_until_read(line) < was.meter.ticks_until_read(line))
+  now.load(line) == was.load(line) and (not is_fit or meter.moves_on(was.meter, now.meter, line))
 }
 
 // Gives the meter its tick. Returns the line that it found too heavy to ring, if there is one.
@@ -278,8 +294,7 @@ fn Driver.measure(edit self) -> Lines {
         ringer.keeps_turn(old @ringer, @ringer, line)
       } else {
         ringer.keeps_ring(old @ringer, @ringer, line)
-          and (has(@ringer.measured, line)
-            or @meter.ticks_until_read(line) < (old @meter).ticks_until_read(line))
+          and (has(@ringer.measured, line) or meter.moves_on(old @meter, @meter, line))
       }
     }
   }

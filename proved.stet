@@ -78,11 +78,10 @@ fn Registers.tick(edit self, edit driver: Driver, reading: Reading) -> Events {
   }
 
   claim every line in 0..line_count {
-    if driver.is_called(line) and not reading.is_in_use_later(line) {
-      linecard.serves_call(old driver, driver, line)
-    }
+    if driver.is_called(line) { linecard.serves_call(old driver, driver, line) }
   }
 
+  claim if driver.meter.spoiled is some(line) { reading.is_in_use_later(line) }
   claim result.too_heavy & ~(old driver.ringer.called) == 0
   claim driver.hooks.timing == old driver.hooks.timing
   claim every line in 0..line_count { result.count_on(line) <= 1 }
@@ -93,8 +92,7 @@ fn Registers.tick(edit self, edit driver: Driver, reading: Reading) -> Events {
   claim if (old self).has_meter_of(old driver) { @has_meter_of(driver) }
   claim every line in 0..line_count {
     if (old self).has_meter_of(old driver) and driver.load(line) != reading.loads[line] {
-      driver.load(line) == (old driver).load(line)
-        and (reading.is_in_use_later(line) or linecard.waits_for_meter(old driver, driver, line))
+      linecard.waits_for_meter(old driver, driver, line)
     }
   }
 

@@ -9,7 +9,12 @@ pub data Reading { line: Line, load: Load }
 pub type TicksLeft = Int where 0 <= it <= meter_ticks
 
 // The meter is free when it has no ticks left, and `line` is then the last one that it was on.
-pub type Meter { pub readonly line: Line = 31, pub readonly ticks_left: TicksLeft = 0 }
+pub type Meter {
+  pub readonly line: Line = 31,
+  pub readonly ticks_left: TicksLeft = 0,
+  // The line whose reading the last tick threw away, if there is one.
+  pub readonly spoiled: ProofOnly<Line?> = proof_only(none),
+}
 
 pub fn Meter.new() -> Meter { Meter {} }
 
@@ -27,20 +32,25 @@ spec fn distance(from: Line, to: Line) -> Int {
   if to >= from { to - from } else { to + line_count - from }
 }
 
+// A tick has brought a line closer to its reading, or found that reading spoiled.
+pub spec fn moves_on(was: Meter, now: Meter, line: Line) -> Bool {
+  now.ticks_until_read(line) < was.ticks_until_read(line) or now.spoiled == line
+}
+
 // Takes the lines that need measuring and are fit for it: on hook, powered and not ringing. If a
 // line drops out of those, its measurement is spoiled, and the meter moves on.
 pub fn Meter.step(edit self, wanted: Lines) -> Reading? {
   claim if result is some(reading) { has(wanted, reading.line) }
   claim if @ticks_left > 0 { has(wanted, @line) }
 
-  // Each tick brings every wanted line closer to its reading.
+  // Each tick brings every wanted line closer to its reading, unless that turns out to be spoiled.
   claim every line in 0..line_count {
     if has(wanted, line) {
-      (result is some(reading) and reading.line == line)
-        or @ticks_until_read(line) < (old self).ticks_until_read(line)
+      (result is some(reading) and reading.line == line) or moves_on(old self, self, line)
     }
   }
 
+  @spoiled = proof_only(none)
   if @ticks_left == 0 or not has(wanted, @line) {
     @start_next(wanted)
     return none
@@ -49,8 +59,13 @@ pub fn Meter.step(edit self, wanted: Lines) -> Reading? {
   @ticks_left -= 1
   if @ticks_left > 0 { return none }
   reading = Reading { line: @line, load: Card.read_meter() }
+
+  // The line may have been lifted or shorted since this tick began, even just before the meter was
+  // read. So this check has to come afterward.
+  is_spoiled = has(Card.current() | Card.overcurrent(), @line)
+  if is_spoiled { @spoiled = proof_only(@line) }
   @start_next(wanted & ~only(@line))
-  reading
+  if is_spoiled { none } else { reading }
 }
 
 fn Meter.start_next(edit self, wanted: Lines) {

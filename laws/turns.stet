@@ -80,7 +80,7 @@ proof fn quiet_tick_shortens_wait(was: Driver, now: Driver, line: Line) {
   require now.is_called(line) and was.is_called(line) and now.hooks.timing == was.hooks.timing
   require now.hooks.quiet_ticks(line)
     == min(was.hooks.quiet_ticks(line) + 1, Int(was.hooks.timing.settle))
-  require linecard.serves_call(was, now, line)
+  require linecard.serves_call(was, now, line) and now.meter.spoiled != line
   claim has(now.ringer.generator.ringing & now.hooks.idle(), line)
     or ticks_until_ring(now, line) < ticks_until_ring(was, line)
 
