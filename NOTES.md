@@ -1,20 +1,12 @@
 # Notes
 
 ## Open questions
-- SPEC.md gives no figures. The card's registers, the 1 ms tick and the default timings are all
-  invented here, after North American practice. Does the bank's equipment need others?
-- What should happen when more phones are called than the generator can keep in rhythm? Here they
-  take turns, so every phone rings and the pauses grow. No call is refused for want of room.
-- Can a phone be plugged into a line that's being called? The meter only reads a silent line, so one
-  that's plugged in during a ring, or in the 0.54 s before it, isn't counted until the next, and can
-  overload the generator for that ring. Here the only defense is a margin in the rating. Closing the
-  gap would take a card that senses its generator's own load.
-- Is lifting a phone after a hang-up a second event of the same break? Here it isn't: it belongs to
-  the current that follows, and starts a new call.
+None.
 
 ## Rules that must always hold
 1. The phones that ring together never load the generator beyond its rating. A load that changes
-   between rings is counted within 520 ms plus `settle`, if its line is left alone.
+   between rings is counted within 520 ms plus `settle`, if its line is left alone. A margin in the
+   rating is the defense against a phone that's plugged in later than that, or during a ring.
 2. A phone stops ringing on the first tick after it's lifted.
 3. A break in current gives at most one event, so a tap to transfer is never also a hang-up. Gaps
    that are each too short for a flash, and followed by at least as much current, give none.
@@ -29,6 +21,10 @@
    taken as its line is lifted or shorted ends no call, changes no load and allows no ring.
 
 ## Other rules
+- The card's registers, the 1 ms tick and the default timings are invented, after North American
+  practice.
+- When more phones are called than the generator can keep in rhythm, they take turns. No call is
+  refused for want of room.
 - The called lines that are between rings take turns on the one meter, for 16 ms each, until their
   rings start. So with many calls, a first ring can take 0.62 s even if there's room, and a pause
   between rings that's under 0.6 s can be stretched.
@@ -45,6 +41,7 @@
   agent didn't mean to take that call. The program has to offer it to someone else.
 - A knock on the hook silences a ringing phone until the line has had no current for `settle`. The
   ring then carries on from where it would have been, so a short one can be missed altogether.
+- A lift after a hang-up is a new call, and not a second event of the same break.
 - A tick of overcurrent counts neither as current nor as a break. Until such ticks add up to a short,
   the line is rung and has events like any other, so a surge silences a ring just as a knock does.
 - Each try of a shorted line counts its overcurrent, and its calm, from 0.
