@@ -17,7 +17,6 @@ pub fn shorts_do_no_harm(rating: Rating, timing: Timing, steps: [Step], line: Li
     invariant driver.hooks.timing == timing and card.powered == ~driver.shorts.cut
     invariant is_reported == driver.is_shorted(line)
     invariant was_ever_hot or driver.shorts.wiring[line] is :sound
-    invariant calm_ticks >= 0
     invariant match driver.shorts.wiring[line] {
       :sound => hot_ticks == 0
       :on_trial(trial) => hot_ticks <= trial.overloaded < timing.short and calm_ticks >= trial.calm
