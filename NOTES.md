@@ -1,7 +1,10 @@
 # Notes
 
 ## Open questions
-None.
+- Does rule 8 have to cover a hook that bounces within one tick? The driver looks at the current just
+  after it reads the meter, so a contact that closes for that reading and opens again before that
+  look isn't seen, and could still give `too_heavy`. Waiting for a second heavy reading would make
+  that rarer, but would delay every `too_heavy` by up to 0.52 s.
 
 ## Rules that must always hold
 1. The phones that ring together never load the generator beyond its rating. A load that changes

@@ -93,4 +93,4 @@ These hold for any rating, timings and rhythms, and in any order of calls. All b
 The tests compare the driver, tick by tick, with a plain one that handles a line at a time. Nothing here checks a real card, your provider for it, or that `tick` is called once a millisecond. The simulated card holds its lines still during a tick, so other tests use one that doesn't. The driver can't see a contact that closes and opens again between two of its looks at the current, so one that spans just the reading of the meter would still spoil it.
 
 ## Speed
-bench/main.stet runs a day of ticks on all 32 lines. On an x86-64 server with AVX-512, and leaving out the card's registers, a tick takes about 10 ns, or 20 ns with every hook chattering and 65 ns with every line flickering into a short. The busiest tick that it times starts 32 rings, in about 0.4 µs.
+bench/main.stet runs a day of ticks on all 32 lines. On an x86-64 server with AVX-512, and leaving out the card's registers, a tick takes about 10 ns, or 25 ns with every hook chattering and 80 ns with every line flickering into a short. A line that has had a surge takes its share of that last figure until it has been calm. The busiest tick that it times starts 32 rings, in about 0.4 µs.
