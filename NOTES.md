@@ -1,10 +1,7 @@
 # Notes
 
 ## Open questions
-- Does rule 8 have to cover a hook that bounces within one tick? The driver looks at the current just
-  after it reads the meter, so a contact that closes for that reading and opens again before that
-  look isn't seen, and could still give `too_heavy`. Waiting for a second heavy reading would make
-  that rarer, but would delay every `too_heavy` by up to 0.52 s.
+None.
 
 ## Rules that must always hold
 1. The phones that ring together never load the generator beyond its rating. A load that changes
@@ -13,15 +10,20 @@
 2. A phone stops ringing on the first tick after it's lifted.
 3. A break in current gives at most one event, so a tap to transfer is never also a hang-up. Gaps
    that are each too short for a flash, and followed by at least as much current, give none.
-4. Every phone that's called gets its turn to ring, and each ring keeps its rhythm's shape.
-   If its line is left alone, its first ring comes within 100 s plus `settle`.
+4. For as long as a phone is called, it gets its turn to ring, and each ring keeps its rhythm's
+   shape. If its line is left alone, its first ring comes within 100 s plus `settle`.
 5. Shorted wiring is never rung or taken for an answer. A line is reported and loses its power once
    it has had `short` ticks of overcurrent with no `calm` between them.
-6. The timer routine is short, and never crashes, allocates or drops an event.
+6. The timer routine is short, and never crashes, allocates or drops an event or a report.
 7. The simulated card panics at an overload, at ringing a line that's lifted, shorted or unpowered,
    and at misuse of the meter.
 8. A phone that fits the rating never gives `too_heavy` because it's being answered. A reading that's
-   taken as its line is lifted or shorted ends no call, changes no load and allows no ring.
+   taken as its line is lifted or shorted ends no call, changes no load and allows no ring. But a
+   contact that closes and opens again within one tick may spoil a reading.
+9. An offer that isn't withdrawn is reported exactly once, by its limit, as taken by one phone or as
+   `unanswered`. Two agents never get one customer.
+10. No phone rings for an offer that has ended.
+11. A phone gives `missed` only after it has sounded all of its rings, and never sounds more.
 
 ## Other rules
 - The card's registers, the 1 ms tick and the default timings are invented, after North American
@@ -50,4 +52,13 @@
 - Each try of a shorted line counts its overcurrent, and its calm, from 0.
 - A short ends a conversation with no `hung_up`, and is reported once however many tries it fails.
 - A phone that's off hook at start-up, or when its line is repaired, gives `lifted`.
-- Ringing has no time limit. The program decides when to give up.
+- An ordinary call has no time limit. The program decides when to give up.
+- A member of an offer is still measured in its last pause, so it can leave with `too_heavy` then.
+- The meter is read last in a tick. So a member that gives `missed`, or whose offer is taken or
+  reaches its limit, doesn't give `too_heavy` on that tick.
+- A member that's lifted before its first ring, or shorted, gives its own event even on the tick
+  that its offer ends.
+- A line that has left an offer is free at once. If it's called again, the old offer doesn't touch it.
+- An offer whose last member the program has stopped is open until the next tick, so it can still be
+  withdrawn, and its number can't be used yet.
+- The room on the generator that an offer gives up as it ends is free for other calls on that tick.
