@@ -11,12 +11,15 @@ import ./driver/generator { load_of }
 import ./driver/hooks { Hooks }
 import ./driver/lines { has, only }
 import ./driver/meter { Meter }
+import ./driver/offers { Offers }
+import ./driver/reports
 import ./driver/rhythm as rhythms
 import ./driver/ringer { Ringer }
 import ./driver/shorts { Shorts }
 import ./driver/timing as timings
 
 pub const line_count = lines.line_count
+pub const offer_count = reports.offer_count
 
 pub type Line = lines.Line
 pub type Lines = lines.Lines
@@ -24,6 +27,10 @@ pub type Load = generator.Load
 pub type Rating = generator.Rating
 pub type Event = events.Event
 pub type Events = events.Events
+pub type OfferNumber = reports.OfferNumber
+pub type OfferNumbers = reports.OfferNumbers
+pub type Report = reports.Report
+pub type Reports = reports.Reports
 pub type Rhythm = rhythms.Rhythm
 pub type RhythmError = rhythms.RhythmError
 pub type Ticks = timings.Ticks
@@ -47,17 +54,31 @@ Refusal is Shown {
   }
 }
 
+// Why an offer can't be made.
+pub type OfferRefusal = already_open | nobody_free
+
+OfferRefusal is Shown {
+  fn text(self) -> Text {
+    match self {
+      :already_open => "an offer with that number is still open"
+      :nobody_free => "none of those phones is free"
+    }
+  }
+}
+
 // The fields are visible inside the package so that the proofs in laws/ can describe them.
 pub type Driver {
   internal readonly hooks: Hooks,
   internal readonly shorts: Shorts,
   internal readonly ringer: Ringer,
   internal readonly meter: Meter,
+  internal readonly offers: Offers,
   // The lines that have rung since they were last called.
   internal readonly rung: Lines = 0,
 }
   // Nobody is called while they're on the phone, or while their line is shorted.
   claim @ringer.called & (@hooks.off_hook | @shorts.shorted) == 0
+  claim @offers.members & ~@ringer.called == 0
   claim every pub method { @rating() == (old self).rating() }
 
 // `rating` is the most load that the generator can drive, so 500 is five old bell phones.
@@ -69,6 +90,7 @@ pub fn Driver.new(rating: Rating, timing: Timing = Timing {}) -> Driver {
     shorts: Shorts.new(),
     ringer: Ringer.new(rating),
     meter: Meter.new(),
+    offers: Offers.new(),
   }
 }
 
@@ -84,6 +106,12 @@ pub fn Driver.is_called(self, line: Line) -> Bool { has(@ringer.called, line) }
 // The line's load when it was last measured, or 0 if it never has been.
 pub fn Driver.load(self, line: Line) -> Load { @ringer.generator.loads[line] }
 
+// An offer is open until it's reported or withdrawn.
+pub fn Driver.is_open(self, number: OfferNumber) -> Bool { has(@offers.open, number) }
+
+// The members that an offer still has. One that isn't open has none.
+pub fn Driver.members(self, number: OfferNumber) -> Lines { @offers.members_of(only(number)) }
+
 // Rings a phone until the line has an event, or `stop_ringing` is called.
 pub fn Driver.ring(edit self, line: Line, rhythm: Rhythm = standard_ring) fails Refusal {
   // A call is only refused for one of these reasons, and is otherwise taken.
@@ -94,12 +122,42 @@ pub fn Driver.ring(edit self, line: Line, rhythm: Rhythm = standard_ring) fails 
   if @is_shorted(line) { fail :shorted }
   if @is_off_hook(line) { fail :off_hook }
   if @is_called(line) { fail :already_called }
-  @ringer.call(line, rhythm)
-  @rung &= ~only(line)
+  @call(only(line), rhythm)
 }
 
 // The phone falls silent on the next tick. This does nothing to a line that isn't being called.
-pub fn Driver.stop_ringing(edit self, line: Line) { @ringer.stop(only(line)) }
+pub fn Driver.stop_ringing(edit self, line: Line) { @stop(only(line)) }
+
+// Offers one call to those of the phones that are free, and returns them. They're its members.
+pub fn Driver.offer(
+  edit self,
+  number: OfferNumber,
+  phones: Lines,
+  rhythm: Rhythm = standard_ring,
+) -> Lines fails OfferRefusal {
+  if @is_open(number) { fail :already_open }
+  members = phones & ~(@hooks.off_hook | @shorts.shorted | @ringer.called)
+  if members == 0 { fail :nobody_free }
+  @call(members, rhythm)
+  @offers.make(number, members)
+  members
+}
+
+// Ends an offer with no report. Its members fall silent on the next tick. This does nothing to a
+// number that isn't open.
+pub fn Driver.withdraw(edit self, number: OfferNumber) { @stop(@offers.withdraw(number)) }
+
+fn Driver.call(edit self, phones: Lines, rhythm: Rhythm) {
+  proved require phones & (@hooks.off_hook | @shorts.shorted | @ringer.called) == 0
+
+  @ringer.call(phones, rhythm)
+  @rung &= ~phones
+}
+
+fn Driver.stop(edit self, phones: Lines) {
+  @ringer.stop(phones)
+  @offers.leave(phones)
+}
 
 // The timer routine, and the only code that touches the card.
 pub fn Driver.tick(edit self) -> Events uses Card {
@@ -165,7 +223,7 @@ pub fn Driver.tick(edit self) -> Events uses Card {
   Card.set_power(~@shorts.cut)
   too_heavy = @measure()
   proof ends_calls(events, too_heavy, old @ringer.called)
-  Events { ..events, too_heavy }
+  Events { ..events, too_heavy, reports: Reports { unanswered: @offers.close_empty() } }
 }
 
 // When the card was last asked, it showed current or overcurrent on a line.
@@ -220,7 +278,9 @@ inline fn Driver.advance(edit self, current: Lines, overcurrent: Lines) -> Event
   // A line stays out of service for the tick of its repair, so that it has only that one event.
   hook = @hooks.step(current, overcurrent, @shorts.shorted | wiring.repaired)
   answered = hook.lifted & @ringer.called & @rung
-  @ringer.stop(hook.lifted | wiring.shorted)
+  ended = hook.lifted | wiring.shorted
+  @ringer.stop(ended)
+  @offers.leave(ended)
   @ringer.step()
   @rung |= @ringing()
 
@@ -308,5 +368,7 @@ fn Driver.measure(edit self) -> Lines {
   }
 
   reading = @meter.step(@ringer.between_rings() & @hooks.idle()) else return 0
-  if @ringer.set_load(reading.line, reading.load) { 0 } else { only(reading.line) }
+  if @ringer.set_load(reading.line, reading.load) { return 0 }
+  @offers.leave(only(reading.line))
+  only(reading.line)
 }

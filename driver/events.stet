@@ -1,6 +1,7 @@
 // What one tick found. It's a set of lines for each kind of event, so there's no queue to overflow.
 
 import ./lines { Line, Lines, has, lowest, without_lowest }
+import ./reports { Reports }
 
 // Any event on a called line ends its ringing.
 pub type Event =
@@ -21,6 +22,8 @@ pub data Events {
   shorted: Lines = 0,
   repaired: Lines = 0,
   too_heavy: Lines = 0,
+  // These are about offers and not lines, so `lines`, `on` and `each` leave them out.
+  reports: Reports = Reports {},
 }
 
 // The lines that have an event.

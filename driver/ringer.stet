@@ -42,15 +42,28 @@ pub fn Ringer.new(rating: Rating) -> Ringer {
   Ringer { generator: Generator.new(rating), queue: Queue.new() }
 }
 
-pub fn Ringer.call(edit self, line: Line, rhythm: Rhythm) {
-  proved require not has(@called, line)
-  claim @called == old @called | only(line)
-  claim @rhythms[line] == rhythm and @waits[line] == 0 and not has(@trusted(), line)
-  claim every other in 0..line_count { other == line or keeps_turn(old self, self, other) }
+pub fn Ringer.call(edit self, lines: Lines, rhythm: Rhythm) {
+  proved require lines & @called == 0
+  claim @called == old @called | lines
+  claim every line in 0..line_count {
+    if has(lines, line) {
+      @rhythms[line] == rhythm and @waits[line] == 0 and not has(@trusted(), line)
+    } else {
+      keeps_turn(old self, self, line)
+    }
+  }
 
-  @called |= only(line)
-  @rhythms[line] = rhythm
-  @waits[line] = 0
+  var left = lines
+  while left != 0 {
+    decreases left
+
+    line = lowest(left)
+    left = without_lowest(left)
+    @rhythms[line] = rhythm
+    @waits[line] = 0
+  }
+
+  @called |= lines
 }
 
 pub fn Ringer.stop(edit self, lines: Lines) {

@@ -3,7 +3,7 @@ import ./rhythm { british, double }
 // Calls a line for each load, all at once, and draws each one's ringing with a character per slot.
 fn chart(rating: Rating, calls: [(Load, Rhythm)], slots: Int) -> List<Text> {
   var ringer = Ringer.new(rating), rows: List<Text> = List.filled(calls.size, "")
-  for line, (_, rhythm) in calls { ringer.call(line, rhythm) }
+  for line, (_, rhythm) in calls { ringer.call(only(line), rhythm) }
   for _ in 0..slots {
     for line, (load, _) in calls {
       if has(ringer.between_rings(), line) { _ = ringer.set_load(line, load) }

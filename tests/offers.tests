@@ -1,0 +1,115 @@
+import linecard { Line, Lines }
+import ./office { Office }
+
+// An office with a clock, which writes down every event and report. The first tick is tick 1.
+type Shift { office: Office = Office.new(), now: Int = 0, seen: List<Text> = [] }
+
+fn Shift.until(edit self, last_tick: Int) {
+  while @now < last_tick {
+    @now += 1
+    events = @office.tick()
+    events.each((line, event) => @seen.push("{line} {event.name} at {@now}"))
+    events.reports.each((number, report) => @seen.push(match report {
+      :unanswered => "offer {number} unanswered at {@now}"
+    }))
+  }
+}
+
+// The line has current from this tick on.
+fn Shift.lift(edit self, line: Line, tick: Int) {
+  @until(tick - 1)
+  @office.card.phones[line].is_lifted = true
+}
+
+// The lines that ring on this tick.
+fn Shift.ringing_at(edit self, tick: Int) -> Lines {
+  expect tick >= @now
+  @until(tick)
+  @office.card.ringing
+}
+
+fn Shift.called(self) -> Lines {
+  var called: Lines = 0
+  for line in 0..32 {
+    if @office.driver.is_called(line) { called |= only(line) }
+  }
+
+  called
+}
+
+fn only(line: Line) -> Lines { u32(1) << line }
+
+fn span(first: Line, last: Line) -> Lines { (only(last) - only(first)) | only(last) }
+
+test "an offer leaves out the lines that aren't free, and a refusal changes nothing" {
+  var shift = Shift {}
+  shift.office.driver.ring(2)
+  shift.office.card.phones[1].is_shorted = true
+  shift.lift(0, 1)
+  shift.until(100)
+  expect shift.office.driver.offer(0, span(0, 2)) fails :nobody_free
+  expect not shift.office.driver.is_open(0)
+  expect shift.office.driver.offer(0, span(0, 3)) == only(3)
+  expect shift.office.driver.offer(0, each(only(4), 0)) fails :already_open
+  expect shift.office.driver.offer(1, each(only(3), 0)) fails :nobody_free
+  expect shift.office.driver.ring(3) fails :already_called
+  expect shift.office.driver.members(0) == only(3) and shift.office.driver.members(1) == 0
+  expect shift.called() == span(2, 3)
+  expect shift.seen == ["0 lifted at 20", "1 shorted at 50"]
+}
+
+test "an offer is unanswered on the tick that its last member is lifted, shorted or too heavy" {
+  var shift = Shift {}
+  shift.office.card.phones[0].load = 600
+  shift.office.card.phones[2].is_shorted = true
+  expect shift.office.driver.offer(0, span(0, 2)) == span(0, 2)
+  shift.lift(1, 1)
+  shift.until(36)
+  expect shift.office.driver.members(0) == only(2)
+  shift.until(31_000)
+  expect shift.seen
+    == ["1 lifted at 20", "0 too_heavy at 36", "2 shorted at 50", "offer 0 unanswered at 50"]
+}
+
+test "a last member that's too heavy ends its offer on that very tick" {
+  var shift = Shift {}
+  shift.office.card.phones[9].load = 600
+  _ = shift.office.driver.offer(31, only(9))
+  shift.until(100)
+  expect shift.seen == ["9 too_heavy at 36", "offer 31 unanswered at 36"]
+}
+
+test "an offer is unanswered on the tick after the program stops its last member" {
+  var shift = Shift {}
+  _ = shift.office.driver.offer(0, span(0, 1))
+  shift.until(500)
+  shift.office.driver.stop_ringing(0)
+  expect shift.ringing_at(501) == only(1) and shift.office.driver.members(0) == only(1)
+  shift.until(1000)
+  shift.office.driver.stop_ringing(1)
+  expect shift.office.driver.offer(0, only(5)) fails :already_open
+  shift.until(31_000)
+  expect shift.seen == ["offer 0 unanswered at 1001"] and not shift.office.driver.is_open(0)
+}
+
+test "a withdrawn offer isn't reported, even if its members were all stopped" {
+  var shift = Shift {}
+  _ = shift.office.driver.offer(0, span(0, 1))
+  expect shift.ringing_at(500) == span(0, 1)
+  for line in 0..each(0..=2) { shift.office.driver.stop_ringing(line) }
+  shift.office.driver.withdraw(0)
+  expect shift.called() == 0 and shift.ringing_at(501) == 0
+  shift.until(31_000)
+  expect shift.seen.is_empty()
+}
+
+test "withdrawing an offer doesn't touch the lines that have left it, or any other call" {
+  var shift = Shift {}
+  _ = shift.office.driver.offer(0, span(0, 2))
+  for line in 0..2 { shift.office.driver.stop_ringing(line) }
+  shift.office.driver.ring(0)
+  _ = shift.office.driver.offer(1, only(1))
+  for number in [0, 0, 7] { shift.office.driver.withdraw(number) }
+  expect shift.ringing_at(500) == span(0, 1) and shift.office.driver.members(1) == only(1)
+  expect shift.seen.is_empty()
+}
