@@ -18,6 +18,8 @@ import ./driver/ringer { Ringer }
 import ./driver/shorts { Shorts }
 import ./driver/timing as timings
 
+pub type Taker = reports.Taker
+
 pub const line_count = lines.line_count
 pub const offer_count = reports.offer_count
 
@@ -128,7 +130,8 @@ pub fn Driver.ring(edit self, line: Line, rhythm: Rhythm = standard_ring) fails 
 // The phone falls silent on the next tick. This does nothing to a line that isn't being called.
 pub fn Driver.stop_ringing(edit self, line: Line) { @stop(only(line)) }
 
-// Offers one call to those of the phones that are free, and returns them. They're its members.
+// Offers one call to those of the phones that are free, and returns them. They're its members,
+// and the first of them to answer takes it.
 pub fn Driver.offer(
   edit self,
   number: OfferNumber,
@@ -223,7 +226,8 @@ pub fn Driver.tick(edit self) -> Events uses Card {
   Card.set_power(~@shorts.cut)
   too_heavy = @measure()
   proof ends_calls(events, too_heavy, old @ringer.called)
-  Events { ..events, too_heavy, reports: Reports { unanswered: @offers.close_empty() } }
+  unanswered = @offers.close_empty() & ~events.reports.taken
+  Events { ..events, too_heavy, reports: Reports { ..events.reports, unanswered } }
 }
 
 // When the card was last asked, it showed current or overcurrent on a line.
@@ -277,8 +281,10 @@ inline fn Driver.advance(edit self, current: Lines, overcurrent: Lines) -> Event
 
   // A line stays out of service for the tick of its repair, so that it has only that one event.
   hook = @hooks.step(current, overcurrent, @shorts.shorted | wiring.repaired)
-  answered = hook.lifted & @ringer.called & @rung
-  ended = hook.lifted | wiring.shorted
+  answering = hook.lifted & @ringer.called & @rung
+  var reported = Reports {}
+  answered = answering & ~@offers.award(answering, edit reported)
+  ended = hook.lifted | wiring.shorted | @offers.members_of(reported.taken)
   @ringer.stop(ended)
   @offers.leave(ended)
   @ringer.step()
@@ -291,6 +297,7 @@ inline fn Driver.advance(edit self, current: Lines, overcurrent: Lines) -> Event
     hung_up: hook.hung_up,
     shorted: wiring.shorted,
     repaired: wiring.repaired,
+    reports: reported,
   }
 }
 

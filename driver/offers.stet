@@ -3,8 +3,8 @@
 // Each line holds the number of its offer, so no line can be a member of two.
 
 import masks { bitmask_x32 }
-import ./lines { Line, Lines, has, line_count, only }
-import ./reports { OfferNumber, OfferNumbers, offer_count }
+import ./lines { Line, Lines, has, line_count, lowest, only, without_lowest }
+import ./reports { OfferNumber, OfferNumbers, Reports, offer_count }
 
 type SmallNumber = u32 where it < offer_count
 
@@ -45,6 +45,27 @@ pub fn Offers.withdraw(edit self, number: OfferNumber) -> Lines {
   @leave(members)
   @open &= ~only(number)
   members
+}
+
+// Gives each offer to the lowest of its members that are answering, and reports it as taken.
+// Returns the others of them, who are too late.
+pub fn Offers.award(self, answering: Lines, edit reports: Reports) -> Lines {
+  var left = answering & @members, too_late: Lines = 0
+  while left != 0 {
+    decreases left
+
+    line = lowest(left)
+    left = without_lowest(left)
+    number = @numbers[line]
+    if has(reports.taken, number) {
+      too_late |= only(line)
+    } else {
+      reports.taken |= only(number)
+      reports.takers[number] = u8(line)
+    }
+  }
+
+  too_late
 }
 
 // Closes the offers that have no members left, and returns them.

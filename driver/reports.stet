@@ -1,6 +1,6 @@
 // How the offers that ended on one tick turned out. It has room for them all to end together.
 
-import ./lines { has, lowest, without_lowest }
+import ./lines { Line, has, line_count, lowest, without_lowest }
 
 pub const offer_count = 32
 
@@ -9,14 +9,26 @@ pub type OfferNumber = Int where 0 <= it < offer_count
 // Bit n stands for offer n, so the functions on sets of lines serve for these too.
 pub type OfferNumbers = u32
 
-pub type Report = | unanswered  // Its last member left.
+pub type Report =
+  | taken(Line)  // This member answered first.
+  | unanswered   // Its last member left.
 
-pub data Reports { unanswered: OfferNumbers = 0 }
+// Every tick returns 32 of these, so each is a byte.
+pub type Taker = u8 where it < line_count
+
+// An offer is in at most one of these sets.
+pub data Reports {
+  taken: OfferNumbers = 0,
+  unanswered: OfferNumbers = 0,
+  // The line that took each of the offers in `taken`.
+  takers: [Taker; offer_count] = [0; offer_count],
+}
 
 // The offers that have a report.
-pub fn Reports.offers(self) -> OfferNumbers { @unanswered }
+pub fn Reports.offers(self) -> OfferNumbers { @taken | @unanswered }
 
 pub fn Reports.on(self, number: OfferNumber) -> Report? {
+  if has(@taken, number) { return :taken(@takers[number]) }
   if has(@unanswered, number) { return :unanswered }
   none
 }

@@ -10,6 +10,7 @@ fn Shift.until(edit self, last_tick: Int) {
     events = @office.tick()
     events.each((line, event) => @seen.push("{line} {event.name} at {@now}"))
     events.reports.each((number, report) => @seen.push(match report {
+      :taken(line) => "offer {number} taken by {line} at {@now}"
       :unanswered => "offer {number} unanswered at {@now}"
     }))
   }
@@ -19,6 +20,13 @@ fn Shift.until(edit self, last_tick: Int) {
 fn Shift.lift(edit self, line: Line, tick: Int) {
   @until(tick - 1)
   @office.card.phones[line].is_lifted = true
+}
+
+// The line has current for a few ticks, starting with this one.
+fn Shift.knock(edit self, line: Line, tick: Int, ticks: Int) {
+  @lift(line, tick)
+  @until(tick + ticks - 1)
+  @office.card.phones[line].is_lifted = false
 }
 
 // The lines that ring on this tick.
@@ -55,7 +63,13 @@ test "an offer leaves out the lines that aren't free, and a refusal changes noth
   expect shift.office.driver.ring(3) fails :already_called
   expect shift.office.driver.members(0) == only(3) and shift.office.driver.members(1) == 0
   expect shift.called() == span(2, 3)
-  expect shift.seen == ["0 lifted at 20", "1 shorted at 50"]
+
+  // The ordinary call isn't disturbed when the offer is taken.
+  shift.lift(3, 1001)
+  expect shift.ringing_at(2099) == only(2) and shift.ringing_at(2100) == 0
+  shift.until(31_000)
+  expect shift.seen
+    == ["0 lifted at 20", "1 shorted at 50", "3 answered at 1020", "offer 0 taken by 3 at 1020"]
 }
 
 test "an offer is unanswered on the tick that its last member is lifted, shorted or too heavy" {
@@ -112,4 +126,48 @@ test "withdrawing an offer doesn't touch the lines that have left it, or any oth
   for number in [0, 0, 7] { shift.office.driver.withdraw(number) }
   expect shift.ringing_at(500) == span(0, 1) and shift.office.driver.members(1) == only(1)
   expect shift.seen.is_empty()
+}
+
+test "the first member to answer takes the offer, and the others fall silent on that tick" {
+  var shift = Shift {}
+  expect shift.office.driver.offer(0, span(0, 4)) == span(0, 4)
+  expect shift.ringing_at(99) == 0 and shift.ringing_at(100) == span(0, 3)
+  expect shift.ringing_at(199) == span(0, 3) and shift.ringing_at(200) == span(0, 4)
+  shift.lift(3, 1001)
+  shift.lift(1, 1011)
+  expect shift.ringing_at(1019) == 0b10101
+  for tick in 1020..=31_000 { expect shift.ringing_at(tick) == 0 and shift.called() == 0 }
+  expect shift.seen == ["3 answered at 1020", "offer 0 taken by 3 at 1020", "1 lifted at 1030"]
+}
+
+test "of two members that would answer on one tick, the lower does" {
+  var shift = Shift {}
+  _ = shift.office.driver.offer(0, span(0, 4))
+  for line in [1, 3] { shift.lift(line, 1001) }
+  shift.until(31_000)
+  expect shift.seen == ["1 answered at 1020", "3 lifted at 1020", "offer 0 taken by 1 at 1020"]
+}
+
+test "a lower member that hasn't rung doesn't take the offer, and a short is still reported" {
+  var shift = Shift {}
+  _ = shift.office.driver.offer(0, span(0, 2))
+  shift.office.card.phones[2].load = 500
+
+  // Knocks keep line 0 from the meter until it's behind line 2, for which there's no room.
+  for tick in 10..100 by 20 { shift.knock(0, tick, 1) }
+  expect shift.ringing_at(970) == only(1)
+  shift.office.card.phones[2].is_shorted = true
+  for line in 0..2 { shift.lift(line, 1001) }
+  shift.until(2000)
+  expect shift.seen
+    == ["0 lifted at 1020", "1 answered at 1020", "2 shorted at 1020", "offer 0 taken by 1 at 1020"]
+}
+
+test "32 offers can be taken on one tick" {
+  var shift = Shift { office: Office.new(3200) }
+  for line in 0..32 { _ = shift.office.driver.offer(31 - line, only(line)) }
+  for line in 0..32 { shift.lift(line, 1001) }
+  shift.until(2000)
+  expect shift.seen[..32] == List.filled_by(32, line => "{line} answered at 1020")
+  expect shift.seen[32..] == List.filled_by(32, n => "offer {n} taken by {31 - n} at 1020")
 }
