@@ -33,6 +33,7 @@ pub type OfferNumber = reports.OfferNumber
 pub type OfferNumbers = reports.OfferNumbers
 pub type Report = reports.Report
 pub type Reports = reports.Reports
+pub type Rings = offers.Rings
 pub type Rhythm = rhythms.Rhythm
 pub type RhythmError = rhythms.RhythmError
 pub type Ticks = timings.Ticks
@@ -131,18 +132,19 @@ pub fn Driver.ring(edit self, line: Line, rhythm: Rhythm = standard_ring) fails 
 pub fn Driver.stop_ringing(edit self, line: Line) { @stop(only(line)) }
 
 // Offers one call to those of the phones that are free, and returns them. They're its members,
-// and the first of them to answer takes it.
+// and the first of them to answer takes it. One that's had `rings` rings leaves with `missed`.
 pub fn Driver.offer(
   edit self,
   number: OfferNumber,
   phones: Lines,
   rhythm: Rhythm = standard_ring,
+  rings: Rings = 4,
 ) -> Lines fails OfferRefusal {
   if @is_open(number) { fail :already_open }
   members = phones & ~(@hooks.off_hook | @shorts.shorted | @ringer.called)
   if members == 0 { fail :nobody_free }
   @call(members, rhythm)
-  @offers.make(number, members)
+  @offers.make(number, members, rings)
   members
 }
 
@@ -284,11 +286,16 @@ inline fn Driver.advance(edit self, current: Lines, overcurrent: Lines) -> Event
   answering = hook.lifted & @ringer.called & @rung
   var reported = Reports {}
   answered = answering & ~@offers.award(answering, edit reported)
-  ended = hook.lifted | wiring.shorted | @offers.members_of(reported.taken)
+  gone = hook.lifted | wiring.shorted | @offers.members_of(reported.taken)
+
+  // These have to be stopped before the ringer's step, or it could start them another ring.
+  missed = @offers.out_of_rings(@ringer.falling_due() & ~gone)
+  ended = gone | missed
   @ringer.stop(ended)
   @offers.leave(ended)
   @ringer.step()
   @rung |= @ringing()
+  @offers.count_rings(@ringing(), @ringer.generator.booked)
 
   Events {
     answered,
@@ -297,6 +304,7 @@ inline fn Driver.advance(edit self, current: Lines, overcurrent: Lines) -> Event
     hung_up: hook.hung_up,
     shorted: wiring.shorted,
     repaired: wiring.repaired,
+    missed,
     reports: reported,
   }
 }

@@ -12,6 +12,7 @@ pub type Event =
   | shorted    // The line has lost its power, and any call that was on it.
   | repaired   // A shorted line works again.
   | too_heavy  // A called line has more load than the generator could ring even by itself.
+  | missed     // A member of an offer has had all of its rings, and the pause after the last.
 
 // A line is in at most one of these sets.
 pub data Events {
@@ -22,13 +23,14 @@ pub data Events {
   shorted: Lines = 0,
   repaired: Lines = 0,
   too_heavy: Lines = 0,
+  missed: Lines = 0,
   // These are about offers and not lines, so `lines`, `on` and `each` leave them out.
   reports: Reports = Reports {},
 }
 
 // The lines that have an event.
 pub fn Events.lines(self) -> Lines {
-  @answered | @lifted | @flashed | @hung_up | @shorted | @repaired | @too_heavy
+  @answered | @lifted | @flashed | @hung_up | @shorted | @repaired | @too_heavy | @missed
 }
 
 pub spec fn Events.count_on(self, line: Line) -> Int {
@@ -39,6 +41,7 @@ pub spec fn Events.count_on(self, line: Line) -> Int {
     + Int(has(@shorted, line))
     + Int(has(@repaired, line))
     + Int(has(@too_heavy, line))
+    + Int(has(@missed, line))
 }
 
 pub fn Events.on(self, line: Line) -> Event? {
@@ -49,6 +52,7 @@ pub fn Events.on(self, line: Line) -> Event? {
   if has(@shorted, line) { return :shorted }
   if has(@repaired, line) { return :repaired }
   if has(@too_heavy, line) { return :too_heavy }
+  if has(@missed, line) { return :missed }
   none
 }
 

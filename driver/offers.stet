@@ -6,6 +6,8 @@ import masks { bitmask_x32 }
 import ./lines { Line, Lines, has, line_count, lowest, only, without_lowest }
 import ./reports { OfferNumber, OfferNumbers, Reports, offer_count }
 
+pub type Rings = u8 where it > 0
+
 type SmallNumber = u32 where it < offer_count
 
 pub type Offers {
@@ -14,6 +16,10 @@ pub type Offers {
   // The lines that are members of an offer, and which one that is.
   pub readonly members: Lines = 0,
   pub readonly numbers: [SmallNumber; line_count] = [0; line_count],
+  // The rings that each member has yet to sound.
+  pub readonly rings_left: [u8; line_count] = [0; line_count],
+  // The members that are partway through a ring which has sounded, and so has been counted.
+  pub readonly counted: Lines = 0,
 }
   claim every line in 0..line_count {
     if has(@members, line) { has(@open, @numbers[line]) }
@@ -25,15 +31,16 @@ pub simd fn Offers.members_of(self, offers: OfferNumbers) -> Lines {
   @members & bitmask_x32(line => has(offers, @numbers[line]))
 }
 
-pub fn Offers.make(edit self, number: OfferNumber, lines: Lines) {
+pub fn Offers.make(edit self, number: OfferNumber, lines: Lines, rings: Rings) {
   proved require not has(@open, number) and lines & @members == 0
 
   for line in 0..line_count {
-    if has(lines, line) { @numbers[line] = u32(number) }
+    if has(lines, line) { (@numbers[line], @rings_left[line]) = (u32(number), rings) }
   }
 
   @open |= only(number)
   @members |= lines
+  @counted &= ~lines
 }
 
 // An offer stays open after its last member has left, until `close_empty` reports it.
@@ -66,6 +73,27 @@ pub fn Offers.award(self, answering: Lines, edit reports: Reports) -> Lines {
   }
 
   too_late
+}
+
+// Those of some lines that are members, and have sounded all of their rings.
+pub fn Offers.out_of_rings(self, lines: Lines) -> Lines {
+  if (lines & @members) == 0 { return 0 }
+  lines & @members & bitmask_x32(line => @rings_left[line] == 0)
+}
+
+// Takes the lines that sound on this tick, and those that are partway through a ring. A ring is
+// counted when it first sounds, so one that knocks silence altogether never is.
+pub fn Offers.count_rings(edit self, sounding: Lines, in_ring: Lines) {
+  proved require every line in 0..line_count {
+    if has(sounding & @members & ~@counted, line) { @rings_left[line] > 0 }
+  }
+
+  fresh = sounding & @members & ~@counted
+  if fresh != 0 {
+    for line in 0..line_count { @rings_left[line] -= u8(has(fresh, line)) }
+  }
+
+  @counted = (@counted | fresh) & in_ring
 }
 
 // Closes the offers that have no members left, and returns them.

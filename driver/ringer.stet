@@ -102,6 +102,11 @@ pub fn Ringer.between_rings(self) -> Lines {
   @called & ~@generator.booked
 }
 
+// The lines whose last ring's period will be up by the next step, which could start another.
+pub fn Ringer.falling_due(self) -> Lines {
+  if @tick < slot_ticks - 1 { 0 } else { bitmask_x32(line => @waits[line] <= 1) }
+}
+
 // Takes the load of a line that's between rings. Returns false, and ends the call, if the generator
 // couldn't ring that line even by itself.
 pub fn Ringer.set_load(edit self, line: Line, load: Load) -> Bool {

@@ -1,4 +1,4 @@
-import linecard { Line, Lines }
+import linecard { Line, Lines, Rhythm, triple_ring }
 import ./office { Office }
 
 // An office with a clock, which writes down every event and report. The first tick is tick 1.
@@ -170,4 +170,89 @@ test "32 offers can be taken on one tick" {
   shift.until(2000)
   expect shift.seen[..32] == List.filled_by(32, line => "{line} answered at 1020")
   expect shift.seen[32..] == List.filled_by(32, n => "offer {n} taken by {31 - n} at 1020")
+}
+
+const four_missed = List.filled_by(4, line => "{line} missed at 12100")
+
+test "each member is missed when its last ring's period is up" {
+  var shift = Shift {}
+  _ = shift.office.driver.offer(0, span(0, 4), rings: 2)
+  expect shift.ringing_at(12_100) == 0 and shift.office.driver.members(0) == only(4)
+  shift.until(31_000)
+  expect shift.seen == four_missed + ["4 missed at 12200", "offer 0 unanswered at 12200"]
+}
+
+test "an answer on the last tick of the last pause takes the offer, and nobody is missed" {
+  var shift = Shift {}
+  _ = shift.office.driver.offer(0, span(0, 4), rings: 2)
+  shift.lift(2, 12_081)
+  shift.until(31_000)
+  expect shift.seen == ["2 answered at 12100", "offer 0 taken by 2 at 12100"]
+}
+
+test "a lift that's a tick later is too late" {
+  var shift = Shift {}
+  _ = shift.office.driver.offer(0, span(0, 4), rings: 2)
+  shift.lift(2, 12_082)
+  shift.until(31_000)
+  expect shift.seen
+    == four_missed + ["2 lifted at 12101", "4 missed at 12200", "offer 0 unanswered at 12200"]
+}
+
+test "a short on the last tick of the last pause is the member's only event" {
+  var shift = Shift {}
+  _ = shift.office.driver.offer(0, only(0), rings: 1)
+  shift.until(6050)
+  shift.office.card.phones[0].is_shorted = true
+  shift.until(7000)
+  expect shift.seen == ["0 shorted at 6100", "offer 0 unanswered at 6100"]
+}
+
+const blip = Rhythm.new([100ms, 900ms]) catch e { panic("{e}") }
+
+test "a member sounds just its rings" {
+  var shift = Shift {}
+  _ = shift.office.driver.offer(0, only(0), blip, 2)
+  for tick in 1..=4000 { expect shift.ringing_at(tick) == u32(tick / 100 is 1 | 11) }
+  expect shift.seen == ["0 missed at 2100", "offer 0 unanswered at 2100"]
+}
+
+test "a ring that knocks silence altogether doesn't count" {
+  var shift = Shift {}
+  _ = shift.office.driver.offer(0, only(0), blip, 2)
+  for tick in 1091..=1191 by 20 { shift.knock(0, tick, 10) }
+  for tick in 1201..=4000 { expect shift.ringing_at(tick) == u32(tick / 100 == 21) }
+  expect shift.seen == ["0 missed at 3100", "offer 0 unanswered at 3100"]
+}
+
+test "a ring that sounds for only its first or last tick counts" {
+  var shift = Shift {}
+  _ = shift.office.driver.offer(0, only(0), blip, 2)
+  first = each(1101, 1099)
+
+  // Each knock silences the phone for 20 ticks.
+  for tick in first..=first + 80 by 20 { shift.knock(0, tick, 1) }
+  expect shift.ringing_at(1198) == 0 and shift.ringing_at(1199) == u32(first == 1099)
+  shift.until(4000)
+  expect shift.seen == ["0 missed at 2100", "offer 0 unanswered at 2100"]
+}
+
+test "a ring counts once, however many bursts and knocks it has" {
+  var shift = Shift {}
+  _ = shift.office.driver.offer(0, only(0), triple_ring)
+  for tick in [200, 800, 6300] { shift.knock(0, tick, 5) }
+  shift.until(31_000)
+  expect shift.seen == ["0 missed at 24100", "offer 0 unanswered at 24100"]
+}
+
+test "a line that's called again in mid-ring starts afresh" {
+  var shift = Shift {}
+  _ = shift.office.driver.offer(0, span(0, 1), rings: 1)
+  expect shift.ringing_at(500) == span(0, 1)
+  shift.office.driver.withdraw(0)
+  _ = shift.office.driver.offer(0, only(0), blip, 2)
+  shift.office.driver.ring(1)
+  shift.until(31_000)
+  expect shift.seen == ["0 missed at 2600", "offer 0 unanswered at 2600"]
+  expect shift.called() == only(1)
 }
