@@ -37,6 +37,7 @@ pub type Rings = offers.Rings
 pub type Rhythm = rhythms.Rhythm
 pub type RhythmError = rhythms.RhythmError
 pub type Ticks = timings.Ticks
+pub type WaitLimit = offers.WaitLimit
 pub type Timing = timings.Timing
 
 pub const standard_ring: Rhythm = rhythms.standard
@@ -132,19 +133,21 @@ pub fn Driver.ring(edit self, line: Line, rhythm: Rhythm = standard_ring) fails 
 pub fn Driver.stop_ringing(edit self, line: Line) { @stop(only(line)) }
 
 // Offers one call to those of the phones that are free, and returns them. They're its members,
-// and the first of them to answer takes it. One that's had `rings` rings leaves with `missed`.
+// and the first of them to answer takes it. One that's had `rings` rings leaves with `missed`. The
+// offer is `unanswered` once it has no members, or on tick number `limit` from now.
 pub fn Driver.offer(
   edit self,
   number: OfferNumber,
   phones: Lines,
   rhythm: Rhythm = standard_ring,
   rings: Rings = 4,
+  limit: WaitLimit = 30_000,
 ) -> Lines fails OfferRefusal {
   if @is_open(number) { fail :already_open }
   members = phones & ~(@hooks.off_hook | @shorts.shorted | @ringer.called)
   if members == 0 { fail :nobody_free }
   @call(members, rhythm)
-  @offers.make(number, members, rings)
+  @offers.make(number, members, rings, limit)
   members
 }
 
@@ -290,7 +293,7 @@ inline fn Driver.advance(edit self, current: Lines, overcurrent: Lines) -> Event
 
   // These have to be stopped before the ringer's step, or it could start them another ring.
   missed = @offers.out_of_rings(@ringer.falling_due() & ~gone)
-  ended = gone | missed
+  ended = gone | missed | @offers.members_of(@offers.count_down())
   @ringer.stop(ended)
   @offers.leave(ended)
   @ringer.step()

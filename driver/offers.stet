@@ -8,11 +8,16 @@ import ./reports { OfferNumber, OfferNumbers, Reports, offer_count }
 
 pub type Rings = u8 where it > 0
 
+// The ticks that a customer may be kept waiting, which is up to 10 minutes.
+pub type WaitLimit = u32 where 1 <= it <= 600_000
+
 type SmallNumber = u32 where it < offer_count
 
 pub type Offers {
   // The offers that have been made, and haven't been reported or withdrawn.
   pub readonly open: OfferNumbers = 0,
+  // The ticks until each open offer's limit is up.
+  pub readonly ticks_left: [u32; offer_count] = [0; offer_count],
   // The lines that are members of an offer, and which one that is.
   pub readonly members: Lines = 0,
   pub readonly numbers: [SmallNumber; line_count] = [0; line_count],
@@ -31,7 +36,7 @@ pub simd fn Offers.members_of(self, offers: OfferNumbers) -> Lines {
   @members & bitmask_x32(line => has(offers, @numbers[line]))
 }
 
-pub fn Offers.make(edit self, number: OfferNumber, lines: Lines, rings: Rings) {
+pub fn Offers.make(edit self, number: OfferNumber, lines: Lines, rings: Rings, limit: WaitLimit) {
   proved require not has(@open, number) and lines & @members == 0
 
   for line in 0..line_count {
@@ -39,6 +44,7 @@ pub fn Offers.make(edit self, number: OfferNumber, lines: Lines, rings: Rings) {
   }
 
   @open |= only(number)
+  @ticks_left[number] = limit
   @members |= lines
   @counted &= ~lines
 }
@@ -73,6 +79,12 @@ pub fn Offers.award(self, answering: Lines, edit reports: Reports) -> Lines {
   }
 
   too_late
+}
+
+// Takes a tick off each offer's limit. Returns the open offers whose limits are now up.
+pub simd fn Offers.count_down(edit self) -> OfferNumbers {
+  for number in 0..offer_count { @ticks_left[number] -= u32(@ticks_left[number] > 0) }
+  @open & bitmask_x32(number => @ticks_left[number] == 0)
 }
 
 // Those of some lines that are members, and have sounded all of their rings.

@@ -11,7 +11,7 @@ pub type OfferNumbers = u32
 
 pub type Report =
   | taken(Line)  // This member answered first.
-  | unanswered   // Its last member left.
+  | unanswered   // Its last member left, or its limit was up.
 
 // Every tick returns 32 of these, so each is a byte.
 pub type Taker = u8 where it < line_count

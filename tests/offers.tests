@@ -256,3 +256,93 @@ test "a line that's called again in mid-ring starts afresh" {
   expect shift.seen == ["0 missed at 2600", "offer 0 unanswered at 2600"]
   expect shift.called() == only(1)
 }
+
+test "at its limit an offer is unanswered, and its members fall silent in mid-burst" {
+  var shift = Shift {}, rung: Lines = 0
+  _ = shift.office.driver.offer(0, span(0, 31), rings: 1, limit: 9000)
+  for tick in 1..9000 { rung |= shift.ringing_at(tick) }
+  expect shift.ringing_at(8999) == span(20, 24) and rung == span(0, 24)
+  for tick in 9000..=31_000 { expect shift.ringing_at(tick) == 0 and shift.called() == 0 }
+  expect shift.seen
+    == List.filled_by(4, line => "{line} missed at 6100")
+      + ["4 missed at 6200"]
+      + List.filled_by(4, n => "{5 + n} missed at 8100")
+      + ["9 missed at 8200", "offer 0 unanswered at 9000"]
+}
+
+test "an offer to a phone that's knocked too often to ring is unanswered after 30 s" {
+  var shift = Shift {}
+  _ = shift.office.driver.offer(0, only(0))
+  for tick in 1..=31_000 {
+    shift.office.card.phones[0].is_lifted = tick % 30 == 1
+    expect shift.ringing_at(tick) == 0
+  }
+
+  expect shift.seen == ["offer 0 unanswered at 30000"]
+}
+
+test "an answer on the limit's tick takes the offer, and one that's a tick later is a lift" {
+  var shift = Shift {}
+  limit = each(u32(1020), 1019)
+  _ = shift.office.driver.offer(0, only(0), limit: limit)
+  shift.lift(0, 1001)
+  shift.until(2000)
+  expect shift.seen
+    == if limit == 1020 {
+      ["0 answered at 1020", "offer 0 taken by 0 at 1020"]
+    } else {
+      ["offer 0 unanswered at 1019", "0 lifted at 1020"]
+    }
+}
+
+test "a member is still missed on the limit's tick" {
+  var shift = Shift {}
+  _ = shift.office.driver.offer(0, span(0, 4), rings: 2, limit: 12_100)
+  shift.until(13_000)
+  expect shift.seen == four_missed + ["offer 0 unanswered at 12100"]
+}
+
+test "32 offers can reach their limits together" {
+  var shift = Shift {}
+  for line in 0..32 { _ = shift.office.driver.offer(line, only(line), limit: 5000) }
+  shift.until(31_000)
+  expect shift.seen == List.filled_by(32, number => "offer {number} unanswered at 5000")
+}
+
+test "a number that's withdrawn can be used again at once, and has its own limit" {
+  var shift = Shift {}
+  _ = shift.office.driver.offer(0, span(0, 1))
+  expect shift.ringing_at(500) == span(0, 1)
+  shift.office.driver.withdraw(0)
+  expect shift.office.driver.offer(0, only(5), limit: 1000) == only(5)
+  for tick in 501..=31_000 {
+    expect shift.ringing_at(tick) == if 600 <= tick < 1500 { only(5) } else { 0 }
+  }
+
+  expect shift.seen == ["offer 0 unanswered at 1500"]
+}
+
+test "the meter isn't read for a member on the tick that its offer ends" {
+  var shift = Shift {}
+  shift.office.card.phones[0].load = 600
+  limit = each(u32(1), 36)
+  _ = shift.office.driver.offer(0, only(0), limit: limit)
+  shift.until(100)
+  expect shift.seen == ["offer 0 unanswered at {limit}"]
+}
+
+test "the room that an offer gives up is free on that tick" {
+  var shift = Shift { office: Office.new(100) }
+  _ = shift.office.driver.offer(0, only(0), limit: 1000)
+  shift.office.driver.ring(1)
+  expect shift.ringing_at(999) == only(0) and shift.ringing_at(1000) == only(1)
+}
+
+test "an offer can have 255 rings and last 10 minutes" {
+  var shift = Shift {}
+  _ = shift.office.driver.offer(0, only(0), blip, 255, 600_000)
+  _ = shift.office.driver.offer(1, span(1, 4), rings: 255, limit: 600_000)
+  shift.until(600_100)
+  expect shift.seen
+    == ["0 missed at 255100", "offer 0 unanswered at 255100", "offer 1 unanswered at 600000"]
+}
