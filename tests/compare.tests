@@ -1,7 +1,7 @@
 // Runs the driver beside the plain one, and compares all that they do on every tick. The simulated
 // card also panics at an overload, or if a lifted phone or a short is rung.
 
-import linecard { Driver, Line, Rating, Rhythm, Timing }
+import linecard { Driver, Line, Lines, OfferNumber, Rating, Rhythm, Timing }
 import random
 import linecard/card { Card }
 import linecard/simulator { SimulatedCard }
@@ -33,8 +33,29 @@ fn Pair.tick(edit self) {
   for (_, name) in actual { @seen.add(name) }
 
   sets = [events.answered, events.lifted, events.flashed, events.hung_up, events.shorted]
-  expect (sets[..] + [events.repaired, events.too_heavy]).sum(set => set.count_ones())
-    == actual.size
+  expect (sets[..] + [events.repaired, events.too_heavy, events.missed]).sum(
+    set => set.count_ones()
+  ) == actual.size
+
+  var reports = List<(Int, Text)>()
+  events.reports.each(
+    (number, report) => reports.push(
+      (
+        number,
+        match report {
+          :taken(line) => "taken by {line}"
+          :unanswered => "unanswered"
+        },
+      )
+    )
+  )
+
+  expect reports == @plain.reports and events.reports.taken & events.reports.unanswered == 0
+  for (_, report) in reports { @seen.add(report.cut(' ').0) }
+  for number in 0..32 {
+    expect @driver.is_open(number) == @plain.is_open(number)
+    expect @driver.members(number) == set_of(@plain.members(number))
+  }
 
   for line in 0..32 {
     expect @card.is_ringing(line) == @plain.is_ringing(line)
@@ -46,11 +67,34 @@ fn Pair.tick(edit self) {
   }
 }
 
+fn set_of(lines: [Int]) -> Lines { u32(lines.sum(line => 1 << line)) }
+
+fn rhythm_of(stretches: [Int]) -> Rhythm {
+  Rhythm.new(stretches.map(slots => 100ms * slots)) catch e { panic("{e}") }
+}
+
 fn Pair.ring(edit self, line: Line, stretches: [Int]) {
-  rhythm = Rhythm.new(stretches.map(slots => 100ms * slots)) catch e { panic("{e}") }
   var answer = "ok"
-  @driver.ring(line, rhythm) catch refusal { answer = refusal.name }
+  @driver.ring(line, rhythm_of(stretches)) catch refusal { answer = refusal.name }
   expect answer == @plain.ring(line, stretches)
+}
+
+fn Pair.offer(
+  edit self,
+  number: OfferNumber,
+  lines: [Int],
+  stretches: [Int],
+  rings: u8,
+  limit: u32,
+) {
+  expected = @plain.offer(number, lines, stretches, rings, limit)
+  members = @driver.offer(number, set_of(lines), rhythm_of(stretches), rings, limit) catch refusal {
+    expect refusal.name == expected
+    return
+  }
+
+  expect "{lines.filter(line => (members >> line) & 1 == 1)}" == expected
+  expect members == @driver.members(number)
 }
 
 // Does something at random to one line.
@@ -119,4 +163,57 @@ test "they agree when loads change during calls" (seed: u32) {
 
 test "they agree for two minutes with the default timings, and every kind of event comes up" {
   expect compare(1, Timing {}, 40, 120_000).size == 7
+}
+
+// Does something at random about an offer, or to the phones of its members.
+fn Pair.disturb_offer(edit self, edit rng: random.Rng, number: OfferNumber, now: Int) {
+  match rng.below(10) {
+    0..=4 => {
+      first = rng.below(32)
+      lines = List.filled_by(rng.below(7), n => (first + n) % 32).sorted()
+      stretches = List.filled_by(2 + 2 * rng.below(2), _ => 1 + rng.below(2))
+
+      // Half of the limits are up as a slot begins, when rings start and members are missed.
+      limit = 100 * (1 + rng.below(20)) - if rng.below(2) == 0 { now % 100 } else { rng.below(100) }
+      @offer(number, lines, stretches, u8(1 + rng.below(3)), u32(limit))
+    }
+    5 => {
+      @driver.withdraw(number)
+      @plain.withdraw(number)
+    }
+    6..=7 => for line in @plain.members(number) {
+      if rng.below(2) == 0 { @card.phones[line].is_lifted = true }
+    }
+    else => for edit phone in @card.phones { phone.is_lifted = false }
+  }
+}
+
+// Like `compare`, with offers among the ordinary calls. Things happen only on every `beat` ticks,
+// so that many of them fall together.
+fn compare_offers(seed: u32, settle: u16, beat: Int, ticks: Int) -> Set<Text> {
+  timing = Timing { settle, shortest_flash: 10, hang_up: 40, short: settle, calm: 50, retry: 50 }
+  var rng = random.new(seed), pair = Pair.new(600, timing)
+  for edit phone in pair.card.phones { phone.load = [u16(0), 40, 100, 100, 601][rng.below(5)] }
+  for now in 0..ticks {
+    if now % beat == 0 {
+      for _ in 0..beat {
+        if rng.below(10) == 0 { pair.disturb_offer(edit rng, 31 - 6 * rng.below(6), now) }
+        if rng.below(20) == 0 { pair.disturb(edit rng, rng.below(32)) }
+      }
+    }
+
+    pair.tick()
+  }
+
+  pair.seen
+}
+
+test "they agree on offers" (seed: u32, settle: Brief) { _ = compare_offers(seed, settle, 1, 2000) }
+
+test "they agree on offers when answers, shorts, last pauses and limits fall together" (seed: u32) {
+  _ = compare_offers(seed, 20, 20, 2000)
+}
+
+test "they agree on offers for a minute, and every kind of event and report comes up" {
+  expect compare_offers(1, 20, 10, 60_000).size == 10
 }

@@ -26,7 +26,12 @@ pub type PlainLine {
   due_slot: Int = 0,
   // The slots in which the line's present ring sounds.
   slots: List<Int> = [],
+  // The slot in which that ring began, and the same for each ring of this call that has sounded.
+  ring_slot: Int = 0,
+  sounded: List<Int> = [],
 }
+
+type PlainOffer { members: List<Int>, rings: Int, last_tick: Int }
 
 pub type PlainDriver {
   rating: Int,
@@ -36,6 +41,9 @@ pub type PlainDriver {
   queue: List<Int> = [],
   meter_line: Int = 31,
   meter_ready: Int? = none,
+  offers: List<PlainOffer?> = List.filled(32, none),
+  // The last tick's reports, each with its offer's number.
+  pub reports: List<(Int, Text)> = [],
 }
 
 pub fn PlainDriver.new(rating: Int, timing: Timing) -> PlainDriver {
@@ -63,11 +71,53 @@ pub fn PlainDriver.ring(edit self, n: Int, stretches: [Int]) -> Text {
   edit line = @lines[n]
   for index, slots in stretches { line.rhythm.grow_by(slots, index % 2 == 0) }
   (line.has_rung, line.due_slot) = (false, 0)
+  line.sounded.clear()
   "ok"
+}
+
+// Returns the members, or the reason for a refusal.
+pub fn PlainDriver.offer(
+  edit self,
+  number: Int,
+  lines: [Int],
+  stretches: [Int],
+  rings: Int,
+  limit: Int,
+) -> Text {
+  if @is_open(number) { return "already_open" }
+  var members = List<Int>()
+  for n in lines {
+    if @ring(n, stretches) == "ok" { members.push(n) }
+  }
+
+  if members.is_empty() { return "nobody_free" }
+  @offers[number] = PlainOffer { members, rings, last_tick: @now + limit }
+  "{members}"
+}
+
+pub fn PlainDriver.is_open(self, number: Int) -> Bool { @offers[number] is not none }
+
+pub fn PlainDriver.members(self, number: Int) -> List<Int> {
+  offer = @offers[number] else return []
+  offer.members
+}
+
+pub fn PlainDriver.withdraw(edit self, number: Int) {
+  offer = @offers[number].take() else return
+  for n in offer.members { @stop(n) }
+}
+
+fn PlainDriver.end_offer(edit self, number: Int, report: Str) {
+  @withdraw(number)
+  @reports.push((number, report))
 }
 
 pub fn PlainDriver.stop(edit self, n: Int) {
   @queue.retain(other => other != n)
+  for edit place in @offers {
+    if edit place is some(offer) { offer.members.retain(other => other != n) }
+  }
+
   edit line = @lines[n]
   line.rhythm.clear()
   line.slots.clear()
@@ -77,6 +127,7 @@ pub fn PlainDriver.stop(edit self, n: Int) {
 // Takes each line's reading and true load, and returns each event's line and name.
 pub fn PlainDriver.tick(edit self, senses: [Sense], loads: [Int]) -> List<(Int, Text)> {
   @now += 1
+  @reports.clear()
   var events = List<(Int, Text)>()
   for n in 0..32 {
     wiring_event = @watch_wiring(n, senses[n])
@@ -85,17 +136,55 @@ pub fn PlainDriver.tick(edit self, senses: [Sense], loads: [Int]) -> List<(Int, 
     for event in [wiring_event, hook_event] {
       name = event else continue
       events.push((n, name))
+
+      // The higher members are no longer called when their turn comes, so they give `lifted`.
+      if name == "answered" { @take_offer(n) }
       @stop(n)
     }
   }
 
+  for number in 0..32 {
+    for n in @watch_offer(number) { events.push((n, "missed")) }
+  }
+
   if @now % 100 == 0 { @start_rings(@now / 100) }
   for n in 0..32 {
-    if @is_ringing(n) { @lines[n].has_rung = true }
+    if not @is_ringing(n) { continue }
+    edit line = @lines[n]
+    line.has_rung = true
+    line.sounded.push_unique(line.ring_slot)
   }
 
   if @measure(loads) is some(n) { events.push((n, "too_heavy")) }
+  for number in 0..32 {
+    if @offers[number] is some(offer) and offer.members.is_empty() {
+      @end_offer(number, "unanswered")
+    }
+  }
+
+  @reports.sort()
   events.sorted()
+}
+
+fn PlainDriver.take_offer(edit self, n: Int) {
+  for number in 0..32 {
+    if @members(number).has(n) { @end_offer(number, "taken by {n}") }
+  }
+}
+
+// Applies an offer's count of rings, and then its limit. Returns the members that were missed.
+fn PlainDriver.watch_offer(edit self, number: Int) -> List<Int> {
+  offer = @offers[number] else return []
+  missed = offer.members.filter(n => {
+    line = @lines[n]
+    line.sounded.size == offer.rings
+      and @now == 100 * (line.sounded[offer.rings - 1] + line.rhythm.size)
+  })
+
+  is_late = @now == offer.last_tick
+  for n in missed { @stop(n) }
+  if is_late { @end_offer(number, "unanswered") }
+  missed
 }
 
 fn PlainDriver.watch_wiring(edit self, n: Int, sense: Sense) -> Text? {
@@ -155,6 +244,7 @@ fn PlainDriver.start_rings(edit self, slot: Int) {
     @queue.remove(0)
     edit line = @lines[n]
     (line.slots, line.is_measured, line.due_slot) = (slots, false, slot + line.rhythm.size)
+    line.ring_slot = slot
   }
 }
 
