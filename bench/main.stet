@@ -1,6 +1,6 @@
 // Times the tick on all 32 lines: its average over a day, and the single ticks with the most work.
 
-import linecard { Driver, Line, Lines, Load, Rating, Rhythm }
+import linecard { Driver, Line, Lines, Load, Rating, Rhythm, WaitLimit }
 import extra/timing
 import linecard/card { Card }
 
@@ -24,7 +24,7 @@ data Rig { driver: Driver, card: Registers = Registers {} }
 // Returns a number that depends on the tick's work, so that the compiler has to do it.
 fn Rig.tick(edit self) -> Int {
   events = with Card = edit @card { @driver.tick() }
-  events.lines().count_ones() + @card.ringing.count_ones()
+  events.lines().count_ones() + events.reports.offers().count_ones() + @card.ringing.count_ones()
 }
 
 fn quiet(rating: Rating) -> Rig { Rig { driver: Driver.new(rating) } }
@@ -40,11 +40,28 @@ fn called(rating: Rating, ticks: Int) -> Rig {
   rig
 }
 
-fn time_day(name: Str, first: Rig, act: fn(edit Registers, Size)) {
+const longest_limit = 600_000
+
+// Gives each line an offer of its own.
+fn Rig.offer_each(edit self, limit: WaitLimit) {
+  for line in 0..32 {
+    _ = @driver.offer(line, u32(1) << line, rings: 255, limit: limit) catch e { panic("{e}") }
+  }
+}
+
+// Makes 32 offers with one limit, and then runs some ticks.
+fn offered(limit: WaitLimit, ticks: Int) -> Rig {
+  var rig = quiet(3200)
+  rig.offer_each(limit)
+  for _ in 0..ticks { _ = rig.tick() }
+  rig
+}
+
+fn time_day(name: Str, first: Rig, act: fn(edit Rig, Size)) {
   start = Clock.monotonic()
   var rig = copy first, work = 0
   for now in 0..ticks_per_day {
-    act(edit rig.card, now)
+    act(edit rig, now)
     work += rig.tick()
   }
 
@@ -77,14 +94,33 @@ fn about_to_answer() -> Rig {
   rig
 }
 
+// The same, but each answer takes an offer.
+fn about_to_take() -> Rig {
+  var rig = offered(longest_limit, 980)
+  rig.card.closed = all_lines
+  for _ in 0..19 { _ = rig.tick() }
+  rig
+}
+
+// The next tick begins a slot, and gives up on 32 offers whose phones are ringing.
+fn about_to_give_up() -> Rig { offered(1000, 999) }
+
 fn main() {
-  time_day("quiet", quiet(500), (edit _card, _) => {})
-  time_day("32 called", called(500, 0), (edit _card, _) => {})
-  time_day("32 hooks chattering", called(500, 0), (edit card, now) => card.closed = noise(now))
-  time_day("32 shorts flickering", quiet(500), (edit card, now) => card.overloaded = noise(now))
+  time_day("quiet", quiet(500), (edit _rig, _) => {})
+  time_day("32 called", called(500, 0), (edit _rig, _) => {})
+  time_day("32 hooks chattering", called(500, 0), (edit rig, now) => rig.card.closed = noise(now))
+  time_day("32 shorts flickering", quiet(500), (edit rig, now) => rig.card.overloaded = noise(now))
+  time_day("32 offers open", quiet(500), (edit rig, now) => {
+    if now % longest_limit == 0 { rig.offer_each(longest_limit) }
+  })
 
   report = timing.run((edit bench) => {
-    for (name, rig) in [("32 rings start", about_to_start()), ("32 answers", about_to_answer())] {
+    for (name, rig) in [
+      ("32 rings start", about_to_start()),
+      ("32 answers", about_to_answer()),
+      ("32 offers taken", about_to_take()),
+      ("32 offers given up", about_to_give_up()),
+    ] {
       bench.time_with_setup(
         name,
         timing.inputs([rig]),
@@ -101,4 +137,9 @@ test "the single ticks have as much work as their names say" {
   var starting = about_to_start(), answering = about_to_answer()
   expect starting.card.ringing == 0 and starting.tick() == 32
   expect answering.card.ringing == 0 and answering.tick() == 32
+
+  var taking = about_to_take(), giving_up = about_to_give_up()
+  expect taking.tick() == 64
+  expect giving_up.card.ringing == all_lines and giving_up.tick() == 32
+  expect giving_up.card.ringing == 0
 }
