@@ -287,15 +287,18 @@ inline fn Driver.advance(edit self, current: Lines, overcurrent: Lines) -> Event
   // A line stays out of service for the tick of its repair, so that it has only that one event.
   hook = @hooks.step(current, overcurrent, @shorts.shorted | wiring.repaired)
   answering = hook.lifted & @ringer.called & @rung
+  gone = hook.lifted | wiring.shorted
   var reported = Reports {}
-  answered = answering & ~@offers.award(answering, edit reported)
-  gone = hook.lifted | wiring.shorted | @offers.members_of(reported.taken)
+  offered = if @offers.open == 0 {
+    offers.Changes {}
+  } else {
+    @offers.step(answering, gone, @ringer.falling_due(), edit reported)
+  }
 
-  // These have to be stopped before the ringer's step, or it could start them another ring.
-  missed = @offers.out_of_rings(@ringer.falling_due() & ~gone)
-  ended = gone | missed | @offers.members_of(@offers.count_down())
-  @ringer.stop(ended)
-  @offers.leave(ended)
+  answered = answering & ~offered.too_late
+
+  // Calls have to end before the ringer's step, or it could start them another ring.
+  @ringer.stop(gone | offered.left)
   @ringer.step()
   @rung |= @ringing()
   @offers.count_rings(@ringing(), @ringer.generator.booked)
@@ -307,7 +310,7 @@ inline fn Driver.advance(edit self, current: Lines, overcurrent: Lines) -> Event
     hung_up: hook.hung_up,
     shorted: wiring.shorted,
     repaired: wiring.repaired,
-    missed,
+    missed: offered.missed,
     reports: reported,
   }
 }

@@ -13,6 +13,14 @@ pub type WaitLimit = u32 where 1 <= it <= 600_000
 
 type SmallNumber = u32 where it < offer_count
 
+pub data Changes {
+  // The members that were answering, but were beaten by a lower line.
+  too_late: Lines = 0,
+  missed: Lines = 0,
+  // All the members that have left.
+  left: Lines = 0,
+}
+
 pub type Offers {
   // The offers that have been made, and haven't been reported or withdrawn.
   pub readonly open: OfferNumbers = 0,
@@ -60,9 +68,29 @@ pub fn Offers.withdraw(edit self, number: OfferNumber) -> Lines {
   members
 }
 
+// Takes the lines that would give `answered` on this tick, all those that are lifted or shorted on
+// it, and those whose next ring is due. Reports the offers that are taken.
+pub fn Offers.step(
+  edit self,
+  answering: Lines,
+  gone: Lines,
+  falling_due: Lines,
+  edit reports: Reports,
+) -> Changes {
+  members = @members
+  too_late = @award(answering, edit reports)
+  @leave(gone)
+  if reports.taken != 0 { @leave(@members_of(reports.taken)) }
+  missed = @out_of_rings(falling_due)
+  @leave(missed)
+  expired = @count_down()
+  if expired != 0 { @leave(@members_of(expired)) }
+  Changes { too_late, missed, left: members & ~@members }
+}
+
 // Gives each offer to the lowest of its members that are answering, and reports it as taken.
 // Returns the others of them, who are too late.
-pub fn Offers.award(self, answering: Lines, edit reports: Reports) -> Lines {
+fn Offers.award(self, answering: Lines, edit reports: Reports) -> Lines {
   var left = answering & @members, too_late: Lines = 0
   while left != 0 {
     decreases left
@@ -82,13 +110,13 @@ pub fn Offers.award(self, answering: Lines, edit reports: Reports) -> Lines {
 }
 
 // Takes a tick off each offer's limit. Returns the open offers whose limits are now up.
-pub simd fn Offers.count_down(edit self) -> OfferNumbers {
+simd fn Offers.count_down(edit self) -> OfferNumbers {
   for number in 0..offer_count { @ticks_left[number] -= u32(@ticks_left[number] > 0) }
   @open & bitmask_x32(number => @ticks_left[number] == 0)
 }
 
 // Those of some lines that are members, and have sounded all of their rings.
-pub fn Offers.out_of_rings(self, lines: Lines) -> Lines {
+fn Offers.out_of_rings(self, lines: Lines) -> Lines {
   if (lines & @members) == 0 { return 0 }
   lines & @members & bitmask_x32(line => @rings_left[line] == 0)
 }
@@ -100,6 +128,7 @@ pub fn Offers.count_rings(edit self, sounding: Lines, in_ring: Lines) {
     if has(sounding & @members & ~@counted, line) { @rings_left[line] > 0 }
   }
 
+  if @members == 0 { return }
   fresh = sounding & @members & ~@counted
   if fresh != 0 {
     for line in 0..line_count { @rings_left[line] -= u8(has(fresh, line)) }

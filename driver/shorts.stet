@@ -45,6 +45,7 @@ pub fn Shorts.step(edit self, overcurrent: Lines, timing: Timing) -> Changes {
   }
 
   // Shorts are rare, so this only visits the lines that need it.
+  if (overcurrent | @watched) == 0 { return Changes {} }
   var left = overcurrent | @watched, cut: Lines = 0, watched: Lines = 0
   while left != 0 {
     decreases left
