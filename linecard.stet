@@ -5,6 +5,8 @@ pub module
 
 must only panic explicitly
 
+part linecard_terms
+
 import ./card { Card }
 import ./driver/events
 import ./driver/generator { load_of }
@@ -83,6 +85,7 @@ pub type Driver {
   // Nobody is called while they're on the phone, or while their line is shorted.
   claim @ringer.called & (@hooks.off_hook | @shorts.shorted) == 0
   claim @offers.members & ~@ringer.called == 0
+  claim every line in 0..line_count { is_within_rings(@offers, @ringer, line) }
   claim every pub method { @rating() == (old self).rating() }
 
 // `rating` is the most load that the generator can drive, so 500 is five old bell phones.
@@ -114,7 +117,15 @@ pub fn Driver.load(self, line: Line) -> Load { @ringer.generator.loads[line] }
 pub fn Driver.is_open(self, number: OfferNumber) -> Bool { has(@offers.open, number) }
 
 // The members that an offer still has. One that isn't open has none.
-pub fn Driver.members(self, number: OfferNumber) -> Lines { @offers.members_of(only(number)) }
+pub fn Driver.members(self, number: OfferNumber) -> Lines {
+  claim every line in 0..line_count {
+    has(result, line) == (has(@offers.members, line) and @offers.numbers[line] == number)
+  }
+
+  claim if @offers.has_members(number) { result != 0 }
+
+  @offers.members_of(only(number))
+}
 
 // Rings a phone until the line has an event, or `stop_ringing` is called.
 pub fn Driver.ring(edit self, line: Line, rhythm: Rhythm = standard_ring) fails Refusal {
@@ -122,6 +133,13 @@ pub fn Driver.ring(edit self, line: Line, rhythm: Rhythm = standard_ring) fails 
   claim fails
     == ((old self).is_shorted(line) or (old self).is_off_hook(line) or (old self).is_called(line))
   claim @ringer.called == if fails { old @ringer.called } else { old @ringer.called | only(line) }
+  claim every other in 0..line_count {
+    if succeeds and other == line {
+      starts_call(self, line, rhythm) and not has(@offers.members, line)
+    } else {
+      keeps_call(old self, self, other)
+    }
+  }
 
   if @is_shorted(line) { fail :shorted }
   if @is_off_hook(line) { fail :off_hook }
@@ -130,7 +148,13 @@ pub fn Driver.ring(edit self, line: Line, rhythm: Rhythm = standard_ring) fails 
 }
 
 // The phone falls silent on the next tick. This does nothing to a line that isn't being called.
-pub fn Driver.stop_ringing(edit self, line: Line) { @stop(only(line)) }
+pub fn Driver.stop_ringing(edit self, line: Line) {
+  claim every other in 0..line_count {
+    if other == line { not @is_called(line) } else { keeps_call(old self, self, other) }
+  }
+
+  @stop(only(line))
+}
 
 // Offers one call to those of the phones that are free, and returns them. They're its members,
 // and the first of them to answer takes it. One that's had `rings` rings leaves with `missed`. The
@@ -143,6 +167,19 @@ pub fn Driver.offer(
   rings: Rings = 4,
   limit: WaitLimit = 30_000,
 ) -> Lines fails OfferRefusal {
+  spec free = phones & ~(old @hooks.off_hook | old @shorts.shorted | old @ringer.called)
+
+  claim fails == ((old self).is_open(number) or free == 0)
+  claim if fails { identical(self, old self) } else { result == free }
+  claim if succeeds { makes_offer(old self, self, number, limit) }
+  claim every line in 0..line_count {
+    if succeeds and has(result, line) {
+      starts_call(self, line, rhythm) and @offers.has_joined(line, number, rings)
+    } else {
+      keeps_call(old self, self, line)
+    }
+  }
+
   if @is_open(number) { fail :already_open }
   members = phones & ~(@hooks.off_hook | @shorts.shorted | @ringer.called)
   if members == 0 { fail :nobody_free }
@@ -153,16 +190,39 @@ pub fn Driver.offer(
 
 // Ends an offer with no report. Its members fall silent on the next tick. This does nothing to a
 // number that isn't open.
-pub fn Driver.withdraw(edit self, number: OfferNumber) { @stop(@offers.withdraw(number)) }
+pub fn Driver.withdraw(edit self, number: OfferNumber) {
+  claim @offers.open == old @offers.open & ~only(number)
+  claim every line in 0..line_count {
+    if (old @offers).is_in(only(number), line) {
+      not @is_called(line)
+    } else {
+      keeps_call(old self, self, line)
+    }
+  }
+
+  @stop(@offers.withdraw(number))
+}
 
 fn Driver.call(edit self, phones: Lines, rhythm: Rhythm) {
   proved require phones & (@hooks.off_hook | @shorts.shorted | @ringer.called) == 0
+  claim @ringer.called == old @ringer.called | phones
+  claim every line in 0..line_count {
+    if has(phones, line) {
+      starts_call(self, line, rhythm)
+    } else {
+      keeps_call(old self, self, line)
+    }
+  }
 
   @ringer.call(phones, rhythm)
   @rung &= ~phones
 }
 
 fn Driver.stop(edit self, phones: Lines) {
+  claim every line in 0..line_count {
+    if has(phones, line) { not @is_called(line) } else { keeps_call(old self, self, line) }
+  }
+
   @ringer.stop(phones)
   @offers.leave(phones)
 }
@@ -216,9 +276,16 @@ pub fn Driver.tick(edit self) -> Events uses Card {
   claim before Card.set_ringing(ringing) { ringing & ~(old @ringer.called) == 0 }
   claim result.answered & ~(old @ringer.called) == 0
 
-  // No line has two events on one tick, and a tick ends just the calls whose lines have one.
+  // No line has two events on one tick, and a tick ends just the calls whose lines have one, or
+  // whose offers it reports.
   claim every line in 0..line_count { result.count_on(line) <= 1 }
-  claim @ringer.called == old @ringer.called & ~result.lines()
+  claim every line in 0..line_count { ends_call_on_news(old self, self, result, line) }
+
+  claim every number in 0..offer_count { reports_in_time(old self, self, result, number) }
+
+  claim every line in 0..line_count { answers_in_turn(old self, result, line) }
+  claim every line in 0..line_count { counts_rings(old self, self, result, line) }
+  claim every line in 0..line_count { gives_up_late(old self, result, line) }
 
   // No call is left standing still. laws/turns.stet adds this up to a limit on the wait.
   claim every line in 0..line_count {
@@ -230,8 +297,7 @@ pub fn Driver.tick(edit self) -> Events uses Card {
   Card.set_ringing(@ringing())
   Card.set_power(~@shorts.cut)
   too_heavy = @measure()
-  proof ends_calls(events, too_heavy, old @ringer.called)
-  unanswered = @offers.close_empty() & ~events.reports.taken
+  unanswered = events.reports.unanswered | @offers.close_empty()
   Events { ..events, too_heavy, reports: Reports { ..events.reports, unanswered } }
 }
 
@@ -241,26 +307,48 @@ spec fn is_seen_in_use(line: Line) -> Bool {
     or (last Card.overcurrent returned overloaded and has(overloaded, line))
 }
 
-proof fn ends_calls(events: Events, too_heavy: Lines, called: Lines) {
-  require events.too_heavy == 0
-  claim called & ~Events { ..events, too_heavy }.lines() == (called & ~events.lines()) & ~too_heavy
-}
-
 // The first sign of current silences a phone, well before it counts as an answer.
 fn Driver.ringing(self) -> Lines { @ringer.generator.ringing & @hooks.idle() }
 
 // The part of a tick that doesn't touch the card.
 inline fn Driver.advance(edit self, current: Lines, overcurrent: Lines) -> Events {
-  claim @ringer.called == old @ringer.called & ~result.lines()
+  claim @ringer.called & (result.lines() | ~(old @ringer.called)) == 0
+  claim every line in 0..line_count { ends_call_on_news(old self, self, result, line) }
+  claim @offers.members == old @offers.members & @ringer.called
+  claim every line in 0..line_count { answers_in_turn(old self, result, line) }
+  claim every line in 0..line_count { counts_rings(old self, self, result, line) }
+  claim every number in 0..offer_count {
+    offers.has_true_taker(old @offers, result.reports, result.answered, number)
+  }
+
+  claim @offers.open == old @offers.open & ~result.reports.offers()
+  claim result.reports.offers() & ~(old @offers.open) == 0
+  claim result.reports.taken & result.reports.unanswered == 0
+  claim every number in 0..offer_count {
+    offers.counts_down(old @offers, @offers, result.reports, number)
+  }
+
   claim result.too_heavy == 0
   claim @meter == old @meter
+  claim result.shorted == @shorts.shorted & ~(old @shorts.shorted)
+  claim result.repaired == old @shorts.shorted & ~@shorts.shorted
+  claim every line in 0..line_count {
+    @shorts.wiring[line] == (old @shorts.wiring)[line].next(has(overcurrent, line), @hooks.timing)
+  }
+
+  claim every line in 0..line_count {
+    @is_shorted(line)
+      == (@shorts.wiring[line] is :cut(_)
+        or ((old self).is_shorted(line) and @shorts.wiring[line] is not :sound))
+  }
+
   claim every line in 0..line_count {
     if @is_called(line) { ringer.moves_on(old @ringer, @ringer, line) }
   }
 
   claim every line in 0..line_count { result.count_on(line) <= 1 }
   claim @rung == old @rung | (@ringer.generator.ringing & @hooks.idle())
-  claim result.answered == (result.answered | result.lifted) & old @ringer.called & old @rung
+  claim result.answered & ~(old @ringer.called) == 0
   claim every line in 0..line_count {
     passes_on_hook(old self, self, result, line, current, overcurrent)
   }
@@ -363,9 +451,10 @@ internal spec fn waits_for_meter(was: Driver, now: Driver, line: Line) -> Bool {
 
 // Gives the meter its tick. Returns the line that it found too heavy to ring, if there is one.
 // A load can change at any time, so a line is measured again and again until its ring starts.
-fn Driver.measure(edit self) -> Lines {
+internal fn Driver.measure(edit self) -> Lines {
   claim result & ~(old @ringer.called) == 0
   claim @ringer.called == old @ringer.called & ~result
+  claim @offers.members == old @offers.members & ~result
   claim @ringer.generator.ringing == old @ringer.generator.ringing
   claim @ringer.generator.booked == old @ringer.generator.booked
   claim every line in 0..line_count {

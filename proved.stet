@@ -1,14 +1,15 @@
 // Laws about whole runs of the driver. This file is only here for its proofs, and the package's
 // users can't import it.
 
-part laws/events, laws/loads, laws/rhythms, laws/shorts, laws/turns
+part laws/events, laws/loads, laws/offers, laws/rhythms, laws/rings, laws/shorts, laws/turns
 
 import ./card { Card }
 import ./driver/lines { all_lines, has, line_count }
 import ./driver/meter
+import ./driver/offers
 import ./driver/ringer
 import ./driver/shorts { Wiring }
-import ./linecard { Driver, Event, Events, Line, Lines, Load, Rating, Rhythm, Timing }
+import ./linecard { Driver, Event, Events, Line, Lines, Load, OfferNumber, Rating, Rhythm, Timing }
 import ./simulator { SimulatedCard, load_of_phones }
 
 // Whatever the card might show on one tick. The lines don't hold still, so they may show something
@@ -61,9 +62,17 @@ fn Registers.tick(edit self, edit driver: Driver, reading: Reading) -> Events {
   claim @ringing == driver.ringer.generator.ringing & driver.hooks.idle()
   claim @powered == ~driver.shorts.cut
   claim driver.rung == old driver.rung | @ringing
-  claim driver.ringer.called == old driver.ringer.called & ~result.lines()
-  claim result.answered
-    == (result.answered | result.lifted) & old driver.ringer.called & old driver.rung
+  claim every line in 0..line_count { linecard.ends_call_on_news(old driver, driver, result, line) }
+  claim every line in 0..line_count { linecard.answers_in_turn(old driver, result, line) }
+  claim every line in 0..line_count { linecard.counts_rings(old driver, driver, result, line) }
+  claim every number in 0..linecard.offer_count {
+    linecard.reports_in_time(old driver, driver, result, number)
+      and offers.has_true_taker(old driver.offers, result.reports, result.answered, number)
+  }
+
+  claim every line in 0..line_count { linecard.gives_up_late(old driver, result, line) }
+  claim driver.offers.members == old driver.offers.members & driver.ringer.called
+  claim driver.offers.numbers == old driver.offers.numbers
   claim result.shorted == driver.shorts.shorted & ~(old driver.shorts.shorted)
   claim result.repaired == old driver.shorts.shorted & ~driver.shorts.shorted
   claim every line in 0..line_count {
@@ -96,11 +105,51 @@ fn Registers.tick(edit self, edit driver: Driver, reading: Reading) -> Events {
     }
   }
 
+  proof {
+    unfold Driver.tick
+    unfold Driver.measure
+    unfold meter.Meter.step
+  }
+
   @reading = reading
   with Card = edit self { driver.tick() }
 }
 
-pub type Step = tick(Reading) | ring(Line, Rhythm) | stop_ringing(Line)
+// What the program gives to make an offer.
+pub data Offer {
+  number: OfferNumber,
+  phones: Lines,
+  rhythm: Rhythm,
+  rings: linecard.Rings,
+  limit: linecard.WaitLimit,
+}
+
+// Returns its members, or no lines if it's refused.
+fn Offer.make(self, edit driver: Driver) -> Lines {
+  claim every line in 0..line_count {
+    if has(result, line) {
+      linecard.starts_call(driver, line, @rhythm)
+        and driver.offers.has_joined(line, @number, @rings)
+    } else {
+      linecard.keeps_call(old driver, driver, line)
+    }
+  }
+
+  claim if result == 0 {
+    identical(driver, old driver)
+  } else {
+    not (old driver).is_open(@number) and linecard.makes_offer(old driver, driver, @number, @limit)
+  }
+
+  driver.offer(@number, @phones, @rhythm, @rings, @limit) catch _ { 0 }
+}
+
+pub type Step =
+  | tick(Reading)
+  | ring(Line, Rhythm)
+  | stop_ringing(Line)
+  | offer(Offer)
+  | withdraw(OfferNumber)
 
 // Watches one line from outside, and counts the flashes and hang-ups that are reported for each of
 // its breaks. A new break begins only when current that has been steady stops.
@@ -122,6 +171,8 @@ pub fn no_break_has_two_events(rating: Rating, timing: Timing, steps: [Step], li
     match step {
       :ring(other, rhythm) => driver.ring(other, rhythm) catch _ { continue }
       :stop_ringing(other) => driver.stop_ringing(other)
+      :offer(offer) => _ = offer.make(edit driver)
+      :withdraw(number) => driver.withdraw(number)
       :tick(reading) => {
         if has(reading.closed & ~reading.overloaded, line) {
           ticks_of_current += 1

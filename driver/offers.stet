@@ -2,6 +2,8 @@
 //
 // Each line holds the number of its offer, so no line can be a member of two.
 
+part offers_terms
+
 import masks { bitmask_x32 }
 import ./lines { Line, Lines, has, line_count, lowest, only, without_lowest }
 import ./reports { OfferNumber, OfferNumbers, Reports, offer_count }
@@ -41,11 +43,21 @@ pub type Offers {
 pub fn Offers.new() -> Offers { Offers {} }
 
 pub simd fn Offers.members_of(self, offers: OfferNumbers) -> Lines {
+  claim every line in 0..line_count { has(result, line) == @is_in(offers, line) }
+  claim result & ~@members == 0
+
   @members & bitmask_x32(line => has(offers, @numbers[line]))
 }
 
 pub fn Offers.make(edit self, number: OfferNumber, lines: Lines, rings: Rings, limit: WaitLimit) {
   proved require not has(@open, number) and lines & @members == 0
+  claim every line in 0..line_count {
+    if has(lines, line) {
+      @has_joined(line, number, rings)
+    } else {
+      keeps_member(old self, self, line)
+    }
+  }
 
   for line in 0..line_count {
     if has(lines, line) { (@numbers[line], @rings_left[line]) = (u32(number), rings) }
@@ -63,13 +75,24 @@ pub fn Offers.leave(edit self, lines: Lines) { @members &= ~lines }
 // Closes an offer with no report. Returns the members that it had.
 pub fn Offers.withdraw(edit self, number: OfferNumber) -> Lines {
   members = @members_of(only(number))
-  @leave(members)
-  @open &= ~only(number)
+  @close(only(number))
   members
 }
 
+fn Offers.close(edit self, offers: OfferNumbers) {
+  claim @open == old @open & ~offers and @members & ~(old @members) == 0
+  claim every line in 0..line_count {
+    has(@members, line) == (has(old @members, line) and not has(offers, @numbers[line]))
+  }
+
+  if offers == 0 { return }
+  @leave(@members_of(offers))
+  @open &= ~offers
+}
+
 // Takes the lines that would give `answered` on this tick, all those that are lifted or shorted on
-// it, and those whose next ring is due. Reports the offers that are taken.
+// it, and those whose next ring is due. Closes and reports the offers that are taken, and then
+// those whose limits are up.
 pub fn Offers.step(
   edit self,
   answering: Lines,
@@ -77,23 +100,62 @@ pub fn Offers.step(
   falling_due: Lines,
   edit reports: Reports,
 ) -> Changes {
+  proved require reports.offers() == 0
+  claim @open == old @open & ~reports.offers() and reports.offers() & ~(old @open) == 0
+  claim reports.taken & reports.unanswered == 0
+  claim @members == old @members & ~result.left and result.left & ~(old @members) == 0
+  claim result.missed & (gone | ~result.left) == 0 and @members & gone == 0
+  claim every line in 0..line_count {
+    is_awarded(old self, reports, answering, result.too_late, line)
+  }
+
+  claim every number in 0..offer_count {
+    has_true_taker(old self, reports, answering & ~result.too_late, number)
+  }
+
+  claim every number in 0..offer_count { counts_down(old self, self, reports, number) }
+
+  claim every line in 0..line_count {
+    stays = has(old @members & ~gone, line) and not has(reports.taken, @numbers[line])
+    has(result.missed, line) == (stays and has(falling_due, line) and @rings_left[line] == 0)
+      and has(@members, line)
+        == (stays and not has(result.missed, line) and not has(reports.unanswered, @numbers[line]))
+  }
+
   members = @members
   too_late = @award(answering, edit reports)
   @leave(gone)
-  if reports.taken != 0 { @leave(@members_of(reports.taken)) }
+  @close(reports.taken)
   missed = @out_of_rings(falling_due)
   @leave(missed)
-  expired = @count_down()
-  if expired != 0 { @leave(@members_of(expired)) }
+  reports.unanswered = @count_down()
+  @close(reports.unanswered)
   Changes { too_late, missed, left: members & ~@members }
 }
 
 // Gives each offer to the lowest of its members that are answering, and reports it as taken.
 // Returns the others of them, who are too late.
 fn Offers.award(self, answering: Lines, edit reports: Reports) -> Lines {
+  proved require reports.taken == 0
+  claim reports.taken & ~@open == 0
+  claim every line in 0..line_count { is_awarded(self, reports, answering, result, line) }
+  claim every number in 0..offer_count {
+    has_true_taker(self, reports, answering & ~result, number)
+  }
+
   var left = answering & @members, too_late: Lines = 0
   while left != 0 {
     decreases left
+    invariant reports.taken & ~@open == 0
+    invariant left & ~(answering & @members) == 0
+    invariant every n in 0..line_count { is_awarded(self, reports, answering & ~left, too_late, n) }
+    invariant every n in 0..offer_count {
+      has_true_taker(self, reports, answering & ~left & ~too_late, n)
+    }
+
+    invariant every n in 0..offer_count {
+      if has(reports.taken, n) and left != 0 { reports.takers[n] < lowest(left) }
+    }
 
     line = lowest(left)
     left = without_lowest(left)
@@ -111,12 +173,22 @@ fn Offers.award(self, answering: Lines, edit reports: Reports) -> Lines {
 
 // Takes a tick off each offer's limit. Returns the open offers whose limits are now up.
 simd fn Offers.count_down(edit self) -> OfferNumbers {
+  claim result & ~@open == 0
+  claim every number in 0..offer_count {
+    @ticks_left[number] == max((old @ticks_left)[number] - 1, 0)
+      and has(result, number) == (has(@open, number) and @ticks_left[number] == 0)
+  }
+
   for number in 0..offer_count { @ticks_left[number] -= u32(@ticks_left[number] > 0) }
   @open & bitmask_x32(number => @ticks_left[number] == 0)
 }
 
 // Those of some lines that are members, and have sounded all of their rings.
 fn Offers.out_of_rings(self, lines: Lines) -> Lines {
+  claim every line in 0..line_count {
+    has(result, line) == (has(lines & @members, line) and @rings_left[line] == 0)
+  }
+
   if (lines & @members) == 0 { return 0 }
   lines & @members & bitmask_x32(line => @rings_left[line] == 0)
 }
@@ -128,17 +200,34 @@ pub fn Offers.count_rings(edit self, sounding: Lines, in_ring: Lines) {
     if has(sounding & @members & ~@counted, line) { @rings_left[line] > 0 }
   }
 
-  if @members == 0 { return }
-  fresh = sounding & @members & ~@counted
-  if fresh != 0 {
-    for line in 0..line_count { @rings_left[line] -= u8(has(fresh, line)) }
+  claim every line in 0..line_count {
+    if has(@members, line) {
+      counts_ring(old self, self, line, has(sounding, line), has(in_ring, line))
+    }
   }
 
+  if @members == 0 { return }
+  fresh = sounding & @members & ~@counted
+  if fresh != 0 { use_ring(edit @rings_left, fresh) }
   @counted = (@counted | fresh) & in_ring
+}
+
+simd fn use_ring(edit rings_left: [u8; line_count], lines: Lines) {
+  proved require every line in 0..line_count { rings_left[line] >= Int(has(lines, line)) }
+  claim every line in 0..line_count {
+    rings_left[line] == (old rings_left)[line] - Int(has(lines, line))
+  }
+
+  for line in 0..line_count { rings_left[line] -= u8(has(lines, line)) }
 }
 
 // Closes the offers that have no members left, and returns them.
 pub fn Offers.close_empty(edit self) -> OfferNumbers {
+  claim @open == old @open & ~result and result & ~(old @open) == 0
+  claim every number in 0..offer_count {
+    if has(@open, number) { @has_members(number) }
+  }
+
   if @open == 0 { return 0 }
   empty = @open & ~@with_members()
   @open &= ~empty
@@ -146,7 +235,26 @@ pub fn Offers.close_empty(edit self) -> OfferNumbers {
 }
 
 simd fn Offers.with_members(self) -> OfferNumbers {
+  claim every line in 0..line_count {
+    if has(@members, line) { has(result, @numbers[line]) }
+  }
+
+  claim every number in 0..offer_count {
+    if has(result, number) { @has_members(number) }
+  }
+
   var found: OfferNumbers = 0
-  for line in 0..line_count { found |= u32(has(@members, line)) << @numbers[line] }
+  for line in 0..line_count {
+    invariant every n in 0..line {
+      if has(@members, n) { has(found, @numbers[n]) }
+    }
+
+    invariant every number in 0..offer_count {
+      if has(found, number) { @has_members(number) }
+    }
+
+    found |= u32(has(@members, line)) << @numbers[line]
+  }
+
   found
 }

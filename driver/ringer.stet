@@ -56,6 +56,14 @@ pub fn Ringer.call(edit self, lines: Lines, rhythm: Rhythm) {
   var left = lines
   while left != 0 {
     decreases left
+    invariant left & ~lines == 0
+    invariant every n in 0..line_count {
+      if has(lines & ~left, n) {
+        @rhythms[n] == rhythm and @waits[n] == 0
+      } else {
+        @rhythms[n] == (old @rhythms)[n] and @waits[n] == (old @waits)[n]
+      }
+    }
 
     line = lowest(left)
     left = without_lowest(left)
@@ -104,6 +112,8 @@ pub fn Ringer.between_rings(self) -> Lines {
 
 // The lines whose last ring's period will be up by the next step, which could start another.
 pub fn Ringer.falling_due(self) -> Lines {
+  claim every line in 0..line_count { has(result, line) == @is_falling_due(line) }
+
   if @tick < slot_ticks - 1 { 0 } else { bitmask_x32(line => @waits[line] <= 1) }
 }
 

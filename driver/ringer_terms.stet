@@ -42,6 +42,10 @@ pub spec fn Ringer.ticks_until_due(self, line: Line) -> Int {
   max(Int(@waits[line]) * slot_ticks - @tick, 0)
 }
 
+pub spec fn Ringer.is_falling_due(self, line: Line) -> Bool {
+  @tick == slot_ticks - 1 and @waits[line] <= 1
+}
+
 // A line's rhythm and ring are as they were.
 pub spec fn keeps_ring(was: Ringer, now: Ringer, line: Line) -> Bool {
   now.tick == was.tick

@@ -13,6 +13,12 @@ data HookWatcher {
   longest: Int = 0,
   is_called: Bool = false,
   has_rung: Bool = false,
+  // The offer that the line's latest call was for, if any.
+  offer: OfferNumber? = none,
+}
+
+fn HookWatcher.see_call(edit self, offer: OfferNumber?) {
+  (@is_called, @has_rung, @offer) = (true, false, offer)
 }
 
 // The event that's due on a tick when the line has current.
@@ -41,8 +47,10 @@ fn HookWatcher.see_no_current(edit self) -> Event? {
 }
 
 // Every answer, lift, flash and hang-up is reported on the very tick that the timings give, and no
-// others are. A call lasts until its line has an event, or the program stops it.
-// - It takes the driver's word for shorts and for `too_heavy`, which have laws of their own.
+// others are. A call lasts until its line has an event, the program stops it, or its own offer
+// ends. An ordinary call never gives `missed`.
+// - It takes the driver's word for shorts, `too_heavy`, a member's `missed` and the reports, which
+//   have laws of their own.
 pub fn hook_events_are_exact(rating: Rating, timing: Timing, steps: [Step], line: Line) -> Bool {
   claim result
 
@@ -53,11 +61,16 @@ pub fn hook_events_are_exact(rating: Rating, timing: Timing, steps: [Step], line
     match step {
       :ring(other, rhythm) => {
         driver.ring(other, rhythm) catch _ { continue }
-        if other == line { (watcher.is_called, watcher.has_rung) = (true, false) }
+        if other == line { watcher.see_call(none) }
       }
       :stop_ringing(other) => {
         driver.stop_ringing(other)
         if other == line { watcher.is_called = false }
+      }
+      :offer(offer) => if has(offer.make(edit driver), line) { watcher.see_call(offer.number) }
+      :withdraw(number) => {
+        driver.withdraw(number)
+        if watcher.offer == number { watcher.is_called = false }
       }
       :tick(reading) => if not watcher.check_tick(edit driver, edit card, reading, line) {
         return false
@@ -82,7 +95,9 @@ fn HookWatcher.check_tick(
   claim result
   claim @describes(driver, line)
 
-  event = card.tick(edit driver, reading).on(line)
+  events = card.tick(edit driver, reading)
+  event = events.on(line)
+  report = if @offer is some(number) { events.reports.on(number) } else { none }
   var expected: Event? = none
   if @is_shorted or event == :shorted {
     (@is_in_use, @ticks_of_current, @break_length, @longest) = (false, 0, 0, 0)
@@ -93,9 +108,12 @@ fn HookWatcher.check_tick(
     expected = if has(reading.closed, line) { @see_current() } else { @see_no_current() }
   }
 
-  if event is not none { @is_called = false }
+  if expected == :answered and report is some(:taken(taker)) and taker < line { expected = :lifted }
+  if event == :missed and (not @is_called or @offer is none) { return false }
+  if event is not none or report is not none { @is_called = false }
   if has(card.ringing, line) { @has_rung = true }
-  event == expected or (expected is none and event is some(:shorted | :repaired | :too_heavy))
+  event == expected
+    or (expected is none and event is some(:shorted | :repaired | :too_heavy | :missed))
 }
 
 spec fn HookWatcher.describes(self, driver: Driver, line: Line) -> Bool {
@@ -108,6 +126,8 @@ spec fn HookWatcher.describes(self, driver: Driver, line: Line) -> Bool {
     and (@longest >= @timing.shortest_flash) == driver.hooks.is_long_enough(line)
     and @is_called == driver.is_called(line)
     and (not @is_called or @has_rung == has(driver.rung, line))
+    and has(driver.offers.members, line) == (@is_called and @offer is not none)
+    and (not has(driver.offers.members, line) or @offer == Int(driver.offers.numbers[line]))
 }
 
 // A bad line doesn't transfer or drop a call. If each gap since the current was last steady has
@@ -133,6 +153,8 @@ pub fn crackle_gives_no_event(rating: Rating, timing: Timing, steps: [Step], lin
     match step {
       :ring(other, rhythm) => driver.ring(other, rhythm) catch _ { continue }
       :stop_ringing(other) => driver.stop_ringing(other)
+      :offer(offer) => _ = offer.make(edit driver)
+      :withdraw(number) => driver.withdraw(number)
       :tick(reading) => {
         if has(reading.overloaded, line) {
           ticks_of_current = 0

@@ -7,6 +7,8 @@ pub type Act =
   | tick
   | ring(Line, Rhythm)
   | stop_ringing(Line)
+  | offer(Offer)
+  | withdraw(OfferNumber)
   | set_lifted(Line, Bool)
   | set_shorted(Line, Bool)
   | set_load(Line, Load)
@@ -28,6 +30,8 @@ pub fn true_load_is_within_rating(rating: Rating, timing: Timing, acts: [Act]) -
     match act {
       :ring(line, rhythm) => driver.ring(line, rhythm) catch _ { continue }
       :stop_ringing(line) => driver.stop_ringing(line)
+      :offer(offer) => _ = offer.make(edit driver)
+      :withdraw(number) => driver.withdraw(number)
       :set_lifted(line, is_lifted) => card.phones[line].is_lifted = is_lifted
       :set_shorted(line, is_shorted) => card.phones[line].is_shorted = is_shorted
       :set_load(line, load) => if not driver.is_called(line) { card.phones[line].load = load }
@@ -114,6 +118,8 @@ pub fn a_changed_load_is_soon_counted(
     match step {
       :ring(other, rhythm) => driver.ring(other, rhythm) catch _ { continue }
       :stop_ringing(other) => driver.stop_ringing(other)
+      :offer(offer) => _ = offer.make(edit driver)
+      :withdraw(number) => driver.withdraw(number)
       :tick(reading) => {
         if reading.loads[line] != load {
           (load, ticks_waited, must_be_counted) = (reading.loads[line], 0, false)

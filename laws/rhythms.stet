@@ -55,6 +55,19 @@ pub fn every_ring_keeps_its_shape(
         driver.stop_ringing(other)
         prove if is_listening and driver.is_called(line) { listener.describes(driver, line) }
       }
+      :offer(offer) => {
+        if has(offer.make(edit driver), line) {
+          rhythm = offer.rhythm
+          proof shifts_on(rhythm.bursts, rhythm.period)
+          (listener, is_listening) = (Listener { rhythm, slot: rhythm.period }, true)
+        }
+
+        prove if is_listening and driver.is_called(line) { listener.describes(driver, line) }
+      }
+      :withdraw(number) => {
+        driver.withdraw(number)
+        prove if is_listening and driver.is_called(line) { listener.describes(driver, line) }
+      }
       :tick(reading) => {
         spec was = driver
         _ = card.tick(edit driver, reading)
@@ -93,9 +106,12 @@ fn Listener.follow(
 }
 
 spec fn Listener.describes(self, driver: Driver, line: Line) -> Bool {
-  state = driver.ringer
+  @keeps_time(driver.ringer, line)
+    and (not has(driver.ringer.trusted(), line) or has(driver.hooks.idle(), line))
+}
+
+spec fn Listener.keeps_time(self, state: ringer.Ringer, line: Line) -> Bool {
   state.rhythms[line] == @rhythm
-    and (not has(state.trusted(), line) or has(driver.hooks.idle(), line))
     and state.waits[line] == max(Int(@rhythm.period) - @slot, 0)
     and state.generator.plans[line] == bursts_left(@rhythm.bursts, @slot)
     and (@slot >= @rhythm.period or state.tick == @tick)

@@ -26,6 +26,8 @@ pub fn shorts_do_no_harm(rating: Rating, timing: Timing, steps: [Step], line: Li
     match step {
       :ring(other, rhythm) => driver.ring(other, rhythm) catch _ { continue }
       :stop_ringing(other) => driver.stop_ringing(other)
+      :offer(offer) => _ = offer.make(edit driver)
+      :withdraw(number) => driver.withdraw(number)
       :tick(reading) => {
         has_power = has(card.powered, line)
         is_hot = has_power and has(reading.overloaded, line)
@@ -90,6 +92,8 @@ pub fn short_events_are_exact(rating: Rating, timing: Timing, steps: [Step], lin
     match step {
       :ring(other, rhythm) => driver.ring(other, rhythm) catch _ { continue }
       :stop_ringing(other) => driver.stop_ringing(other)
+      :offer(offer) => _ = offer.make(edit driver)
+      :withdraw(number) => driver.withdraw(number)
       :tick(reading) => {
         expected = watcher.see(has(reading.overloaded, line))
         events = card.tick(edit driver, reading)

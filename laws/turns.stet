@@ -32,6 +32,10 @@ pub fn every_called_phone_gets_its_turn(
         }
       }
       :stop_ringing(other) => driver.stop_ringing(other)
+      :offer(offer) => if has(offer.make(edit driver), line) {
+        (period, ticks_allowed) = (offer.rhythm.period, promised_wait + timing.settle)
+      }
+      :withdraw(number) => driver.withdraw(number)
       :tick(reading) => {
         spec was = driver
         _ = card.tick(edit driver, reading)

@@ -1,0 +1,105 @@
+// Says, from outside the driver, how many rings a member of an offer gets.
+
+part of proved
+
+// Counts the rings of one call. A knock can silence the start of a ring, so the listener follows
+// the bursts that the generator has booked, and the relay says which rings have sounded.
+data RingCounter { listener: Listener, rings_left: Int, has_sounded: Bool = false }
+
+// A member never sounds more than its rings, or outside their bursts. It gives `missed` on just the
+// tick that the period is up of the last that it's due, unless it's picked up or shorted on that
+// tick, or its offer is taken. Its own line and all the others can do anything.
+pub fn a_member_gets_just_its_rings(
+  rating: Rating,
+  timing: Timing,
+  steps: [Step],
+  line: Line,
+) -> Bool {
+  claim result
+
+  var driver = Driver.new(rating, timing), card = Registers {}
+  var counter = RingCounter.new(linecard.standard_ring, 0), is_member = false
+  for step in steps {
+    invariant is_member == has(driver.offers.members, line)
+    invariant if is_member { counter.describes(driver, line) }
+
+    match step {
+      :ring(other, rhythm) => driver.ring(other, rhythm) catch _ { continue }
+      :stop_ringing(other) => driver.stop_ringing(other)
+      :offer(offer) => if has(offer.make(edit driver), line) {
+        proof shifts_on(offer.rhythm.bursts, offer.rhythm.period)
+        (counter, is_member) = (RingCounter.new(offer.rhythm, offer.rings), true)
+      }
+      :withdraw(number) => driver.withdraw(number)
+      :tick(reading) => if is_member {
+        if not counter.check_tick(edit driver, edit card, reading, line) { return false }
+      } else {
+        if has(card.tick(edit driver, reading).missed, line) { return false }
+      }
+    }
+
+    if not driver.is_called(line) { is_member = false }
+  }
+
+  true
+}
+
+fn RingCounter.new(rhythm: Rhythm, rings: Int) -> RingCounter {
+  RingCounter { listener: Listener { rhythm, slot: rhythm.period }, rings_left: rings }
+}
+
+fn RingCounter.check_tick(
+  edit self,
+  edit driver: Driver,
+  edit card: Registers,
+  reading: Reading,
+  line: Line,
+) -> Bool {
+  proved require has(driver.offers.members, line) and @describes(driver, line)
+  claim result
+  claim has(driver.offers.members, line) == driver.is_called(line)
+  claim if driver.is_called(line) { @describes(driver, line) }
+
+  number = driver.offers.numbers[line]
+  is_period_up = @listener.slot == @listener.rhythm.period - 1 and @listener.tick == 99
+  spec was = driver
+  events = card.tick(edit driver, reading)
+  is_overtaken =
+    has(events.answered | events.lifted | events.shorted, line) or has(events.reports.taken, number)
+  if has(events.missed, line) != (@rings_left == 0 and is_period_up and not is_overtaken) {
+    return false
+  }
+
+  if not driver.is_called(line) { return not has(card.ringing, line) }
+  is_booked = has(driver.ringer.generator.ringing, line)
+  if not @listener.follow_booking(is_booked, proof_only(was), driver, line) { return false }
+  if is_period_up { @has_sounded = false }
+  if not has(card.ringing, line) { return true }
+  if not replace(edit @has_sounded, true) { @rings_left -= 1 }
+  is_booked and @rings_left >= 0
+}
+
+fn Listener.follow_booking(
+  edit self,
+  is_booked: Bool,
+  was: ProofOnly<Driver>,
+  now: Driver,
+  line: Line,
+) -> Bool {
+  proved require @keeps_time(was.ringer, line) and linecard.serves_call(was, now, line)
+  proved require is_booked == has(now.ringer.generator.ringing, line)
+  claim result
+  claim @keeps_time(now.ringer, line)
+
+  proof shifts_on(@rhythm.bursts, @slot)
+  proof shifts_on(@rhythm.bursts, @slot + 1)
+  @hear(is_booked)
+}
+
+spec fn RingCounter.describes(self, driver: Driver, line: Line) -> Bool {
+  is_counted = has(driver.offers.counted, line)
+  @listener.keeps_time(driver.ringer, line)
+    and @rings_left == driver.offers.rings_left[line]
+    and is_counted == (@has_sounded and has(driver.ringer.generator.booked, line))
+    and (not @has_sounded or @listener.slot < @listener.rhythm.period)
+}

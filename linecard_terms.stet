@@ -1,0 +1,93 @@
+// The words that the driver's claims use to say what happens to a call or an offer.
+
+part of linecard
+
+// A member that has no rings left is still in the period of its last, so it can't start another.
+spec fn is_within_rings(offered: Offers, state: Ringer, line: Line) -> Bool {
+  not has(offered.members, line)
+    or offered.rings_left[line] > 0
+    or (state.waits[line] > 0
+      and (has(offered.counted, line) or not has(state.generator.booked, line)))
+}
+
+// A line has a new call, which has yet to be measured or rung.
+internal spec fn starts_call(now: Driver, line: Line, rhythm: Rhythm) -> Bool {
+  now.is_called(line)
+    and now.ringer.rhythms[line] == rhythm
+    and now.ringer.waits[line] == 0
+    and not has(now.ringer.trusted() | now.rung, line)
+}
+
+// What was done for other lines has left this one's call as it was.
+internal spec fn keeps_call(was: Driver, now: Driver, line: Line) -> Bool {
+  now.is_called(line) == was.is_called(line)
+    and ringer.keeps_turn(was.ringer, now.ringer, line)
+    and has(now.rung, line) == has(was.rung, line)
+    and offers.keeps_member(was.offers, now.offers, line)
+}
+
+internal spec fn makes_offer(was: Driver, now: Driver, number: OfferNumber, limit: Int) -> Bool {
+  now.offers.open == was.offers.open | only(number) and every other in 0..offer_count {
+    now.offers.ticks_left[other]
+      == if other == number { limit } else { Int(was.offers.ticks_left[other]) }
+  }
+}
+
+// A tick ends a call only at its line's event, or its offer's report.
+internal spec fn ends_call_on_news(was: Driver, now: Driver, events: Events, line: Line) -> Bool {
+  now.is_called(line)
+    == (was.is_called(line)
+      and not has(events.lines(), line)
+      and not was.offers.is_in(events.reports.offers(), line))
+}
+
+// An offer closes just when it's reported, and only stays open while it has a member and time left.
+internal spec fn reports_in_time(
+  was: Driver,
+  now: Driver,
+  events: Events,
+  number: OfferNumber,
+) -> Bool {
+  Int(has(events.reports.taken, number))
+        + Int(has(events.reports.unanswered, number))
+        + Int(now.is_open(number))
+      == Int(was.is_open(number))
+    and (not now.is_open(number)
+      or (now.offers.has_members(number)
+        and 0 < now.offers.ticks_left[number] == was.offers.ticks_left[number] - 1))
+}
+
+// An offer that still has a member is only unanswered if its limit is up.
+internal spec fn gives_up_late(was: Driver, events: Events, line: Line) -> Bool {
+  has(events.lines(), line)
+    or not was.offers.is_in(events.reports.unanswered, line)
+    or was.offers.ticks_left[was.offers.numbers[line]] <= 1
+}
+
+// A called phone that has rung is answered when it's picked up, unless a lower member of its offer
+// takes that on the same tick.
+internal spec fn answers_in_turn(was: Driver, events: Events, line: Line) -> Bool {
+  is_answering = has((events.answered | events.lifted) & was.ringer.called & was.rung, line)
+  if not is_answering or not has(was.offers.members, line) {
+    return has(events.answered, line) == is_answering
+  }
+
+  number = was.offers.numbers[line]
+  has(events.reports.taken, number)
+    and events.reports.takers[number] <= line
+    and has(events.answered, line) == (events.reports.takers[number] == line)
+}
+
+// A tick counts a member's rings, and it's missed once the last is over, unless it has left anyway.
+internal spec fn counts_rings(was: Driver, now: Driver, events: Events, line: Line) -> Bool {
+  is_missed = has(was.offers.members & ~(events.answered | events.lifted | events.shorted), line)
+    and not was.offers.is_in(events.reports.taken, line)
+    and was.offers.rings_left[line] == 0
+    and was.ringer.is_falling_due(line)
+
+  is_sounding = has(now.ringer.generator.ringing & now.hooks.idle(), line)
+  is_in_ring = has(now.ringer.generator.booked, line)
+  has(events.missed, line) == is_missed
+    and (not has(now.offers.members, line)
+      or offers.counts_ring(was.offers, now.offers, line, is_sounding, is_in_ring))
+}
