@@ -1,5 +1,5 @@
 # linecard
-A driver for an invented card of 32 analog phone lines, whose one ringing generator can power only a few phones at once. It measures each called line, staggers the rings so that they fit, and reports answers, transfer flashes, hang-ups and shorts.
+A driver for an invented card of 32 analog phone lines, whose one ringing generator can power only a few phones at once. It measures each called line, staggers the rings so that they fit, and reports answers, transfer flashes, hang-ups and shorts. It can also offer one call to a group of phones.
 
 ## Using it
 Add it with `stet add DIR bank/linecard`, where DIR is this folder. Then call `tick` once a millisecond. This program uses the simulated card, on which every phone starts as one old bell.
@@ -28,8 +28,11 @@ For real hardware, provide the six operations of the `Card` port in card.stet. O
 | `Driver.new(rating, timing)` | Makes a driver. `timing` is optional. |
 | `ring(line, rhythm)` | Rings until the line has an event. It fails if the line is off hook, shorted or already called. |
 | `stop_ringing(line)` | Silences the line on the next tick. |
-| `tick()` | Serves all the lines, and returns that tick's events. |
+| `offer(number, phones, rhythm, rings, limit)` | Offers one call to a group of phones, and returns its members. See below. |
+| `withdraw(number)` | Ends an offer with no report. Its members are silent on the next tick. |
+| `tick()` | Serves all the lines, and returns that tick's events and reports. |
 | `is_called`, `is_off_hook`, `is_shorted`, `load` | Say what the driver knows of a line. |
+| `is_open`, `members` | Say what it knows of an offer. |
 
 | Event | When | Its field in `Timing` |
 |-|-|-|
@@ -40,12 +43,56 @@ For real hardware, provide the six operations of the `Card` port in card.stet. O
 | `shorted` | A line has drawn too much current for 50 ms in all, without 3 s of calm in between. Its power is cut. | `short`, `calm` |
 | `repaired` | A shorted line, which is tried every 5 s, has had power for 3 s without doing so. | `retry`, `calm` |
 | `too_heavy` | A called line's load is over the rating by itself. | |
+| `missed` | A member of an offer has had all of its rings, and the last one's period is up. | |
 
 A break lasts until current is steady again. Its count starts from 0, goes up one for each tick without current, and goes down one for each tick with current, never below 0. So a clean break's count is its length in milliseconds, and crackle doesn't add up. But a line that lacks current more than half of the time still does, and can give `flashed` or `hung_up`.
 
 Shorts that are further apart than `calm` are forgotten, so one that's briefer than `short` each time is never reported. A shorted line isn't rung while it's tried, so a short that needs ringing to show passes its retry, and is only found again by another call.
 
 The rhythm is `standard_ring` (2 s on and 4 s off) unless you pass `double_ring`, `triple_ring`, `british_ring` or your own, such as `Rhythm.new([1s, 4s])`. Bursts and pauses are multiples of 100 ms, and one ring's bursts have to end within 3.2 s. A ring that doesn't fit waits its turn, so a generator for five bells keeps 15 in exact rhythm, and rings all 32 with longer pauses.
+
+## Offering a call to a group
+This rings five phones for one customer. Two agents lift 10 ms apart, and only the first gets the call.
+
+```stet
+import bank/linecard { Driver }
+import bank/linecard/card { Card }
+import bank/linecard/simulator { SimulatedCard }
+
+fn main() {
+  var driver = Driver.new(500), card = SimulatedCard.new(500)
+
+  // Bit n stands for line n. Each phone gets 2 rings, and the customer waits for at most 20 s.
+  members = driver.offer(0, 0b11111, rings: 2, limit: 20_000)
+  Console.print("calling {members.count_ones()} phones")
+  for now in 1..=2000 {
+    if now == 1001 { card.phones[3].is_lifted = true }
+    if now == 1011 { card.phones[1].is_lifted = true }
+    events = with Card = edit card { driver.tick() }
+    events.each((line, event) => Console.print("{now}: line {line} {event.name}"))
+    events.reports.each((number, report) => match report {
+      :taken(line) => Console.print("{now}: offer {number} taken by line {line}")
+      :unanswered => Console.print("{now}: offer {number} unanswered")
+    })
+  }
+}
+```
+
+    calling 5 phones
+    1020: line 3 answered
+    1020: offer 0 taken by line 3
+    1030: line 1 lifted
+
+You choose the offer's number, from 0 to 31. `rings` is from 1 to 255, and 4 by default. `limit` is in ticks, from 1 to 600,000 (10 minutes), and 30,000 by default. Lines that are off hook, shorted or already called are left out, and the rest are its members, which ring as in an ordinary call. It fails with `already_open` if the number hasn't been reported or withdrawn, or else with `nobody_free` if it would have no member.
+
+| Report | When |
+|-|-|
+| `taken(line)` | That member gives `answered`. If several would on one tick, the lowest does, and the others give `lifted`. |
+| `unanswered` | Its last member leaves, or its limit is up. If you stopped that member, the report comes on the next tick. |
+
+A member leaves when it has an event or you stop it. Those that are left when the offer ends fall silent on that tick, with no event. So an agent who ignored the call gives `missed`, and one whose phone was still waiting for the generator gives nothing. A ring counts if any of it sounded. On one tick, answers, lifts and shorts come first, then `missed`, then the limit.
+
+Reports are in `events.reports`, and `events.each` doesn't visit them.
 
 ## The demo
 `stet build demo/main.stet -o tmp/demo && tmp/demo` calls seven phones on a generator rated for 300, and charts them. Here `#` is ringing, `=` is lifted and `x` is a cut in power.
@@ -68,7 +115,7 @@ These hold for any rating, timings and rhythms, and in any order of calls. All b
 - A reading counts for nothing if the card shows current or overcurrent on its line straight afterward, and every reading is checked. It gives no `too_heavy`, changes no load and allows no ring. So a lift or a short that comes as the meter is read, and lasts, is never taken for a load.
 
 **Ringing**
-- Only a called phone rings. A call is refused only if the line is off hook, shorted or already called, and lasts until the line has an event or you stop it.
+- Only a called phone rings. A call is refused only if the line is off hook, shorted or already called, and lasts until the line has an event, you stop it or its own offer ends. An ordinary call never gives `missed`.
 - Every tick sets the ringing relays, and leaves out each line on which it has just read current or overcurrent. So ringing stops on the first tick after a phone is lifted.
 - Whatever the other lines do, a called phone rings within 100 s plus `settle`, unless its call ends first. After that, it's never silent for longer than that plus its rhythm's period. Current or overcurrent on its own line starts the longer wait again.
 - Each burst and pause of a ring is exactly as long as its `Rhythm` says, and no ring starts before the last one's period is up. This covers a call until the first current or overcurrent on its line.
@@ -80,17 +127,25 @@ These hold for any rating, timings and rhythms, and in any order of calls. All b
 - No line keeps its power after `short` ticks of overcurrent with no `calm` between them, or is `repaired` before it has been calm for that long. The power goes and returns on exactly the ticks that the timings give, even if the short flickers.
 - A line is only without power between `shorted` and `repaired`, and in that time it isn't rung and has no other event. One that has never shown overcurrent never gives `shorted`.
 
+**Offers**
+- An offer is refused only if its number is open or none of its phones is free, and then nothing changes. Otherwise its members are just the free ones, and `members` always says which are left.
+- An offer that isn't withdrawn is reported exactly once, by its limit, and there are no other reports. It's taken on just the tick that a member gives `answered`, and by that member, so two agents never get one customer. Of members that would answer together, the lowest does.
+- It's `unanswered` on the first tick that ends with its limit up or no member left, unless that tick takes it.
+- A phone that has left an offer, or whose offer has ended, isn't rung by any tick until it's called again, and doesn't give `answered`.
+- A member never sounds more than its rings, or outside their bursts. It gives `missed` only after it has sounded them all, on the tick that the last one's period is up. It always does then, unless it has left already, or that tick lifts it, shorts it or takes its offer. This holds through knocks, and takes the driver's word for when a silenced ring began.
+
 **The tick and the simulator**
 - The driver's own part of a tick always finishes, and never panics or touches the heap. That it's short is only measured.
 - The simulated card never lets a tick go by with an overload, or with a lifted, shorted or unpowered line ringing. It panics instead. Its clock is `set_ringing`, which a driver has to call on every tick.
 
 ## What's only tested
 - That a phone rings within 0.62 s when there's room, and that phones which fit keep their exact period if they pause for at least 0.6 s between rings. The proved limit is only the worst case.
-- That ties go to the lowest line, and how a ring carries on after a knock on the hook.
-- That `Rhythm.new` lays out the bursts and pauses that it's given, and that `Events.each` visits every event.
+- Which refusal an offer gets, and the defaults for its rhythm, rings and limit.
+- That ties for the generator go to the lowest line, and how a ring carries on after a knock on the hook.
+- That `Rhythm.new` lays out the bursts and pauses that it's given, and that `Events.each` and `Reports.each` visit every event and report.
 - That the simulated card panics if the meter is read too soon or on a line that's in use. The proof that the driver does neither rests on this.
 
 The tests compare the driver, tick by tick, with a plain one that handles a line at a time. Nothing here checks a real card, your provider for it, or that `tick` is called once a millisecond. The simulated card holds its lines still during a tick, so other tests use one that doesn't. The driver can't see a contact that closes and opens again between two of its looks at the current, so one that spans just the reading of the meter would still spoil it.
 
 ## Speed
-bench/main.stet runs a day of ticks on all 32 lines. On an x86-64 server with AVX-512, and leaving out the card's registers, a tick takes about 10 ns, or 25 ns with every hook chattering and 80 ns with every line flickering into a short. A line that has had a surge takes its share of that last figure until it has been calm. The busiest tick that it times starts 32 rings, in about 0.4 µs.
+bench/main.stet runs a day of ticks on all 32 lines. On an x86-64 server with AVX-512, and leaving out the card's registers, a tick takes about 10 ns, or 18 ns with 32 offers open, 25 ns with every hook chattering and 80 ns with every line flickering into a short. A line that has had a surge takes its share of that last figure until it has been calm. The busiest tick that it times starts 32 rings, in about 0.4 µs. One that ends 32 offers takes about 0.25 µs.
