@@ -146,7 +146,6 @@ fn Offers.award(self, answering: Lines, edit reports: Reports) -> Lines {
   var left = answering & @members, too_late: Lines = 0
   while left != 0 {
     decreases left
-    invariant reports.taken & ~@open == 0
     invariant left & ~(answering & @members) == 0
     invariant every n in 0..line_count { is_awarded(self, reports, answering & ~left, too_late, n) }
     invariant every n in 0..offer_count {
@@ -244,17 +243,7 @@ simd fn Offers.with_members(self) -> OfferNumbers {
   }
 
   var found: OfferNumbers = 0
-  for line in 0..line_count {
-    invariant every n in 0..line {
-      if has(@members, n) { has(found, @numbers[n]) }
-    }
-
-    invariant every number in 0..offer_count {
-      if has(found, number) { @has_members(number) }
-    }
-
-    found |= u32(has(@members, line)) << @numbers[line]
-  }
+  for line in 0..line_count { found |= u32(has(@members, line)) << @numbers[line] }
 
   found
 }

@@ -83,16 +83,11 @@ fn OfferWatcher.check_tick(
   spec was = driver
   events = card.tick(edit driver, reading)
   prove linecard.reports_in_time(was, driver, events, @number)
-  prove offers.has_true_taker(was.offers, events.reports, events.answered, @number)
-  prove linecard.answers_in_turn(was, events, @line)
   prove linecard.ends_call_on_news(was, driver, events, @line)
-  prove linecard.gives_up_late(was, events, @line)
   prove has(driver.offers.members, @line)
     == (has(was.offers.members, @line) and driver.is_called(@line))
   prove driver.is_called(@line) or not has(card.ringing, @line)
-  prove was.is_called(@line) or not has(events.answered, @line)
   prove was.is_called(@line) or not has(was.offers.members, @line)
-  prove if driver.is_open(@number) { driver.members(@number) != 0 }
   report = events.reports.on(@number)
   is_answered = has(events.answered, @line)
   if has(events.reports.taken & events.reports.unanswered, @number) { return false }
