@@ -105,6 +105,7 @@ fn Registers.tick(edit self, edit driver: Driver, reading: Reading) -> Events {
     }
   }
 
+  // The claims on the meter need this code, and a search that also opens the rest gets lost.
   proof {
     unfold Driver.tick
     unfold Driver.measure

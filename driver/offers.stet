@@ -244,6 +244,5 @@ simd fn Offers.with_members(self) -> OfferNumbers {
 
   var found: OfferNumbers = 0
   for line in 0..line_count { found |= u32(has(@members, line)) << @numbers[line] }
-
   found
 }
