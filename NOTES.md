@@ -1,7 +1,10 @@
 # Notes
 
 ## Open questions
-None.
+- Should urgent calls be able to keep a routine call from ringing for over 100 s? If they always went
+  first, as their ticket says, three of them on a generator for one bell, or 15 on one for five,
+  would silence every routine call for as long as they lasted. That breaks rule 4, which the ticket
+  doesn't name. So rule 4 is kept, and an urgent ring gives way at the last safe moment, as below.
 
 ## Rules that must always hold
 1. The phones that ring together never load the generator beyond its rating. A load that changes
@@ -11,7 +14,8 @@ None.
 3. A break in current gives at most one event, so a tap to transfer is never also a hang-up. Gaps
    that are each too short for a flash, and followed by at least as much current, give none.
 4. For as long as a phone is called, it gets its turn to ring, and each ring keeps its rhythm's
-   shape. If its line is left alone, its first ring comes within 100 s plus `settle`.
+   shape. If its line is left alone, its first ring comes within 100 s plus `settle`, however many
+   calls are urgent.
 5. Shorted wiring is never rung or taken for an answer. A line is reported and loses its power once
    it has had `short` ticks of overcurrent with no `calm` between them.
 6. The timer routine is short, and never crashes, allocates or drops an event or a report.
@@ -24,6 +28,9 @@ None.
    `unanswered`. Two agents never get one customer.
 10. No phone rings for an offer that has ended.
 11. A phone gives `missed` only after it has sounded all of its rings, and never sounds more.
+12. An urgent call never cuts short or shifts a ring that has started.
+13. A program that marks nothing as urgent gets just the rings, events and reports that it would if
+    there were no urgent calls in the driver.
 
 ## Other rules
 - The card's registers, the 1 ms tick and the default timings are invented, after North American
@@ -39,9 +46,17 @@ None.
   isn't reported.
 - Rings start on 100 ms boundaries, first come, first served, with ties going to the lowest line. A
   call takes its place once it's been measured, so calls within 0.62 s of each other can swap.
-  Nobody passes a phone that's waiting for room, so a new call can delay another phone's next ring.
+  Only an urgent call passes a phone that's waiting for room, so a new call can delay another phone's
+  next ring.
+- Each ring of an urgent call, or of an urgent offer's member, goes ahead of the routine calls that
+  are waiting, even those that take their places on the same tick. Urgent calls don't pass each
+  other, and the calls behind one wait even if they'd fit. Urgency ends with the call.
 - A ring that starts late counts its period from then. The longest wait for room is 99.2 s, which
-  is one ring of each other line.
+  is one ring of each other line. The rest of rule 4's 100 s is kept for the meter.
+- An urgent ring gives way only if it could make a routine call that it would pass wait longer than
+  those 99.2 s. That call's wait so far is added to the lengths of the urgent ring and of each routine
+  ring before it, as if no two could ring together, since loads can change while they wait. The
+  first routine call is then at the front, and the sum is done again for each ring and boundary.
 - A phone that's lifted before its first ring gives `lifted`, and is no longer called, since the
   agent didn't mean to take that call. The program has to offer it to someone else.
 - A knock on the hook silences a ringing phone until the line has had no current for `settle`. The
