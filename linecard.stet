@@ -127,8 +127,10 @@ pub fn Driver.members(self, number: OfferNumber) -> Lines {
   @offers.members_of(only(number))
 }
 
-// Rings a phone until the line has an event, or `stop_ringing` is called.
-pub fn Driver.ring(edit self, line: Line, rhythm: Rhythm = standard_ring) fails Refusal {
+// Rings a phone until the line has an event, or `stop_ringing` is called. Each ring of an urgent
+// call goes ahead of the routine calls that are waiting for room.
+pub fn Driver.ring(edit self, line: Line, rhythm: Rhythm = standard_ring, is_urgent: Bool = false)
+    fails Refusal {
   // A call is only refused for one of these reasons, and is otherwise taken.
   claim fails
     == ((old self).is_shorted(line) or (old self).is_off_hook(line) or (old self).is_called(line))
@@ -144,7 +146,7 @@ pub fn Driver.ring(edit self, line: Line, rhythm: Rhythm = standard_ring) fails 
   if @is_shorted(line) { fail :shorted }
   if @is_off_hook(line) { fail :off_hook }
   if @is_called(line) { fail :already_called }
-  @call(only(line), rhythm)
+  @call(only(line), rhythm, is_urgent)
 }
 
 // The phone falls silent on the next tick. This does nothing to a line that isn't being called.
@@ -183,7 +185,7 @@ pub fn Driver.offer(
   if @is_open(number) { fail :already_open }
   members = phones & ~(@hooks.off_hook | @shorts.shorted | @ringer.called)
   if members == 0 { fail :nobody_free }
-  @call(members, rhythm)
+  @call(members, rhythm, is_urgent: false)
   @offers.make(number, members, rings, limit)
   members
 }
@@ -203,7 +205,7 @@ pub fn Driver.withdraw(edit self, number: OfferNumber) {
   @stop(@offers.withdraw(number))
 }
 
-fn Driver.call(edit self, phones: Lines, rhythm: Rhythm) {
+fn Driver.call(edit self, phones: Lines, rhythm: Rhythm, is_urgent: Bool) {
   proved require phones & (@hooks.off_hook | @shorts.shorted | @ringer.called) == 0
   claim @ringer.called == old @ringer.called | phones
   claim every line in 0..line_count {
@@ -214,7 +216,7 @@ fn Driver.call(edit self, phones: Lines, rhythm: Rhythm) {
     }
   }
 
-  @ringer.call(phones, rhythm)
+  @ringer.call(phones, rhythm, is_urgent)
   @rung &= ~phones
 }
 

@@ -57,27 +57,32 @@ pub fn Queue.leave(edit self, lines: Lines) {
   @members &= ~lines
 }
 
-pub simd fn Queue.first(self) -> Line? {
-  claim (result is none) == (@members == 0)
-  claim if result is some(line) { has(@members, line) }
+// Of some lines, the one that has been waiting longest.
+pub simd fn Queue.first(self, among: Lines = all_lines) -> Line? {
+  claim (result is none) == (@members & among == 0)
+  claim if result is some(line) { has(@members & among, line) and @before(line) & among == 0 }
   claim if result is some(first) {
     every line in 0..line_count {
-      if has(@members, line) and line != first { has(@before(line), first) }
+      if has(@members & among, line) and line != first { has(@before(line), first) }
     }
   }
 
-  front = @members & bitmask_x32(line => (@ahead[line] & @members) == 0)
-  proof if @members != 0 { has_a_front(self, lowest(@members)) }
+  waiting = @members & among
+  front = waiting & bitmask_x32(line => (@ahead[line] & waiting) == 0)
+  proof if waiting != 0 { has_a_front(self, among, lowest(waiting)) }
   if front == 0 { none } else { lowest(front) }
 }
 
-// Going forward from any member ends at one that has nobody before it.
-proof fn has_a_front(queue: Queue, line: Line) {
-  require has(queue.members, line)
+// Going forward among some members ends at one that has none of them before it.
+proof fn has_a_front(queue: Queue, among: Lines, line: Line) {
+  require has(queue.members & among, line)
   decreases queue.before(line)
-  claim any first in 0..line_count { has(queue.members, first) and queue.before(first) == 0 }
+  claim any first in 0..line_count {
+    has(queue.members & among, first) and queue.before(first) & among == 0
+  }
 
-  if queue.before(line) != 0 { has_a_front(queue, lowest(queue.before(line))) }
+  earlier = queue.before(line) & among
+  if earlier != 0 { has_a_front(queue, among, lowest(earlier)) }
 }
 
 // A member has at most the other 31 before it, and fewer unless every line is waiting.

@@ -1,6 +1,6 @@
 type Step = join(Lines) | leave(Lines) | serve
 
-test "the queue agrees with a plain list" (steps: List<Step>) {
+test "the queue agrees with a plain list" (steps: List<Step>, among: Lines) {
   var queue = Queue.new(), list = List<Int>()
   for step in steps {
     match step {
@@ -21,5 +21,6 @@ test "the queue agrees with a plain list" (steps: List<Step>) {
     }
 
     expect queue.first() == list.first()
+    expect queue.first(among) == list.first_where(line => has(among, line))
   }
 }

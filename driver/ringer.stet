@@ -5,6 +5,8 @@
 // that had to wait counts its period from its late start, so rhythms that collide slide apart until
 // they fit, and then stay that way. Nobody passes the front line, so a heavy one isn't starved. A
 // line's load may be measured again at any time before its ring starts.
+//
+// The queue is in the order that lines joined it. `front` picks urgent lines out of it first.
 
 part ringer_terms
 
@@ -20,6 +22,8 @@ pub type Ringer {
   pub readonly generator: Generator,
   // The lines that have a call waiting to be answered.
   pub readonly called: Lines = 0,
+  // The lines whose latest call was marked as urgent.
+  pub readonly urgent: Lines = 0,
   // The called lines whose load has been measured since their last ring began.
   pub readonly measured: Lines = 0,
   pub readonly rhythms: [Rhythm; line_count] = [standard; line_count],
@@ -42,7 +46,7 @@ pub fn Ringer.new(rating: Rating) -> Ringer {
   Ringer { generator: Generator.new(rating), queue: Queue.new() }
 }
 
-pub fn Ringer.call(edit self, lines: Lines, rhythm: Rhythm) {
+pub fn Ringer.call(edit self, lines: Lines, rhythm: Rhythm, is_urgent: Bool = false) {
   proved require lines & @called == 0
   claim @called == old @called | lines
   claim every line in 0..line_count {
@@ -72,6 +76,7 @@ pub fn Ringer.call(edit self, lines: Lines, rhythm: Rhythm) {
   }
 
   @called |= lines
+  @urgent = if is_urgent { @urgent | lines } else { @urgent & ~lines }
 }
 
 pub fn Ringer.stop(edit self, lines: Lines) {
@@ -201,7 +206,7 @@ fn Ringer.begin_slot(edit self) {
     invariant @measured & ~(old @measured) == 0
     invariant (@measured | @generator.booked) & ~(old self).trusted() == 0
 
-    line = @queue.first() else break
+    line = front(@queue, @urgent) else break
     if not @generator.book(line, @rhythms[line].bursts) { break }
     @queue.leave(only(line))
     @measured &= ~only(line)
@@ -221,6 +226,11 @@ fn Ringer.begin_slot(edit self) {
         < (old @queue).position(line) * horizon + old @generator.busy_slots
     }
   }
+}
+
+// The line whose ring has to start before any other can.
+fn front(waiting: Queue, urgent: Lines) -> Line? {
+  if waiting.members & urgent == 0 { waiting.first() } else { waiting.first(urgent) }
 }
 
 // Takes a slot off each wait that isn't over. Returns the lines whose waits are now over.

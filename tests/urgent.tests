@@ -1,0 +1,158 @@
+import linecard { Line, Rating }
+import ./office { Office }
+
+// An office with a clock, which writes down each burst that starts or ends, and every event and
+// report. The first tick is tick 1.
+type Diary {
+  office: Office,
+  now: Int = 0,
+  starts: List<(Int, Int)> = [],
+  ends: List<(Int, Int)> = [],
+  seen: List<Text> = [],
+}
+
+fn Diary.new(rating: Rating) -> Diary { Diary { office: Office.new(rating) } }
+
+fn Diary.until(edit self, last_tick: Int) {
+  while @now < last_tick {
+    @now += 1
+    before = @office.card.ringing
+    events = @office.tick()
+    events.each((line, event) => @seen.push("{line} {event.name} at {@now}"))
+    events.reports.each((number, report) => @seen.push(match report {
+      :taken(line) => "offer {number} taken by {line} at {@now}"
+      :unanswered => "offer {number} unanswered at {@now}"
+    }))
+
+    changed = before ^ @office.card.ringing
+    if changed == 0 { continue }
+    for line in 0..32 {
+      if (changed >> line) & 1 == 0 { continue }
+      if @office.card.is_ringing(line) {
+        @starts.push((line, @now))
+      } else {
+        @ends.push((line, @now))
+      }
+    }
+  }
+}
+
+// Calls each of the lines from `first` to `last`.
+fn Diary.call(edit self, first: Line, last: Line, is_urgent: Bool = false) {
+  for line in first..=last { @office.driver.ring(line, is_urgent: is_urgent) }
+}
+
+// The ticks on which a line's bursts started.
+fn Diary.starts_of(self, line: Line) -> List<Int> {
+  @starts.filter(start => start.0 == line).map(start => start.1)
+}
+
+test "an urgent call takes the next room, and the rings that have started carry on" {
+  var diary = Diary.new(500)
+  diary.call(0, 19)
+  diary.until(1000)
+  diary.call(31, 31, is_urgent: true)
+  diary.until(2200)
+  expect diary.starts[..5] == [(0, 100), (1, 100), (2, 100), (3, 100), (4, 200)]
+  expect diary.ends == [(0, 2100), (1, 2100), (2, 2100), (3, 2100), (4, 2200)]
+  expect diary.starts[5..] == [(5, 2100), (6, 2100), (7, 2100), (31, 2100), (8, 2200)]
+}
+
+test "the same call waits its turn if it's routine" {
+  var diary = Diary.new(500)
+  diary.call(0, 19)
+  diary.until(1000)
+  diary.office.driver.ring(31)
+  diary.until(8100)
+  expect diary.starts_of(31) == [8100]
+}
+
+test "an urgent call goes ahead of a lower line that takes its place on the same tick" {
+  var diary = Diary.new(100)
+  diary.call(0, 0)
+  diary.call(3, 3, is_urgent: true)
+  diary.until(2100)
+  expect diary.starts == [(3, 100), (0, 2100)]
+}
+
+test "each ring of an urgent call goes first" {
+  var diary = Diary.new(100)
+  diary.call(3, 3, is_urgent: true)
+  diary.until(500)
+  diary.call(0, 2)
+  diary.until(14_100)
+  expect diary.starts[..4] == [(3, 100), (0, 2100), (1, 4100), (3, 6100)]
+  expect diary.starts[4..] == [(2, 8100), (0, 10_100), (3, 12_100), (1, 14_100)]
+}
+
+test "urgent calls are first come, first served, with ties going to the lowest line" {
+  (called_at, first, second) = each((1000, 9, 5), (500, 5, 9))
+  var diary = Diary.new(100)
+  diary.call(0, 1)
+  diary.until(500)
+  diary.call(9, 9, is_urgent: true)
+  diary.until(called_at)
+  diary.call(5, 5, is_urgent: true)
+  diary.until(6100)
+  expect diary.starts == [(0, 100), (first, 2100), (second, 4100), (1, 6100)]
+}
+
+test "a light call waits behind a heavy urgent one, and passes a heavy one if it's urgent itself" {
+  (urgent_line, light_start) = each((7, 2100), (3, 1100))
+  var diary = Diary.new(500)
+  diary.office.card.phones[7].load = 300
+  diary.call(0, 2)
+  diary.until(500)
+  diary.call(7, 7, is_urgent: urgent_line == 7)
+  diary.until(1000)
+  diary.call(3, 3, is_urgent: urgent_line == 3)
+  diary.until(2100)
+  expect diary.starts == [(0, 100), (1, 100), (2, 100), (3, light_start), (7, 2100)]
+}
+
+test "an urgent call that's refused or too heavy changes nobody's turn" {
+  var diary = Diary.new(100)
+  diary.office.card.phones[7].load = 200
+  diary.call(0, 2)
+  diary.until(500)
+  if each(true, false) {
+    expect diary.office.driver.ring(2, is_urgent: true) fails :already_called
+  } else {
+    diary.call(7, 7, is_urgent: true)
+    diary.until(548)
+    expect diary.seen == ["7 too_heavy at 548"]
+  }
+
+  diary.until(4100)
+  expect diary.starts == [(0, 100), (1, 2100), (2, 4100)]
+}
+
+test "a refused routine call leaves an urgent one urgent" {
+  var diary = Diary.new(100)
+  diary.call(0, 0)
+  diary.call(3, 3, is_urgent: true)
+  expect diary.office.driver.ring(3) fails :already_called
+  diary.until(2100)
+  expect diary.starts == [(3, 100), (0, 2100)]
+}
+
+test "urgency ends with the call" {
+  var diary = Diary.new(100)
+  diary.call(0, 1)
+  diary.until(500)
+  diary.call(2, 2, is_urgent: true)
+  diary.until(1000)
+  diary.office.driver.stop_ringing(2)
+  diary.call(2, 2)
+  diary.until(4100)
+  expect diary.starts == [(0, 100), (1, 2100), (2, 4100)]
+}
+
+test "while 31 other phones are called, an urgent call only waits for the meter and one ring" {
+  var diary = Diary.new(each(100, 500))
+  diary.call(0, 30)
+  diary.until(7000 + 331 * each(0..7))
+  diary.call(31, 31, is_urgent: true)
+  diary.until(diary.now + 620 + 2000)
+  expect diary.starts_of(31).size == 1
+}
