@@ -160,7 +160,8 @@ pub fn Driver.stop_ringing(edit self, line: Line) {
 
 // Offers one call to those of the phones that are free, and returns them. They're its members,
 // and the first of them to answer takes it. One that's had `rings` rings leaves with `missed`. The
-// offer is `unanswered` once it has no members, or on tick number `limit` from now.
+// offer is `unanswered` once it has no members, or on tick number `limit` from now. Each member of
+// an urgent offer is an urgent call.
 pub fn Driver.offer(
   edit self,
   number: OfferNumber,
@@ -168,6 +169,7 @@ pub fn Driver.offer(
   rhythm: Rhythm = standard_ring,
   rings: Rings = 4,
   limit: WaitLimit = 30_000,
+  is_urgent: Bool = false,
 ) -> Lines fails OfferRefusal {
   spec free = phones & ~(old @hooks.off_hook | old @shorts.shorted | old @ringer.called)
 
@@ -185,7 +187,7 @@ pub fn Driver.offer(
   if @is_open(number) { fail :already_open }
   members = phones & ~(@hooks.off_hook | @shorts.shorted | @ringer.called)
   if members == 0 { fail :nobody_free }
-  @call(members, rhythm, is_urgent: false)
+  @call(members, rhythm, is_urgent)
   @offers.make(number, members, rings, limit)
   members
 }

@@ -156,3 +156,42 @@ test "while 31 other phones are called, an urgent call only waits for the meter 
   diary.until(diary.now + 620 + 2000)
   expect diary.starts_of(31).size == 1
 }
+
+test "an urgent offer's members go first, and a line that it leaves out stays routine" {
+  var diary = Diary.new(200)
+  diary.call(0, 3)
+  diary.until(500)
+  expect diary.office.driver.offer(0, 0b11_0000_0001, is_urgent: true) == 0b11_0000_0000
+  diary.until(2500)
+  diary.office.card.phones[9].is_lifted = true
+  diary.until(2600)
+  expect diary.seen == ["9 answered at 2520", "offer 0 taken by 9 at 2520"]
+  expect diary.starts == [(0, 100), (1, 100), (8, 2100), (9, 2100), (2, 2600), (3, 2600)]
+}
+
+test "a line that's waiting gains nothing from an urgent offer that leaves it out or is refused" {
+  var diary = Diary.new(100)
+  diary.call(0, 2)
+  diary.until(500)
+  expect diary.office.driver.offer(0, 0b100, is_urgent: true) fails :nobody_free
+  expect diary.office.driver.offer(0, 0b1100, is_urgent: true) == 0b1000
+  diary.until(6100)
+  expect diary.starts == [(0, 100), (3, 2100), (1, 4100), (2, 6100)]
+}
+
+test "an urgent offer has its rings and limit like any other, and its urgency ends with it" {
+  var diary = Diary.new(100)
+  diary.call(5, 8)
+  _ = diary.office.driver.offer(0, 0b1000, rings: 2, is_urgent: true)
+  _ = diary.office.driver.offer(1, 0b1_0000, limit: 3000, is_urgent: true)
+  diary.until(12_100)
+  expect diary.starts_of(3) == [100, 7000] and diary.starts_of(4) == [2100]
+  diary.until(13_000)
+  expect diary.seen
+    == ["offer 1 unanswered at 3000", "3 missed at 13000", "offer 0 unanswered at 13000"]
+
+  // Line 5 has just started, and line 6 is waiting. An urgent call would pass it, at 15,000.
+  _ = diary.office.driver.offer(0, 0b1000)
+  diary.until(17_000)
+  expect diary.starts_of(3) == [100, 7000, 17_000]
+}
