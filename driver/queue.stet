@@ -22,7 +22,7 @@ spec fn are_in_order(members: Lines, a: Line, before_a: Lines, b: Line, before_b
 }
 
 // The members that will be served before a line.
-pub spec fn Queue.before(self, line: Line) -> Lines { @ahead[line] & @members }
+pub fn Queue.before(self, line: Line) -> Lines { @ahead[line] & @members }
 
 pub spec fn Queue.position(self, line: Line) -> Int { @before(line).count_ones() }
 

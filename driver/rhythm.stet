@@ -59,6 +59,9 @@ pub fn Rhythm.new(stretches: [Duration]) -> Rhythm fails RhythmError {
   Rhythm { bursts, period }
 }
 
+// The slots from the start of a ring to the end of its last burst.
+pub fn Rhythm.length(self) -> Int { @bursts.bit_width() }
+
 pub const standard = Rhythm.new([2s, 4s]) catch e { panic("{e}") }
 pub const double = Rhythm.new([800ms, 400ms, 800ms, 4s]) catch e { panic("{e}") }
 pub const triple = Rhythm.new([400ms, 200ms, 400ms, 200ms, 800ms, 4s]) catch e { panic("{e}") }

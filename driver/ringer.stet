@@ -6,7 +6,8 @@
 // they fit, and then stay that way. Nobody passes the front line, so a heavy one isn't starved. A
 // line's load may be measured again at any time before its ring starts.
 //
-// The queue is in the order that lines joined it. `front` picks urgent lines out of it first.
+// The queue is in the order that lines joined it. `front` picks urgent lines out of it first, for
+// as long as the lines that they pass could still all start in time without any help.
 
 part ringer_terms
 
@@ -30,6 +31,8 @@ pub type Ringer {
   // The slots until each line's next ring is due.
   pub readonly waits: [u16; line_count] = [0; line_count],
   queue: Queue,
+  // The slots that each queued line's ring has to start within.
+  patience: [u16; line_count] = [0; line_count],
   pub readonly tick: TickInSlot = 0,
 }
   claim (@generator.booked | @measured | @queue.members) & ~@called == 0
@@ -166,6 +169,7 @@ fn Ringer.begin_slot(edit self) {
 
   @tick = 0
   @generator.advance()
+  wear_down(edit @patience, @queue.members)
   @queue.join(@measured & count_down(edit @waits))
   spec start = self
   prove every line in 0..line_count {
@@ -206,7 +210,7 @@ fn Ringer.begin_slot(edit self) {
     invariant @measured & ~(old @measured) == 0
     invariant (@measured | @generator.booked) & ~(old self).trusted() == 0
 
-    line = front(@queue, @urgent) else break
+    line = front(@queue, @urgent, @rhythms, @patience) else break
     if not @generator.book(line, @rhythms[line].bursts) { break }
     @queue.leave(only(line))
     @measured &= ~only(line)
@@ -228,9 +232,46 @@ fn Ringer.begin_slot(edit self) {
   }
 }
 
-// The line whose ring has to start before any other can.
-fn front(waiting: Queue, urgent: Lines) -> Line? {
-  if waiting.members & urgent == 0 { waiting.first() } else { waiting.first(urgent) }
+// The line whose ring has to start before any other can. That's the first urgent one, unless a line
+// that it would pass might then run out of patience.
+fn front(
+  waiting: Queue,
+  urgent: Lines,
+  rhythms: [Rhythm; line_count],
+  patience: [u16; line_count],
+) -> Line? {
+  if waiting.members & urgent == 0 { return waiting.first() }
+  line = try waiting.first(urgent)
+  var passed = waiting.before(line)
+  while passed != 0 {
+    decreases passed
+
+    other = lowest(passed)
+    passed = without_lowest(passed)
+    if rhythms[line].length() + total_length(waiting.before(other), rhythms) > patience[other] {
+      return waiting.first()
+    }
+  }
+
+  line
+}
+
+// The slots that some lines' rings take, one after another. A load can grow while its line waits,
+// so no two of them are sure to fit together.
+simd fn total_length(lines: Lines, rhythms: [Rhythm; line_count]) -> Int {
+  var total = 0
+  for line in 0..line_count {
+    total += if has(lines, line) { rhythms[line].length() } else { 0 }
+  }
+
+  total
+}
+
+// Takes a slot off the patience of the lines that are queued. The rest have all of theirs.
+simd fn wear_down(edit patience: [u16; line_count], queued: Lines) {
+  for line in 0..line_count {
+    patience[line] = if has(queued, line) { patience[line] - 1 } else { longest_wait }
+  }
 }
 
 // Takes a slot off each wait that isn't over. Returns the lines whose waits are now over.

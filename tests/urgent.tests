@@ -1,4 +1,5 @@
-import linecard { Line, Rating }
+import linecard { Line, Rating, Rhythm }
+import random
 import ./office { Office }
 
 // An office with a clock, which writes down each burst that starts or ends, and every event and
@@ -194,4 +195,75 @@ test "an urgent offer has its rings and limit like any other, and its urgency en
   _ = diary.office.driver.offer(0, 0b1000)
   diary.until(17_000)
   expect diary.starts_of(3) == [100, 7000, 17_000]
+}
+
+test "urgent calls that fill the generator give way just before a routine call has waited 99.2 s" {
+  var diary = Diary.new(100)
+  diary.call(0, 1)
+  diary.call(2, 4, is_urgent: true)
+  diary.until(200_200)
+  expect diary.starts_of(0) == [96_100, 200_100] and diary.starts_of(1) == [98_100]
+
+  // Every other turn goes to an urgent call, and they keep their own order.
+  urgent_lines = diary.starts.map(start => start.0).filter(line => line >= 2)
+  expect urgent_lines == List.filled_by(98, turn => 2 + turn % 3)
+}
+
+test "an urgent ring still goes first if it leaves the routine call exactly enough time" {
+  // Urgent rings start at 100, 2,100 and so on. The call takes its place on the next boundary.
+  (called_at, first_ring) = each((700, 98_100), (800, 100_100))
+  var diary = Diary.new(100)
+  diary.call(2, 4, is_urgent: true)
+  diary.until(called_at)
+  diary.call(0, 0)
+  diary.until(100_100)
+  expect diary.starts_of(0) == [first_ring]
+}
+
+test "one urgent call goes first every time, even with 31 routine calls in a long queue" {
+  var diary = Diary.new(100)
+  diary.call(0, 30)
+  diary.call(31, 31, is_urgent: true)
+  diary.until(200_000)
+
+  // It's measured last, so line 0 has started before it takes its place.
+  expect diary.starts_of(31) == List.filled_by(33, ring => 2100 + 6000 * ring)
+}
+
+// Each line's first ring comes within 100 s and `settle`, and each later one within that and its
+// period.
+fn Diary.expect_turns(self, line: Line, period: Int) {
+  var due = 0
+  for start in @starts_of(line) {
+    expect due <= start <= due + 100_020
+    due = start + period
+  }
+
+  expect @now <= due + 100_020
+}
+
+test "routine calls ring in time even if their loads grow as they wait behind urgent ones" {
+  var diary = Diary.new(500)
+  diary.call(0, 15)
+  diary.call(16, 31, is_urgent: true)
+  diary.until(each(30_000, 60_000))
+  for line in 0..16 { diary.office.card.phones[line].load = 500 }
+  diary.until(210_000)
+  for line in 0..32 { diary.expect_turns(line, 6000) }
+}
+
+test "with any loads, rhythms and urgent calls, every phone gets its turn" {
+  var rng = random.new(each(0..8)), diary = Diary.new(500), periods = List<Int>()
+  urgent_share = 1 + rng.below(7)
+  for line in 0..32 {
+    ring = if rng.below(2) == 0 { 3200 } else { 100 * (1 + rng.below(32)) }
+    pause = 100 * (1 + rng.below(20))
+    periods.push(ring + pause)
+    diary.office.card.phones[line].load = [u16(0), 100, 251, 499, 500][rng.below(5)]
+    is_urgent = rng.below(8) < urgent_share
+    diary.office.driver.ring(line, Rhythm.new([1ms * ring, 1ms * pause]), is_urgent)
+  }
+
+  diary.until(220_000)
+  for line in 0..32 { diary.expect_turns(line, periods[line]) }
 }
