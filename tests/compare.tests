@@ -7,7 +7,14 @@ import linecard/card { Card }
 import linecard/simulator { SimulatedCard }
 import ./plain { PlainDriver, Sense }
 
-type Pair { driver: Driver, card: SimulatedCard, plain: PlainDriver, seen: Set<Text> = Set() }
+type Pair {
+  driver: Driver,
+  card: SimulatedCard,
+  plain: PlainDriver,
+  seen: Set<Text> = Set(),
+  // Whether the calls and offers that are made from now on are urgent.
+  is_urgent: Bool = false,
+}
 
 fn Pair.new(rating: Rating, timing: Timing) -> Pair {
   Pair {
@@ -75,8 +82,8 @@ fn rhythm_of(stretches: [Int]) -> Rhythm {
 
 fn Pair.ring(edit self, line: Line, stretches: [Int]) {
   var answer = "ok"
-  @driver.ring(line, rhythm_of(stretches)) catch refusal { answer = refusal.name }
-  expect answer == @plain.ring(line, stretches)
+  @driver.ring(line, rhythm_of(stretches), @is_urgent) catch refusal { answer = refusal.name }
+  expect answer == @plain.ring(line, stretches, @is_urgent)
 }
 
 fn Pair.offer(
@@ -87,8 +94,9 @@ fn Pair.offer(
   rings: u8,
   limit: u32,
 ) {
-  expected = @plain.offer(number, lines, stretches, rings, limit)
-  members = @driver.offer(number, set_of(lines), rhythm_of(stretches), rings, limit) catch refusal {
+  expected = @plain.offer(number, lines, stretches, rings, limit, @is_urgent)
+  rhythm = rhythm_of(stretches)
+  members = @driver.offer(number, set_of(lines), rhythm, rings, limit, @is_urgent) catch refusal {
     expect refusal.name == expected
     return
   }
@@ -216,4 +224,40 @@ test "they agree on offers when answers, shorts, last pauses and limits fall tog
 
 test "they agree on offers for a minute, and every kind of event and report comes up" {
   expect compare_offers(1, 20, 10, 60_000).size == 10
+}
+
+test "they agree when some calls and offers are urgent" (seed: u32) {
+  timing = Timing { shortest_flash: 10, hang_up: 40, calm: 50, retry: 50 }
+  var rng = random.new(seed), pair = Pair.new(300, timing)
+  for edit phone in pair.card.phones { phone.load = any_load(edit rng) }
+  for now in 0..2500 {
+    pair.is_urgent = rng.below(3) == 0
+    if rng.below(15) == 0 { pair.disturb(edit rng, rng.below(32)) }
+    if rng.below(100) == 0 { pair.disturb_offer(edit rng, rng.below(4), now) }
+    pair.tick()
+  }
+}
+
+// This takes a long run, in which most calls are left alone.
+test "they agree on when urgent calls give way" {
+  set_time_limit(120s)
+  var rng = random.new(each(0..4)), pair = Pair.new(300, Timing {})
+  pair.card = SimulatedCard.new(65_534)
+  for now in 0..130_000 {
+    if now < 32 or rng.below(1500) == 0 {
+      line = if now < 32 { now } else { rng.below(32) }
+      pair.driver.stop_ringing(line)
+      pair.plain.stop(line)
+      pair.is_urgent = rng.below(3) == 0
+      pair.ring(line, List.filled_by(4, _ => 1 + rng.below(10)))
+    }
+
+    if rng.below(100) == 0 {
+      pair.card.phones[rng.below(32)].load = u16(50 * rng.below(7))
+    }
+
+    pair.tick()
+  }
+
+  expect pair.plain.rings_let_through > 0
 }

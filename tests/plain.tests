@@ -20,10 +20,12 @@ pub type PlainLine {
 
   // One item for each slot of the rhythm, which is empty if the line isn't called.
   rhythm: List<Bool> = [],
+  is_urgent: Bool = false,
   has_rung: Bool = false,
   pub load: Int = 0,
   is_measured: Bool = false,
   due_slot: Int = 0,
+  queued_slot: Int = 0,
   // The slots in which the line's present ring sounds.
   slots: List<Int> = [],
   // The slot in which that ring began, and the same for each ring of this call that has sounded.
@@ -38,7 +40,10 @@ pub type PlainDriver {
   timing: Timing,
   pub lines: List<PlainLine> = List.filled(32, PlainLine {}),
   now: Int = 0,
+  // The urgent calls, and then the routine ones.
   queue: List<Int> = [],
+  // The rings that have started while an urgent call gave way.
+  pub rings_let_through: Int = 0,
   meter_line: Int = 31,
   meter_ready: Int? = none,
   offers: List<PlainOffer?> = List.filled(32, none),
@@ -64,13 +69,13 @@ fn PlainDriver.is_idle(self, n: Int) -> Bool {
 }
 
 // Takes the slots of each burst and pause in turn. Returns "ok", or the reason for a refusal.
-pub fn PlainDriver.ring(edit self, n: Int, stretches: [Int]) -> Text {
+pub fn PlainDriver.ring(edit self, n: Int, stretches: [Int], is_urgent: Bool) -> Text {
   if @lines[n].is_shorted { return "shorted" }
   if @lines[n].is_off_hook { return "off_hook" }
   if @is_called(n) { return "already_called" }
   edit line = @lines[n]
   for index, slots in stretches { line.rhythm.grow_by(slots, index % 2 == 0) }
-  (line.has_rung, line.due_slot) = (false, 0)
+  (line.is_urgent, line.has_rung, line.due_slot) = (is_urgent, false, 0)
   line.sounded.clear()
   "ok"
 }
@@ -83,11 +88,12 @@ pub fn PlainDriver.offer(
   stretches: [Int],
   rings: Int,
   limit: Int,
+  is_urgent: Bool,
 ) -> Text {
   if @is_open(number) { return "already_open" }
   var members = List<Int>()
   for n in lines {
-    if @ring(n, stretches) == "ok" { members.push(n) }
+    if @ring(n, stretches, is_urgent) == "ok" { members.push(n) }
   }
 
   if members.is_empty() { return "nobody_free" }
@@ -231,21 +237,50 @@ fn PlainDriver.watch_hook(edit self, n: Int, sense: Sense?) -> Text? {
 fn PlainDriver.start_rings(edit self, slot: Int) {
   for n in 0..32 {
     @lines[n].slots.retain(other => other >= slot)
-    if @lines[n].is_measured and @lines[n].due_slot <= slot { @queue.push_unique(n) }
+    if not @lines[n].is_measured or @lines[n].due_slot > slot or @queue.has(n) { continue }
+    @lines[n].queued_slot = slot
+    place = if @lines[n].is_urgent {
+      @queue.count(other => @lines[other].is_urgent)
+    } else {
+      @queue.size
+    }
+
+    @queue.insert(place, n)
   }
 
-  while @queue.first() is some(n) {
+  while @queue.first() is some(first) {
+    n = @line_let_through(first, slot) else first
     var slots = List<Int>()
     for offset, is_on in @lines[n].rhythm {
       if is_on { slots.push(slot + offset) }
     }
 
     if slots.any(wanted => @load_in(wanted) + @lines[n].load > @rating) { return }
-    @queue.remove(0)
+    @queue.retain(other => other != n)
+    if n != first { @rings_let_through += 1 }
     edit line = @lines[n]
     (line.slots, line.is_measured, line.due_slot) = (slots, false, slot + line.rhythm.size)
     line.ring_slot = slot
   }
+}
+
+// Plays out the worst that could follow an urgent ring, which is that the routine calls ring one at
+// a time. If one that has waited longer would then wait over 99.2 s, returns the first of them.
+fn PlainDriver.line_let_through(self, first: Int, slot: Int) -> Int? {
+  if not @lines[first].is_urgent { return none }
+  routine = @queue.filter(n => not @lines[n].is_urgent)
+  var start = slot + @ring_slots(first)
+  for n in routine {
+    queued_slot = @lines[n].queued_slot
+    if queued_slot < @lines[first].queued_slot and start - queued_slot > 992 { return routine[0] }
+    start += @ring_slots(n)
+  }
+
+  none
+}
+
+fn PlainDriver.ring_slots(self, n: Int) -> Int {
+  1 + (@lines[n].rhythm.find_last_where(is_on => is_on) else panic("the line isn't called"))
 }
 
 fn PlainDriver.load_in(self, slot: Int) -> Int {
