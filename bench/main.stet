@@ -73,12 +73,12 @@ fn noise(now: Size) -> Lines { u32.wrap((u64(now) *% 0x9e37_79b9_7f4a_7c15) >> 3
 
 // The next tick starts 32 rings. The lines are called a slot apart, each with a period that's a
 // slot shorter, so that their second rings all fall due together. The rings are long, so that each
-// new call has the meter to itself.
-fn about_to_start() -> Rig {
+// new call has the meter to itself. The highest lines are urgent, so they pass all of the others.
+fn about_to_start(urgent_count: Int = 0) -> Rig {
   var rig = quiet(3200)
   for line in 0..32 {
     rhythm = Rhythm.new([3200ms, 4s - 100ms * line]) catch problem { panic("{problem}") }
-    rig.driver.ring(line, rhythm) catch refusal { panic("{refusal}") }
+    rig.driver.ring(line, rhythm, line >= 32 - urgent_count) catch refusal { panic("{refusal}") }
     for _ in 0..100 { _ = rig.tick() }
   }
 
@@ -117,6 +117,7 @@ fn main() {
   report = timing.run((edit bench) => {
     for (name, rig) in [
       ("32 rings start", about_to_start()),
+      ("16 rings pass 16", about_to_start(urgent_count: 16)),
       ("32 answers", about_to_answer()),
       ("32 offers taken", about_to_take()),
       ("32 offers given up", about_to_give_up()),
@@ -137,6 +138,9 @@ test "the single ticks have as much work as their names say" {
   var starting = about_to_start(), answering = about_to_answer()
   expect starting.card.ringing == 0 and starting.tick() == 32
   expect answering.card.ringing == 0 and answering.tick() == 32
+
+  var passing = about_to_start(urgent_count: 16)
+  expect passing.card.ringing == 0 and passing.tick() == 32
 
   var taking = about_to_take(), giving_up = about_to_give_up()
   expect taking.tick() == 64

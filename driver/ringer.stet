@@ -242,29 +242,18 @@ fn front(
 ) -> Line? {
   if waiting.members & urgent == 0 { return waiting.first() }
   line = try waiting.first(urgent)
-  var passed = waiting.before(line)
-  while passed != 0 {
-    decreases passed
 
-    other = lowest(passed)
-    passed = without_lowest(passed)
-    if rhythms[line].length() + total_length(waiting.before(other), rhythms) > patience[other] {
-      return waiting.first()
-    }
+  // A load can grow while its line waits, so no two rings are sure to fit together.
+  var left = waiting.before(line), slots = rhythms[line].length()
+  while waiting.first(left) is some(passed) {
+    decreases left
+
+    if slots > patience[passed] { return waiting.first() }
+    slots += rhythms[passed].length()
+    left &= ~only(passed)
   }
 
   line
-}
-
-// The slots that some lines' rings take, one after another. A load can grow while its line waits,
-// so no two of them are sure to fit together.
-simd fn total_length(lines: Lines, rhythms: [Rhythm; line_count]) -> Int {
-  var total = 0
-  for line in 0..line_count {
-    total += if has(lines, line) { rhythms[line].length() } else { 0 }
-  }
-
-  total
 }
 
 // Takes a slot off the patience of the lines that are queued. The rest have all of theirs.
