@@ -123,6 +123,7 @@ pub data Offer {
   rhythm: Rhythm,
   rings: linecard.Rings,
   limit: linecard.WaitLimit,
+  is_urgent: Bool,
 }
 
 // Returns its members, or no lines if it's refused.
@@ -142,12 +143,13 @@ fn Offer.make(self, edit driver: Driver) -> Lines {
     not (old driver).is_open(@number) and linecard.makes_offer(old driver, driver, @number, @limit)
   }
 
-  driver.offer(@number, @phones, @rhythm, @rings, @limit) catch _ { 0 }
+  driver.offer(@number, @phones, @rhythm, @rings, @limit, @is_urgent) catch _ { 0 }
 }
 
+// The Bool of a `ring` says whether the call is urgent.
 pub type Step =
   | tick(Reading)
-  | ring(Line, Rhythm)
+  | ring(Line, Rhythm, Bool)
   | stop_ringing(Line)
   | offer(Offer)
   | withdraw(OfferNumber)
@@ -170,7 +172,7 @@ pub fn no_break_has_two_events(rating: Rating, timing: Timing, steps: [Step], li
     }
 
     match step {
-      :ring(other, rhythm) => driver.ring(other, rhythm) catch _ { continue }
+      :ring(other, rhythm, is_urgent) => driver.ring(other, rhythm, is_urgent) catch _ { continue }
       :stop_ringing(other) => driver.stop_ringing(other)
       :offer(offer) => _ = offer.make(edit driver)
       :withdraw(number) => driver.withdraw(number)

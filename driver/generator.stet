@@ -24,14 +24,14 @@ pub type Generator {
   // The capacity that isn't booked, from the present slot on.
   room: [Load; horizon],
   // Every ring that's booked is over within this many slots.
-  pub readonly busy_slots: ProofOnly<Int> = proof_only(1),
+  pub readonly busy_slots: ProofOnly<Int> = proof_only(0),
 }
   // No slot is ever overbooked.
   claim every slot in 0..horizon { @room[slot] + planned_load(@plans, @loads, slot) == @rating }
   claim every line in 0..line_count { has(@ringing, line) == has(@plans[line], 0) }
   claim every line in 0..line_count { has(@booked, line) == (@plans[line] != 0) }
   claim @ringing & ~@booked == 0
-  claim 1 <= @busy_slots <= horizon
+  claim 0 <= @busy_slots <= horizon
   claim every line in 0..line_count { @plans[line].bit_width() <= @busy_slots }
 
 spec fn planned_load(plans: [Bursts], loads: [Load], slot: Line) -> Int {
@@ -69,7 +69,8 @@ pub simd fn Generator.book(edit self, line: Line, bursts: Bursts) -> Bool {
   claim @plans == if result { (old @plans).with_item_at(line, bursts) } else { old @plans }
   claim @booked & ~only(line) == old @booked & ~only(line)
   claim result or @booked == old @booked
-  claim result or @busy_slots == old @busy_slots
+  claim @busy_slots
+    == if result { max(old @busy_slots, bursts.bit_width()) } else { old @busy_slots }
 
   // A phone that isn't too heavy can always have an idle generator.
   claim if old @booked == 0 and @loads[line] <= @rating { result }
@@ -80,7 +81,7 @@ pub simd fn Generator.book(edit self, line: Line, bursts: Bursts) -> Bool {
 
   take_room(edit @room, bursts, load)
   @plans[line] = bursts
-  @busy_slots = proof_only(horizon)
+  @busy_slots = proof_only(max(@busy_slots, bursts.bit_width()))
   if has(bursts, 0) { @ringing |= only(line) }
   if bursts != 0 { @booked |= only(line) }
   proof one_plan_changed(old @plans, @plans, @loads, line)
@@ -151,12 +152,12 @@ pub fn Generator.set_load(edit self, line: Line, load: Load) {
 pub simd fn Generator.advance(edit self) {
   claim @booked & ~(old @booked) == 0
   claim every line in 0..line_count { @plans[line] == (old @plans)[line] >> 1 }
-  claim @booked == 0 or @busy_slots < old @busy_slots
+  claim @busy_slots == max(old @busy_slots - 1, 0)
 
   for line in 0..line_count { @plans[line] >>= 1 }
   for slot in 0..horizon - 1 { @room[slot] = @room[slot + 1] }
   @room[horizon - 1] = @rating
-  @busy_slots = proof_only(max(@busy_slots - 1, 1))
+  @busy_slots = proof_only(max(@busy_slots - 1, 0))
   @ringing = bitmask_x32(line => has(@plans[line], 0))
   @booked = bitmask_x32(line => @plans[line] != 0)
 }

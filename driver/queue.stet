@@ -21,7 +21,7 @@ spec fn are_in_order(members: Lines, a: Line, before_a: Lines, b: Line, before_b
     and (not has(before_a, b) or (before_b & members & ~before_a) == 0)
 }
 
-// The members that will be served before a line.
+// The members that joined before a line.
 pub fn Queue.before(self, line: Line) -> Lines { @ahead[line] & @members }
 
 pub spec fn Queue.position(self, line: Line) -> Int { @before(line).count_ones() }
@@ -49,10 +49,7 @@ pub simd fn Queue.join(edit self, lines: Lines) {
 
 pub fn Queue.leave(edit self, lines: Lines) {
   claim @members == old @members & ~lines
-  claim every line in 0..line_count { @position(line) <= (old self).position(line) }
-  claim every line in 0..line_count {
-    if ((old self).before(line) & lines) != 0 { @position(line) < (old self).position(line) }
-  }
+  claim every line in 0..line_count { @before(line) == (old self).before(line) & ~lines }
 
   @members &= ~lines
 }
@@ -83,6 +80,12 @@ proof fn has_a_front(queue: Queue, among: Lines, line: Line) {
 
   earlier = queue.before(line) & among
   if earlier != 0 { has_a_front(queue, among, lowest(earlier)) }
+}
+
+// Whoever is before a member is also before those behind it.
+pub proof fn is_in_one_order(queue: Queue, earlier: Line, later: Line) {
+  require has(queue.members, later) and has(queue.before(later), earlier)
+  claim queue.before(earlier) & ~queue.before(later) == 0
 }
 
 // A member has at most the other 31 before it, and fewer unless every line is waiting.

@@ -9,7 +9,7 @@
 // The queue is in the order that lines joined it. `front` picks urgent lines out of it first, for
 // as long as the lines that they pass could still all start in time without any help.
 
-part ringer_terms
+part ringer_lemmas, ringer_terms
 
 import masks { bitmask_x32 }
 import ./generator { Generator, Load, Rating }
@@ -18,6 +18,8 @@ import ./queue { Queue }
 import ./rhythm { Rhythm, horizon, slot_ticks, standard }
 
 pub type TickInSlot = Int where 0 <= it < slot_ticks
+
+type Patience = u16 where it <= longest_wait
 
 pub type Ringer {
   pub readonly generator: Generator,
@@ -32,7 +34,7 @@ pub type Ringer {
   pub readonly waits: [u16; line_count] = [0; line_count],
   queue: Queue,
   // The slots that each queued line's ring has to start within.
-  patience: [u16; line_count] = [0; line_count],
+  patience: [Patience; line_count] = [0; line_count],
   pub readonly tick: TickInSlot = 0,
 }
   claim (@generator.booked | @measured | @queue.members) & ~@called == 0
@@ -44,6 +46,10 @@ pub type Ringer {
   claim every line in 0..line_count {
     is_on_schedule(@generator, @measured, @queue.members, line, @rhythms[line], @waits[line])
   }
+  // If no more lines passed it, each queued line would start before its patience ran out.
+  claim every line in 0..line_count {
+    is_in_time(@queue, @rhythms, max(@generator.busy_slots, 1), line, @patience[line])
+  }
 
 pub fn Ringer.new(rating: Rating) -> Ringer {
   Ringer { generator: Generator.new(rating), queue: Queue.new() }
@@ -52,6 +58,7 @@ pub fn Ringer.new(rating: Rating) -> Ringer {
 pub fn Ringer.call(edit self, lines: Lines, rhythm: Rhythm, is_urgent: Bool = false) {
   proved require lines & @called == 0
   claim @called == old @called | lines
+  claim @urgent == if is_urgent { old @urgent | lines } else { old @urgent & ~lines }
   claim every line in 0..line_count {
     if has(lines, line) {
       @rhythms[line] == rhythm and @waits[line] == 0 and not has(@trusted(), line)
@@ -80,6 +87,7 @@ pub fn Ringer.call(edit self, lines: Lines, rhythm: Rhythm, is_urgent: Bool = fa
 
   @called |= lines
   @urgent = if is_urgent { @urgent | lines } else { @urgent & ~lines }
+  proof no_more_ahead(@queue, @queue, old @rhythms, @rhythms)
 }
 
 pub fn Ringer.stop(edit self, lines: Lines) {
@@ -107,6 +115,7 @@ pub fn Ringer.stop(edit self, lines: Lines) {
   }
 
   @queue.leave(lines)
+  proof no_more_ahead(old @queue, @queue, @rhythms, @rhythms)
   @called &= ~lines
   @measured &= ~lines
 }
@@ -172,25 +181,15 @@ fn Ringer.begin_slot(edit self) {
   wear_down(edit @patience, @queue.members)
   @queue.join(@measured & count_down(edit @waits))
   spec start = self
-  prove every line in 0..line_count {
-    if has(@queue.members, line) { @queue.position(line) <= 31 }
-  } by {
-    if has(@queue.members, line) { queue.position_is_bounded(@queue, line) }
-  }
 
-  prove every line in 0..line_count {
-    if has(old @queue.members, line) { @queue.position(line) == (old @queue).position(line) }
-  }
+  while front(@queue, @urgent, @rhythms, @patience) is some(line) {
+    decreases @queue.members
+    invariant @queue.members & ~start.queue.members == 0
 
-  for served in 0..line_count {
-    invariant @generator.booked == 0
-      or @generator.busy_slots < old @generator.busy_slots
-      or served > 0
-    invariant served == 0 or @queue.members != all_lines
+    // A line that has just joined is sure to be in time once any ring is booked.
     invariant every n in 0..line_count {
-      if has(@queue.members, n) {
-        has(start.queue.members, n) and @queue.position(n) + served <= start.queue.position(n)
-      }
+      @patience[n] == longest_wait
+        or is_in_time(@queue, @rhythms, @generator.busy_slots, n, @patience[n])
     }
 
     invariant every n in 0..line_count {
@@ -210,26 +209,19 @@ fn Ringer.begin_slot(edit self) {
     invariant @measured & ~(old @measured) == 0
     invariant (@measured | @generator.booked) & ~(old self).trusted() == 0
 
-    line = front(@queue, @urgent, @rhythms, @patience) else break
+    spec waiting = @queue
     if not @generator.book(line, @rhythms[line].bursts) { break }
     @queue.leave(only(line))
+    prove @queue.members < waiting.members
+    proof one_ring_fewer(waiting, @queue, @rhythms, line)
     @measured &= ~only(line)
     @waits[line] = @rhythms[line].period
   }
 
-  // Whoever is still waiting has either moved up the queue, or seen the busy slots go down by one.
-  prove @queue.members != all_lines
-  prove every line in 0..line_count {
-    if has(@queue.members, line) { @queue.position(line) <= 30 }
-  }
-
+  // Lines are only left waiting if another rings.
   prove @queue.members == 0 or @generator.booked != 0
-  prove every line in 0..line_count {
-    if has(@queue.members, line) and has(old @queue.members, line) {
-      @queue.position(line) * horizon + @generator.busy_slots
-        < (old @queue).position(line) * horizon + old @generator.busy_slots
-    }
-  }
+  proof someone_rings(@generator, @measured, @queue.members)
+  proof longest_wait_is_enough(@queue, @rhythms)
 }
 
 // The line whose ring has to start before any other can. That's the first urgent one, unless a line
@@ -238,8 +230,25 @@ fn front(
   waiting: Queue,
   urgent: Lines,
   rhythms: [Rhythm; line_count],
-  patience: [u16; line_count],
+  patience: [Patience; line_count],
 ) -> Line? {
+  claim (result is none) == (waiting.members == 0)
+  claim if result is some(line) { has(waiting.members, line) }
+  claim if waiting.members & urgent == 0 { result == waiting.first() }
+  claim if waiting.first(urgent) is some(line) {
+    result == if may_pass(waiting, rhythms, patience, line) { line } else { waiting.first() }
+  }
+
+  // Whichever line it is, nobody is made late by it.
+  claim if result is some(line) {
+    every other in 0..line_count {
+      if has(waiting.members, other) and other != line {
+        has(waiting.before(other), line)
+          or is_in_time(waiting, rhythms, rhythms[line].length(), other, patience[other])
+      }
+    }
+  }
+
   if waiting.members & urgent == 0 { return waiting.first() }
   line = try waiting.first(urgent)
 
@@ -247,7 +256,28 @@ fn front(
   var left = waiting.before(line), slots = rhythms[line].length()
   while waiting.first(left) is some(passed) {
     decreases left
+    invariant left & ~waiting.before(line) == 0
+    invariant 0
+      <= slots
+      == rhythms[line].length() + total_length(waiting.before(line) & ~left, rhythms)
+    invariant every n in 0..line_count {
+      if has(left, n) { waiting.before(line) & ~left & ~waiting.before(n) == 0 }
+    }
 
+    invariant every n in 0..line_count {
+      if has(waiting.before(line) & ~left, n) {
+        is_in_time(waiting, rhythms, rhythms[line].length(), n, patience[n])
+      }
+    }
+
+    proof queue.is_in_one_order(waiting, passed, line)
+    prove waiting.before(passed) == waiting.before(line) & ~left
+    proof one_more(
+      waiting.before(line) & ~left,
+      waiting.before(line) & ~(left & ~only(passed)),
+      rhythms,
+      passed,
+    )
     if slots > patience[passed] { return waiting.first() }
     slots += rhythms[passed].length()
     left &= ~only(passed)
@@ -257,7 +287,12 @@ fn front(
 }
 
 // Takes a slot off the patience of the lines that are queued. The rest have all of theirs.
-simd fn wear_down(edit patience: [u16; line_count], queued: Lines) {
+simd fn wear_down(edit patience: [Patience; line_count], queued: Lines) {
+  proved require every line in 0..line_count { not has(queued, line) or patience[line] > 0 }
+  claim every line in 0..line_count {
+    patience[line] == if has(queued, line) { (old patience)[line] - 1 } else { longest_wait }
+  }
+
   for line in 0..line_count {
     patience[line] = if has(queued, line) { patience[line] - 1 } else { longest_wait }
   }

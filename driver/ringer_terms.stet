@@ -19,10 +19,42 @@ spec fn is_on_schedule(
 // The most slots that a line waits for room: one whole ring of each other line.
 pub const longest_wait = (line_count - 1) * horizon
 
+// The slots that some lines' rings take, one after another.
+spec fn total_length(lines: Lines, rhythms: [Rhythm; line_count]) -> Int {
+  claim 0 <= result <= line_count * horizon
+
+  range_list(0, line_count).sum(line => if has(lines, line) { rhythms[line].length() } else { 0 })
+}
+
+// If a line is queued, it can wait for some slots and then for a whole ring of each line before it.
+spec fn is_in_time(
+  waiting: Queue,
+  rhythms: [Rhythm; line_count],
+  slots: Int,
+  line: Line,
+  patience: Patience,
+) -> Bool {
+  not has(waiting.members, line) or slots + total_length(waiting.before(line), rhythms) <= patience
+}
+
+// All the lines before this one can wait for its ring too.
+spec fn may_pass(
+  waiting: Queue,
+  rhythms: [Rhythm; line_count],
+  patience: [Patience; line_count],
+  line: Line,
+) -> Bool {
+  every other in 0..line_count {
+    if has(waiting.before(line), other) {
+      is_in_time(waiting, rhythms, rhythms[line].length(), other, patience[other])
+    }
+  }
+}
+
 // The most ticks until a measured line's ring starts.
 pub spec fn Ringer.ticks_until_turn(self, line: Line) -> Int {
   slots = if has(@queue.members, line) {
-    @queue.position(line) * horizon + @generator.busy_slots
+    Int(@patience[line])
   } else {
     max(Int(@waits[line]), 1) + longest_wait
   }
@@ -34,8 +66,6 @@ pub proof fn turn_is_bounded(ringer: Ringer, line: Line) {
   claim 1
     <= ringer.ticks_until_turn(line)
     <= ringer.ticks_until_due(line) + (1 + longest_wait) * slot_ticks
-
-  if has(ringer.queue.members, line) { queue.position_is_bounded(ringer.queue, line) }
 }
 
 pub spec fn Ringer.ticks_until_due(self, line: Line) -> Int {

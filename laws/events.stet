@@ -59,8 +59,8 @@ pub fn hook_events_are_exact(rating: Rating, timing: Timing, steps: [Step], line
     invariant watcher.describes(driver, line)
 
     match step {
-      :ring(other, rhythm) => {
-        driver.ring(other, rhythm) catch _ { continue }
+      :ring(other, rhythm, is_urgent) => {
+        driver.ring(other, rhythm, is_urgent) catch _ { continue }
         if other == line { watcher.see_call(none) }
       }
       :stop_ringing(other) => {
@@ -151,7 +151,7 @@ pub fn crackle_gives_no_event(rating: Rating, timing: Timing, steps: [Step], lin
     }
 
     match step {
-      :ring(other, rhythm) => driver.ring(other, rhythm) catch _ { continue }
+      :ring(other, rhythm, is_urgent) => driver.ring(other, rhythm, is_urgent) catch _ { continue }
       :stop_ringing(other) => driver.stop_ringing(other)
       :offer(offer) => _ = offer.make(edit driver)
       :withdraw(number) => driver.withdraw(number)

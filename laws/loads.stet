@@ -5,7 +5,7 @@ part of proved
 // What the program, or someone at a phone, might do.
 pub type Act =
   | tick
-  | ring(Line, Rhythm)
+  | ring(Line, Rhythm, Bool)
   | stop_ringing(Line)
   | offer(Offer)
   | withdraw(OfferNumber)
@@ -28,7 +28,7 @@ pub fn true_load_is_within_rating(rating: Rating, timing: Timing, acts: [Act]) -
     invariant loads_agree(driver, card)
 
     match act {
-      :ring(line, rhythm) => driver.ring(line, rhythm) catch _ { continue }
+      :ring(line, rhythm, is_urgent) => driver.ring(line, rhythm, is_urgent) catch _ { continue }
       :stop_ringing(line) => driver.stop_ringing(line)
       :offer(offer) => _ = offer.make(edit driver)
       :withdraw(number) => driver.withdraw(number)
@@ -116,7 +116,7 @@ pub fn a_changed_load_is_soon_counted(
         and ticks_waited + ticks_until_counted(driver, line) <= promised_delay + timing.settle)
 
     match step {
-      :ring(other, rhythm) => driver.ring(other, rhythm) catch _ { continue }
+      :ring(other, rhythm, is_urgent) => driver.ring(other, rhythm, is_urgent) catch _ { continue }
       :stop_ringing(other) => driver.stop_ringing(other)
       :offer(offer) => _ = offer.make(edit driver)
       :withdraw(number) => driver.withdraw(number)

@@ -33,8 +33,8 @@ pub fn an_offer_is_reported_once(
     invariant watcher.number == number and watcher.line == line and watcher.describes(driver)
 
     match step {
-      :ring(other, rhythm) => {
-        driver.ring(other, rhythm) catch _ { continue }
+      :ring(other, rhythm, is_urgent) => {
+        driver.ring(other, rhythm, is_urgent) catch _ { continue }
         if other == line { watcher.has_left = false }
       }
       :stop_ringing(other) => {

@@ -38,8 +38,8 @@ pub fn every_ring_keeps_its_shape(
     invariant if is_listening and driver.is_called(line) { listener.describes(driver, line) }
 
     match step {
-      :ring(other, rhythm) => {
-        driver.ring(other, rhythm) catch _ {
+      :ring(other, rhythm, is_urgent) => {
+        driver.ring(other, rhythm, is_urgent) catch _ {
           prove if is_listening and driver.is_called(line) { listener.describes(driver, line) }
           continue
         }

@@ -24,7 +24,7 @@ pub fn a_member_gets_just_its_rings(
     invariant if is_member { counter.describes(driver, line) }
 
     match step {
-      :ring(other, rhythm) => driver.ring(other, rhythm) catch _ { continue }
+      :ring(other, rhythm, is_urgent) => driver.ring(other, rhythm, is_urgent) catch _ { continue }
       :stop_ringing(other) => driver.stop_ringing(other)
       :offer(offer) => if has(offer.make(edit driver), line) {
         proof shifts_on(offer.rhythm.bursts, offer.rhythm.period)

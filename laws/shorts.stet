@@ -24,7 +24,7 @@ pub fn shorts_do_no_harm(rating: Rating, timing: Timing, steps: [Step], line: Li
     }
 
     match step {
-      :ring(other, rhythm) => driver.ring(other, rhythm) catch _ { continue }
+      :ring(other, rhythm, is_urgent) => driver.ring(other, rhythm, is_urgent) catch _ { continue }
       :stop_ringing(other) => driver.stop_ringing(other)
       :offer(offer) => _ = offer.make(edit driver)
       :withdraw(number) => driver.withdraw(number)
@@ -90,7 +90,7 @@ pub fn short_events_are_exact(rating: Rating, timing: Timing, steps: [Step], lin
     invariant watcher.describes(driver.shorts.wiring[line])
 
     match step {
-      :ring(other, rhythm) => driver.ring(other, rhythm) catch _ { continue }
+      :ring(other, rhythm, is_urgent) => driver.ring(other, rhythm, is_urgent) catch _ { continue }
       :stop_ringing(other) => driver.stop_ringing(other)
       :offer(offer) => _ = offer.make(edit driver)
       :withdraw(number) => driver.withdraw(number)

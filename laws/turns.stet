@@ -25,8 +25,8 @@ pub fn every_called_phone_gets_its_turn(
     }
 
     match step {
-      :ring(other, rhythm) => {
-        driver.ring(other, rhythm) catch _ { continue }
+      :ring(other, rhythm, is_urgent) => {
+        driver.ring(other, rhythm, is_urgent) catch _ { continue }
         if other == line {
           (period, ticks_allowed) = (rhythm.period, promised_wait + timing.settle)
         }

@@ -1,0 +1,92 @@
+// How the total length of the rings before a line changes as the queue does.
+
+part of ringer
+
+proof fn one_more(fewer: Lines, more: Lines, rhythms: [Rhythm; line_count], line: Line) {
+  require not has(fewer, line) and more == fewer | only(line)
+  claim total_length(more, rhythms) == total_length(fewer, rhythms) + rhythms[line].length()
+
+  sum_differs_at(
+    range_list(0, line_count),
+    line,
+    n => if has(more, n) { rhythms[n].length() } else { 0 },
+    n => if has(fewer, n) { rhythms[n].length() } else { 0 },
+  )
+}
+
+proof fn no_longer(
+  fewer: Lines,
+  more: Lines,
+  was: [Rhythm; line_count],
+  now: [Rhythm; line_count],
+) {
+  require every n in 0..line_count { not has(fewer, n) or (has(more, n) and now[n] == was[n]) }
+  claim total_length(fewer, now) <= total_length(more, was)
+
+  sum_le(
+    range_list(0, line_count),
+    n => if has(fewer, n) { now[n].length() } else { 0 },
+    n => if has(more, n) { was[n].length() } else { 0 },
+  )
+}
+
+proof fn at_most_a_horizon_each(lines: Lines, rhythms: [Rhythm; line_count]) {
+  decreases lines
+  claim total_length(lines, rhythms) <= lines.count_ones() * horizon
+
+  if lines != 0 {
+    at_most_a_horizon_each(without_lowest(lines), rhythms)
+    one_more(without_lowest(lines), lines, rhythms, lowest(lines))
+  }
+}
+
+// Lines have only left the queue, and those that are still in it have the same rhythms.
+proof fn no_more_ahead(
+  was: Queue,
+  now: Queue,
+  old_rhythms: [Rhythm; line_count],
+  rhythms: [Rhythm; line_count],
+) {
+  require every n in 0..line_count { now.before(n) & ~was.before(n) == 0 }
+  require every n in 0..line_count { not has(now.members, n) or rhythms[n] == old_rhythms[n] }
+  claim every n in 0..line_count {
+    total_length(now.before(n), rhythms) <= total_length(was.before(n), old_rhythms)
+  } by {
+    no_longer(now.before(n), was.before(n), old_rhythms, rhythms)
+  }
+}
+
+proof fn one_ring_fewer(was: Queue, now: Queue, rhythms: [Rhythm; line_count], line: Line) {
+  require every n in 0..line_count { now.before(n) == was.before(n) & ~only(line) }
+  claim every n in 0..line_count {
+    total_length(now.before(n), rhythms)
+      == total_length(was.before(n), rhythms)
+        - if has(was.before(n), line) { rhythms[line].length() } else { 0 }
+  } by {
+    if has(was.before(n), line) {
+      one_more(now.before(n), was.before(n), rhythms, line)
+    } else {
+      prove now.before(n) == was.before(n)
+    }
+  }
+}
+
+proof fn someone_rings(generator: Generator, measured: Lines, queued: Lines) {
+  require queued == 0 or generator.booked != 0
+  require queued & ~measured == 0 and generator.booked & measured == 0
+  claim queued != all_lines
+  claim queued == 0 or generator.busy_slots >= 1
+
+  if queued != 0 { prove generator.plans[lowest(generator.booked)] != 0 }
+}
+
+// While one line rings, a queued line has at most 30 others before it.
+proof fn longest_wait_is_enough(waiting: Queue, rhythms: [Rhythm; line_count]) {
+  require waiting.members != all_lines
+  claim every n in 0..line_count { is_in_time(waiting, rhythms, horizon, n, longest_wait) } by {
+    if has(waiting.members, n) {
+      queue.position_is_bounded(waiting, n)
+      at_most_a_horizon_each(waiting.before(n), rhythms)
+    }
+  }
+}
