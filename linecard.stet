@@ -86,6 +86,7 @@ pub type Driver {
   claim @ringer.called & (@hooks.off_hook | @shorts.shorted) == 0
   claim @offers.members & ~@ringer.called == 0
   claim every line in 0..line_count { is_within_rings(@offers, @ringer, line) }
+  claim every pub method except [ring, offer] { @ringer.urgent == old @ringer.urgent }
   claim every pub method { @rating() == (old self).rating() }
 
 // `rating` is the most load that the generator can drive, so 500 is five old bell phones.
@@ -135,6 +136,7 @@ pub fn Driver.ring(edit self, line: Line, rhythm: Rhythm = standard_ring, is_urg
   claim fails
     == ((old self).is_shorted(line) or (old self).is_off_hook(line) or (old self).is_called(line))
   claim @ringer.called == if fails { old @ringer.called } else { old @ringer.called | only(line) }
+  claim marks_urgency(old self, self, if fails { 0 } else { only(line) }, is_urgent)
   claim every other in 0..line_count {
     if succeeds and other == line {
       starts_call(self, line, rhythm) and not has(@offers.members, line)
@@ -176,6 +178,7 @@ pub fn Driver.offer(
   claim fails == ((old self).is_open(number) or free == 0)
   claim if fails { identical(self, old self) } else { result == free }
   claim if succeeds { makes_offer(old self, self, number, limit) }
+  claim if succeeds { marks_urgency(old self, self, result, is_urgent) }
   claim every line in 0..line_count {
     if succeeds and has(result, line) {
       starts_call(self, line, rhythm) and @offers.has_joined(line, number, rings)

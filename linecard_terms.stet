@@ -18,6 +18,12 @@ internal spec fn starts_call(now: Driver, line: Line, rhythm: Rhythm) -> Bool {
     and not has(now.ringer.trusted() | now.rung, line)
 }
 
+// Some new calls are urgent just if they were marked, and no other call's urgency has changed.
+spec fn marks_urgency(was: Driver, now: Driver, phones: Lines, is_urgent: Bool) -> Bool {
+  now.ringer.urgent & phones == (if is_urgent { phones } else { 0 })
+    and now.ringer.urgent & ~phones == was.ringer.urgent & ~phones
+}
+
 // What was done for other lines has left this one's call as it was.
 internal spec fn keeps_call(was: Driver, now: Driver, line: Line) -> Bool {
   now.is_called(line) == was.is_called(line)

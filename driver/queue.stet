@@ -26,6 +26,11 @@ pub fn Queue.before(self, line: Line) -> Lines { @ahead[line] & @members }
 
 pub spec fn Queue.position(self, line: Line) -> Int { @before(line).count_ones() }
 
+// The members that are before a line, or would be if it joined.
+pub spec fn Queue.already_waiting(self, line: Line) -> Lines {
+  if has(@members, line) { @before(line) } else { @members }
+}
+
 pub fn Queue.new() -> Queue { Queue {} }
 
 // Adds those of the lines that aren't waiting already, the lowest first.
@@ -35,6 +40,10 @@ pub simd fn Queue.join(edit self, lines: Lines) {
   // Nobody pushes in.
   claim every line in 0..line_count {
     if has(old @members, line) { @before(line) == (old self).before(line) }
+  }
+
+  claim every line in 0..line_count {
+    if has(@members, line) { (old self).already_waiting(line) & ~@before(line) == 0 }
   }
 
   members = @members

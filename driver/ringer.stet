@@ -176,6 +176,14 @@ fn Ringer.begin_slot(edit self) {
   claim @measured & ~(old @measured) == 0
   claim @generator.loads == old @generator.loads
 
+  // Only an urgent ring starts ahead of a line that was waiting before it, and only of a routine
+  // one.
+  claim every line in 0..line_count {
+    if has(old @measured & ~@measured, line) {
+      passes_fairly(@urgent, line, (old @queue).already_waiting(line) & @queue.members)
+    }
+  }
+
   @tick = 0
   @generator.advance()
   wear_down(edit @patience, @queue.members)
@@ -204,6 +212,16 @@ fn Ringer.begin_slot(edit self) {
       }
     }
 
+    invariant every n in 0..line_count {
+      @queue.before(n) == start.queue.before(n) & @queue.members
+    }
+
+    invariant every n in 0..line_count {
+      if has(start.queue.members & ~@queue.members, n) {
+        passes_fairly(@urgent, n, @queue.before(n))
+      }
+    }
+
     invariant @queue.members & ~@measured == 0
     invariant @generator.booked & @measured == 0
     invariant @measured & ~(old @measured) == 0
@@ -213,6 +231,7 @@ fn Ringer.begin_slot(edit self) {
     if not @generator.book(line, @rhythms[line].bursts) { break }
     @queue.leave(only(line))
     prove @queue.members < waiting.members
+    proof passes_stay_fair(waiting, @queue, @urgent, line)
     proof one_ring_fewer(waiting, @queue, @rhythms, line)
     @measured &= ~only(line)
     @waits[line] = @rhythms[line].period
@@ -222,6 +241,7 @@ fn Ringer.begin_slot(edit self) {
   prove @queue.members == 0 or @generator.booked != 0
   proof someone_rings(@generator, @measured, @queue.members)
   proof longest_wait_is_enough(@queue, @rhythms)
+  proof passes_were_fair(old @queue, start.queue, @queue, @urgent)
 }
 
 // The line whose ring has to start before any other can. That's the first urgent one, unless a line
@@ -233,7 +253,10 @@ fn front(
   patience: [Patience; line_count],
 ) -> Line? {
   claim (result is none) == (waiting.members == 0)
-  claim if result is some(line) { has(waiting.members, line) }
+  claim if result is some(line) {
+    has(waiting.members, line) and passes_fairly(urgent, line, waiting.before(line))
+  }
+
   claim if waiting.members & urgent == 0 { result == waiting.first() }
   claim if waiting.first(urgent) is some(line) {
     result == if may_pass(waiting, rhythms, patience, line) { line } else { waiting.first() }

@@ -1,4 +1,4 @@
-// How the total length of the rings before a line changes as the queue does.
+// How a line's wait, and who has passed whom, change as the queue does.
 
 part of ringer
 
@@ -87,6 +87,38 @@ proof fn longest_wait_is_enough(waiting: Queue, rhythms: [Rhythm; line_count]) {
     if has(waiting.members, n) {
       queue.position_is_bounded(waiting, n)
       at_most_a_horizon_each(waiting.before(n), rhythms)
+    }
+  }
+}
+
+proof fn passes_fewer(urgent: Lines, line: Line, more: Lines, fewer: Lines) {
+  require fewer & ~more == 0
+  claim if passes_fairly(urgent, line, more) { passes_fairly(urgent, line, fewer) }
+}
+
+proof fn passes_stay_fair(was: Queue, now: Queue, urgent: Lines, line: Line) {
+  require every n in 0..line_count { now.before(n) == was.before(n) & ~only(line) }
+  claim every n in 0..line_count {
+    if passes_fairly(urgent, n, was.before(n)) { passes_fairly(urgent, n, now.before(n)) }
+  } by {
+    passes_fewer(urgent, n, was.before(n), now.before(n))
+  }
+}
+
+// Lines have joined the queue, and then some have left it.
+proof fn passes_were_fair(was: Queue, joined: Queue, now: Queue, urgent: Lines) {
+  require every n in 0..line_count { now.before(n) == joined.before(n) & now.members }
+  require every n in 0..line_count {
+    if has(joined.members, n) { was.already_waiting(n) & ~joined.before(n) == 0 }
+  }
+
+  claim every n in 0..line_count {
+    if has(joined.members, n) and passes_fairly(urgent, n, now.before(n)) {
+      passes_fairly(urgent, n, was.already_waiting(n) & now.members)
+    }
+  } by {
+    if has(joined.members, n) {
+      passes_fewer(urgent, n, now.before(n), was.already_waiting(n) & now.members)
     }
   }
 }

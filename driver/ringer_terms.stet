@@ -51,6 +51,11 @@ spec fn may_pass(
   }
 }
 
+// A line passes nobody, or else it's urgent and none of those that it passes is.
+spec fn passes_fairly(urgent: Lines, line: Line, passed: Lines) -> Bool {
+  passed == 0 or (has(urgent, line) and passed & urgent == 0)
+}
+
 // The most ticks until a measured line's ring starts.
 pub spec fn Ringer.ticks_until_turn(self, line: Line) -> Int {
   slots = if has(@queue.members, line) {
