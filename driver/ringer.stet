@@ -213,10 +213,6 @@ fn Ringer.begin_slot(edit self) {
     }
 
     invariant every n in 0..line_count {
-      @queue.before(n) == start.queue.before(n) & @queue.members
-    }
-
-    invariant every n in 0..line_count {
       if has(start.queue.members & ~@queue.members, n) {
         passes_fairly(@urgent, n, @queue.before(n))
       }

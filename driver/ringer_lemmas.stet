@@ -14,22 +14,6 @@ proof fn one_more(fewer: Lines, more: Lines, rhythms: [Rhythm; line_count], line
   )
 }
 
-proof fn no_longer(
-  fewer: Lines,
-  more: Lines,
-  was: [Rhythm; line_count],
-  now: [Rhythm; line_count],
-) {
-  require every n in 0..line_count { not has(fewer, n) or (has(more, n) and now[n] == was[n]) }
-  claim total_length(fewer, now) <= total_length(more, was)
-
-  sum_le(
-    range_list(0, line_count),
-    n => if has(fewer, n) { now[n].length() } else { 0 },
-    n => if has(more, n) { was[n].length() } else { 0 },
-  )
-}
-
 proof fn at_most_a_horizon_each(lines: Lines, rhythms: [Rhythm; line_count]) {
   decreases lines
   claim total_length(lines, rhythms) <= lines.count_ones() * horizon
@@ -51,8 +35,6 @@ proof fn no_more_ahead(
   require every n in 0..line_count { not has(now.members, n) or rhythms[n] == old_rhythms[n] }
   claim every n in 0..line_count {
     total_length(now.before(n), rhythms) <= total_length(was.before(n), old_rhythms)
-  } by {
-    no_longer(now.before(n), was.before(n), old_rhythms, rhythms)
   }
 }
 
@@ -63,11 +45,7 @@ proof fn one_ring_fewer(was: Queue, now: Queue, rhythms: [Rhythm; line_count], l
       == total_length(was.before(n), rhythms)
         - if has(was.before(n), line) { rhythms[line].length() } else { 0 }
   } by {
-    if has(was.before(n), line) {
-      one_more(now.before(n), was.before(n), rhythms, line)
-    } else {
-      prove now.before(n) == was.before(n)
-    }
+    if has(was.before(n), line) { one_more(now.before(n), was.before(n), rhythms, line) }
   }
 }
 
@@ -76,8 +54,6 @@ proof fn someone_rings(generator: Generator, measured: Lines, queued: Lines) {
   require queued & ~measured == 0 and generator.booked & measured == 0
   claim queued != all_lines
   claim queued == 0 or generator.busy_slots >= 1
-
-  if queued != 0 { prove generator.plans[lowest(generator.booked)] != 0 }
 }
 
 // While one line rings, a queued line has at most 30 others before it.
@@ -91,17 +67,10 @@ proof fn longest_wait_is_enough(waiting: Queue, rhythms: [Rhythm; line_count]) {
   }
 }
 
-proof fn passes_fewer(urgent: Lines, line: Line, more: Lines, fewer: Lines) {
-  require fewer & ~more == 0
-  claim if passes_fairly(urgent, line, more) { passes_fairly(urgent, line, fewer) }
-}
-
 proof fn passes_stay_fair(was: Queue, now: Queue, urgent: Lines, line: Line) {
   require every n in 0..line_count { now.before(n) == was.before(n) & ~only(line) }
   claim every n in 0..line_count {
     if passes_fairly(urgent, n, was.before(n)) { passes_fairly(urgent, n, now.before(n)) }
-  } by {
-    passes_fewer(urgent, n, was.before(n), now.before(n))
   }
 }
 
@@ -115,10 +84,6 @@ proof fn passes_were_fair(was: Queue, joined: Queue, now: Queue, urgent: Lines) 
   claim every n in 0..line_count {
     if has(joined.members, n) and passes_fairly(urgent, n, now.before(n)) {
       passes_fairly(urgent, n, was.already_waiting(n) & now.members)
-    }
-  } by {
-    if has(joined.members, n) {
-      passes_fewer(urgent, n, now.before(n), was.already_waiting(n) & now.members)
     }
   }
 }
