@@ -29,8 +29,8 @@
 10. No phone rings for an offer that has ended.
 11. A phone gives `missed` only after it has sounded all of its rings, and never sounds more.
 12. An urgent call never cuts short or shifts a ring that has started.
-13. A program that marks nothing as urgent gets just the rings, events and reports that it would if
-    there were no urgent calls in the driver.
+13. A program that marks nothing as urgent gets just the rings, events and reports that it got before
+    there were urgent calls.
 
 ## Other rules
 - The card's registers, the 1 ms tick and the default timings are invented, after North American

@@ -1,5 +1,5 @@
 # linecard
-A driver for an invented card of 32 analog phone lines, whose one ringing generator can power only a few phones at once. It measures each called line, staggers the rings so that they fit, and reports answers, transfer flashes, hang-ups and shorts. It can also offer one call to a group of phones.
+A driver for an invented card of 32 analog phone lines, whose one ringing generator can power only a few phones at once. It measures each called line, staggers the rings so that they fit, and reports answers, transfer flashes, hang-ups and shorts. It can also offer one call to a group of phones, and let an urgent call ring first.
 
 ## Using it
 Add it with `stet add DIR bank/linecard`, where DIR is this folder. Then call `tick` once a millisecond. This program uses the simulated card, on which every phone starts as one old bell.
@@ -26,9 +26,9 @@ For real hardware, provide the six operations of the `Card` port in card.stet. O
 | Call | What it does |
 |-|-|
 | `Driver.new(rating, timing)` | Makes a driver. `timing` is optional. |
-| `ring(line, rhythm)` | Rings until the line has an event. It fails if the line is off hook, shorted or already called. |
+| `ring(line, rhythm, is_urgent)` | Rings until the line has an event. It fails if the line is off hook, shorted or already called. |
 | `stop_ringing(line)` | Silences the line on the next tick. |
-| `offer(number, phones, rhythm, rings, limit)` | Offers one call to a group of phones, and returns its members. See below. |
+| `offer(number, phones, rhythm, rings, limit, is_urgent)` | Offers one call to a group of phones, and returns its members. See below. |
 | `withdraw(number)` | Ends an offer with no report. Its members are silent on the next tick. |
 | `tick()` | Serves all the lines, and returns that tick's events and reports. |
 | `is_called`, `is_off_hook`, `is_shorted`, `load` | Say what the driver knows of a line. |
@@ -94,6 +94,34 @@ A member leaves when it has an event or you stop it. Those that are left when th
 
 Reports are in `events.reports`, and `events.each` doesn't visit them.
 
+## Urgent calls
+Pass `is_urgent: true` to `ring` or `offer`. Each member of an urgent offer is an urgent call, and any call that isn't marked is routine. Here line 31 takes the next room on the generator, ahead of 15 phones that are waiting.
+
+```stet
+import bank/linecard { Driver }
+import bank/linecard/card { Card }
+import bank/linecard/simulator { SimulatedCard }
+
+fn main() {
+  var driver = Driver.new(500), card = SimulatedCard.new(500), now = 0
+  for line in 0..20 { driver.ring(line) }
+  while not card.is_ringing(31) {
+    if now == 1000 { driver.ring(31, is_urgent: true) }
+    now += 1
+    _ = with Card = edit card { driver.tick() }
+  }
+
+  Console.print("line 31 rings at {now}")  // 2100, where a routine call would ring at 8100
+}
+```
+
+- **It goes first.** Once it's been measured, each of its rings goes ahead of the routine calls that are waiting for room. They wait behind it even if they would fit. Urgent calls are first come, first served among themselves.
+- **It still waits for the meter, and for rings that have started.** With standard rings and no other urgent call, it rings within 2.62 s, unless it has to give way.
+- **It gives way before a routine call waits too long.** Every phone is promised a ring within 100 s, even if urgent calls fill the generator. So a routine ring goes first when the urgent one could make some routine call wait over 99.2 s for room. That allows for the waiting phones having to ring one at a time, since their loads can change. With standard rings, it takes a routine call that has waited 97 s, less 2 s for each routine call before it.
+- **In all else it's like any other call,** with the same refusals, events and reports. You can't make a call urgent once it's been made, and the line's next call is routine unless you mark it too.
+
+Mark few calls. While urgent ones fill the generator, a routine offer can reach its limit without having rung.
+
 ## The demo
 `stet build demo/main.stet -o tmp/demo && tmp/demo` calls seven phones on a generator rated for 300, and charts them. Here `#` is ringing, `=` is lifted and `x` is a cut in power.
 
@@ -106,7 +134,7 @@ Reports are in `events.reports`, and `events.each` doesn't visit them.
     line 6, load 400  ...............................................................................................
 
 ## What's proved
-These hold for any rating, timings and rhythms, and in any order of calls. All but the first hold whatever the card reports. The lines may change during a tick, and events go by what it reads first. The laws about whole runs are in proved.stet and laws/.
+These hold for any rating, timings and rhythms, and in any order of calls, urgent or routine. All but the first hold whatever the card reports. The lines may change during a tick, and events go by what it reads first. The laws about whole runs are in proved.stet and laws/.
 
 **The generator**
 - On the simulated card, the true loads of the phones that ring together never exceed the rating, and only a phone that's truly too heavy gives `too_heavy`. The driver never makes that card panic. Phones may be lifted or shorted between any two ticks, but this proof stops if a line's load changes while it's being called.
@@ -134,12 +162,19 @@ These hold for any rating, timings and rhythms, and in any order of calls. All b
 - A phone that has left an offer, or whose offer has ended, isn't rung by any tick until it's called again, and doesn't give `answered`.
 - A member never sounds more than its rings, or outside their bursts. It gives `missed` only after it has sounded them all, on the tick that the last one's period is up. It always does then, unless it has left already, or that tick lifts it, shorts it or takes its offer. This holds through knocks, and takes the driver's word for when a silenced ring began.
 
+**Urgent calls**
+- An urgent call never cuts short or shifts a ring that has started, or keeps a phone silent beyond the 100 s above.
+- A call is urgent just if it was marked when it was made. A refusal, or an offer that leaves its line out, doesn't change that.
+- Only an urgent ring starts ahead of a call that has been waiting for room since an earlier 100 ms boundary, and only ahead of a routine one.
+- The line that's picked to ring next is the first urgent one, unless one that it would pass could then wait too long. Then, or if no urgent call is waiting, it's the first in the queue. That the picked line starts as soon as it fits, and that the time waited isn't overcounted, are only tested.
+
 **The tick and the simulator**
 - The driver's own part of a tick always finishes, and never panics or touches the heap. That it's short is only measured.
 - The simulated card never lets a tick go by with an overload, or with a lifted, shorted or unpowered line ringing. It panics instead. Its clock is `set_ringing`, which a driver has to call on every tick.
 
 ## What's only tested
 - That a phone rings within 0.62 s when there's room, and that phones which fit keep their exact period if they pause for at least 0.6 s between rings. The proved limit is only the worst case.
+- The 2.62 s for an urgent call, and that a program which marks nothing gets the same rings, to the tick, as before there were urgent calls.
 - Which refusal an offer gets, and the defaults for its rhythm, rings and limit.
 - That ties for the generator go to the lowest line, and how a ring carries on after a knock on the hook.
 - That `Rhythm.new` lays out the bursts and pauses that it's given, and that `Events.each` and `Reports.each` visit every event and report.
@@ -148,4 +183,4 @@ These hold for any rating, timings and rhythms, and in any order of calls. All b
 The tests compare the driver, tick by tick, with a plain one that handles a line at a time. Nothing here checks a real card, your provider for it, or that `tick` is called once a millisecond. The simulated card holds its lines still during a tick, so other tests use one that doesn't. The driver can't see a contact that closes and opens again between two of its looks at the current, so one that spans just the reading of the meter would still spoil it.
 
 ## Speed
-bench/main.stet runs a day of ticks on all 32 lines. On an x86-64 server with AVX-512, and leaving out the card's registers, a tick takes about 10 ns, or 18 ns with 32 offers open, 25 ns with every hook chattering and 80 ns with every line flickering into a short. A line that has had a surge takes its share of that last figure until it has been calm. The busiest tick that it times starts 32 rings, in about 0.4 µs. One that ends 32 offers takes about 0.25 µs.
+bench/main.stet runs a day of ticks on all 32 lines. On an x86-64 server with AVX-512, and leaving out the card's registers, a tick takes about 10 ns, or 18 ns with 32 offers open, 25 ns with every hook chattering and 80 ns with every line flickering into a short. A line that has had a surge takes its share of that last figure until it has been calm. A tick that starts 32 rings takes about 0.4 µs, and one that ends 32 offers about 0.25 µs. The busiest that it times has 16 urgent rings pass 16 routine ones, and takes about five times as long as starting 32.
