@@ -165,7 +165,7 @@ These hold for any rating, timings and rhythms, and in any order of calls, urgen
 **Urgent calls**
 - An urgent call never cuts short or shifts a ring that has started, or keeps a phone silent beyond the 100 s above.
 - A call is urgent just if it was marked when it was made. A refusal, or an offer that leaves its line out, doesn't change that.
-- Only an urgent ring starts ahead of a call that has been waiting for room since an earlier 100 ms boundary, and only ahead of a routine one.
+- Only an urgent ring starts ahead of a call that took its place on an earlier 100 ms boundary than it did, and only ahead of a routine one.
 - The line that's picked to ring next is the first urgent one, unless one that it would pass could then wait too long. Then, or if no urgent call is waiting, it's the first in the queue. That the picked line starts as soon as it fits, and that the time waited isn't overcounted, are only tested.
 
 **The tick and the simulator**
