@@ -134,10 +134,10 @@ Mark few calls. While urgent ones fill the generator, a routine offer can reach 
     line 6, load 400  ...............................................................................................
 
 ## What's proved
-These hold for any rating, timings and rhythms, and in any order of calls, urgent or routine. All but the first hold whatever the card reports. The lines may change during a tick, and events go by what it reads first. The laws about whole runs are in proved.stet and laws/.
+These hold for any rating, timings and rhythms, and in any order of calls, urgent or routine. All but the first hold whatever the card reports. If a line changes during a tick, its events go by what the driver read first. The laws about whole runs are in proved.stet and laws/.
 
 **The generator**
-- On the simulated card, the true loads of the phones that ring together never exceed the rating, and only a phone that's truly too heavy gives `too_heavy`. The driver never makes that card panic. Phones may be lifted or shorted between any two ticks, but this proof stops if a line's load changes while it's being called.
+- On the simulated card, the true loads of the phones that ring together never exceed the rating, and only a phone that's truly too heavy gives `too_heavy`. The driver never makes that card panic. Phones may be lifted or shorted between any two ticks, but this proof assumes that no line's load changes while it's being called.
 - A load that does change during a call is counted once its line has been between rings for 520 ms plus `settle`, with no current or overcurrent. A ring that starts sooner, or has already started, can overload the generator, so leave a margin in the rating if phones may be plugged in during calls.
 - On any card, each ring needs a new reading of the meter, and the readings of the phones that ring together never exceed the rating.
 - A reading counts for nothing if the card shows current or overcurrent on its line straight afterward, and every reading is checked. It gives no `too_heavy`, changes no load and allows no ring. So a lift or a short that comes as the meter is read, and lasts, is never taken for a load.
@@ -145,14 +145,14 @@ These hold for any rating, timings and rhythms, and in any order of calls, urgen
 **Ringing**
 - Only a called phone rings. A call is refused only if the line is off hook, shorted or already called, and lasts until the line has an event, you stop it or its own offer ends. An ordinary call never gives `missed`.
 - Every tick sets the ringing relays, and leaves out each line on which it has just read current or overcurrent. So ringing stops on the first tick after a phone is lifted.
-- Whatever the other lines do, a called phone rings within 100 s plus `settle`, unless its call ends first. After that, it's never silent for longer than that plus its rhythm's period. Current or overcurrent on its own line starts the longer wait again.
-- Each burst and pause of a ring is exactly as long as its `Rhythm` says, and no ring starts before the last one's period is up. This covers a call until the first current or overcurrent on its line.
+- Whatever the other lines do, a called phone rings within 100 s plus `settle`, unless its call ends first. A later ring can take its rhythm's period longer. Any current or overcurrent on its own line starts that longer wait afresh, so a line that keeps crackling may never ring.
+- A ring's bursts, and the gaps between them, are exactly as long as its `Rhythm` says. The pause before the next ring may be longer than it says, but never shorter. This covers a call until the first current or overcurrent on its line.
 
 **Events**
 - `answered`, `lifted`, `flashed`, `hung_up`, `shorted` and `repaired` are each reported on exactly the ticks that the timings give. A line has at most one event on a tick.
 - A break in current gives at most one flash or hang-up, and never both, even if the contact bounces.
 - Gaps that are each too short for a flash, and followed by at least as much current, give neither.
-- No line keeps its power after `short` ticks of overcurrent with no `calm` between them, or is `repaired` before it has been calm for that long. The power goes and returns on exactly the ticks that the timings give, even if the short flickers.
+- No line keeps its power after `short` ticks of overcurrent with no `calm` between them, or is `repaired` before it has been calm for that long. The power goes and returns on exactly the ticks that the timings give, even if the short flickers. But a short that shows only under ringing silences its own ring, so it may never add up to `short`, as with a ring of 1 s on and 4 s off.
 - A line is only without power between `shorted` and `repaired`, and in that time it isn't rung and has no other event. One that has never shown overcurrent never gives `shorted`.
 
 **Offers**
@@ -160,13 +160,13 @@ These hold for any rating, timings and rhythms, and in any order of calls, urgen
 - An offer that isn't withdrawn is reported exactly once, by its limit, and there are no other reports. It's taken on just the tick that a member gives `answered`, and by that member, so two agents never get one customer. Of members that would answer together, the lowest does.
 - It's `unanswered` on the first tick that ends with its limit up or no member left, unless that tick takes it.
 - A phone that has left an offer, or whose offer has ended, isn't rung by any tick until it's called again, and doesn't give `answered`.
-- A member never sounds more than its rings, or outside their bursts. It gives `missed` only after it has sounded them all, on the tick that the last one's period is up. It always does then, unless it has left already, or that tick lifts it, shorts it or takes its offer. This holds through knocks, and takes the driver's word for when a silenced ring began.
+- A member never sounds more than its rings, or outside their bursts. It gives `missed` only after it has sounded them all, on the tick that the last one's period is up. It always does then, unless it has left already, or that tick lifts it, shorts it or takes its offer. This holds even if the hook is knocked, though a ring that's silenced is timed from when the driver meant to start it.
 
 **Urgent calls**
 - An urgent call never cuts short or shifts a ring that has started, or keeps a phone silent beyond the 100 s above.
 - A call is urgent just if it was marked when it was made. A refusal, or an offer that leaves its line out, doesn't change that.
 - Only an urgent ring starts ahead of a call that took its place on an earlier 100 ms boundary than it did, and only ahead of a routine one.
-- The line that's picked to ring next is the first urgent one, unless one that it would pass could then wait too long. Then, or if no urgent call is waiting, it's the first in the queue. That the picked line starts as soon as it fits, and that the time waited isn't overcounted, are only tested.
+- An urgent call goes first unless it has to give way, but that's only tested. The function that picks the next line is proved, and the driver's use of it isn't. So the only wait that's proved for an urgent call is the same 100 s as for any other.
 
 **The tick and the simulator**
 - The driver's own part of a tick always finishes, and never panics or touches the heap. That it's short is only measured.
@@ -174,8 +174,8 @@ These hold for any rating, timings and rhythms, and in any order of calls, urgen
 
 ## What's only tested
 - That a phone rings within 0.62 s when there's room, and that phones which fit keep their exact period if they pause for at least 0.6 s between rings. The proved limit is only the worst case.
-- The 2.62 s for an urgent call, and that a program which marks nothing gets the same rings, to the tick, as before there were urgent calls.
-- Which refusal an offer gets, and the defaults for its rhythm, rings and limit.
+- That an urgent call rings within 2.62 s and gives way no sooner than it should, and that a program which marks nothing gets the same rings, to the tick, as before there were urgent calls.
+- Which refusal a call or an offer gets, and the default timings, rhythm, rings and limit.
 - That ties for the generator go to the lowest line, and how a ring carries on after a knock on the hook.
 - That `Rhythm.new` lays out the bursts and pauses that it's given, and that `Events.each` and `Reports.each` visit every event and report.
 - That the simulated card panics if the meter is read too soon or on a line that's in use. The proof that the driver does neither rests on this.
