@@ -58,3 +58,68 @@ come first. Timings are the defaults, rings are standard and loads are 100, unle
   `front` no urgent lines, `stet prove` still passed, and 14 of the 18 urgent tests failed.
 - No claim covers the default timings, or which refusal a call gets.
 - The pause between two rings is proved to be at least its length, and not exactly that.
+
+## 2027-01-07, at a99e083
+**Two bugs found, both with `settle: 1`.** None was found with the default timings. This review
+looked where the last one didn't, above all at lines that change during a tick, and at restarts.
+Below, the rating is 500, loads are 100, rings are standard and timings are the defaults, unless it
+says otherwise.
+
+### Bugs
+1. **A brief short can be taken for an answer, and take a customer's call.**
+   - Input: `Driver.new(500, Timing { settle: 1 })` and `offer(0, 0b111)` before tick 1. The card reads
+     its lines afresh each time, and a short shows as both current and overcurrent, as on the simulated
+     card. Line 0 is shorted from tick 501. The short ends during tick 506, after that tick's first
+     `Card.current` and before its first `Card.overcurrent`. Nobody lifts a phone.
+   - Right answer: no event, and the offer rings on, as it does if the short ends one operation sooner
+     or later. The line never had current without overcurrent, and rule 5 in NOTES.md says that shorted
+     wiring is never taken for an answer.
+   - What it did: line 0 gave `answered` at 506, the offer was `taken(0)`, and the other two phones
+     fell silent. Line 0 then gave `hung_up` at 1,606.
+   - The same short gives a false `flashed` at 506 on a phone that was put down after tick 100, and
+     then `hung_up` at 1,606. That's two events for one break, against rule 3. Random runs gave a false
+     `lifted` too, and no false event with a `settle` of 2, 3, 20 or 40.
+2. **A restarted driver can put the meter on a short, and so make the simulated card panic.**
+   - Input: `settle` is 1, and line 0 of a `SimulatedCard` is shorted throughout, so it loses its power
+     at 50. After tick 1,000, a new `Driver` with the same timing takes over that card, and calls
+     `ring(0)`.
+   - Right answer: `shorted` at 1,051, as with a `settle` of 2 or 20. README.md says that the driver
+     never makes that card panic, with any timings, and doesn't say that the card has to be new.
+   - What it did: `tick` panicked with "the meter was put on a line that's in use".
+
+### What was tried
+- The package inside a freestanding C library, with a card written in C whose lines are lifted, put
+  down, shorted and cleared between any two operations, and whose meter gives nonsense if it's
+  disturbed. In 60 million ticks of random calls and offers there was no overload, false load, false
+  `too_heavy` or stray report, and no line was rung that had been in use for the whole tick. This found
+  bug 1. Each state of a line lasted at least a tick.
+- The same run without AVX-512, and in a development build. All three gave the same checksum of events,
+  relays and power. With 16 urgent rings passing 15 others, the slowest tick took 1.9 µs, or 2.9 µs
+  without AVX-512.
+- One call for 4.4 billion ticks, which is 51 days. Its rhythm was exact throughout.
+- The largest timings, rating, limit and period, 255 rings, and huge and negative lengths in
+  `Rhythm.new`. All were right.
+- 32 calls with room for all, 5,000 times. The longest first wait was 613 ms, against README.md's
+  0.62 s, and no pause of 0.6 s was stretched.
+- 15 calls at random times, with each built-in rhythm and with mixtures, 1,200 times. All settled into
+  an exact rhythm, by 21 s or, with all four rhythms mixed, by 58 s.
+
+### For the owner to decide
+These are in addition to the last review's six, and none is counted as a bug. The worst come first.
+
+1. **After a restart, an agent who is tapping the hook can get a second customer.** Line 3 is in use,
+   and has no current from 901 to 1,500. After tick 1,000, a new `Driver` offers a call to lines 0 to 3.
+   Line 3 rings at 1,100, and at 1,520 it gives `answered` and takes the offer. The transfer is lost.
+   README.md says nothing about restarting on a card that's in use.
+2. **Harmless surges can add up to a short, and cut off a working phone.** With `british_ring`, whose
+   pause is under `calm`, a 5 ms surge as each burst begins gives `shorted` at 12,705, and a 1 ms one
+   at 72,701. The other three rhythms gave nothing in 200 s. A 1 ms surge every 2.9 s ends a
+   conversation at 145,000.
+3. **A knock of 20 ms counts as a lift.** Current from 1,001 to 1,020 on a ringing member takes its
+   offer and silences the others, though the phone is back on its hook. A handset that's put down after
+   tick 1,000, and jolted from 1,301 to 1,320, gives `flashed` at 1,320 and then `hung_up` at 2,420.
+4. **An agent who has just lifted can give `missed`.** An offer's only member has current from 24,082.
+   It gives `missed` at 24,100, the offer is `unanswered`, and `lifted` follows at 24,101.
+5. **A card that's read by sending it a command may be hard to provide.** `Card`'s three reads are
+   `readonly`, so a provider that calls a port such as `Spi.transfer` from them doesn't compile if that
+   operation changes anything. README.md's advice on real hardware doesn't mention this.
