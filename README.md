@@ -21,7 +21,7 @@ fn main() {
 }
 ```
 
-For real hardware, provide the six operations of the `Card` port in card.stet. Only `tick` uses them. It may ask for `current` and `overcurrent` twice, so read the registers afresh each time. The driver has no lock, so if `tick` runs in an interrupt, mask it around your other calls.
+For real hardware, provide the six operations of the `Card` port in card.stet. Only `tick` uses them. Any of them may change your provider or call a port of your own, so the card can be on a serial bus, as in test/bus.stet. It may ask for `current` and `overcurrent` twice, so read the registers afresh each time. The driver has no lock, so if `tick` runs in an interrupt, mask it around your other calls.
 
 | Call | What it does |
 |-|-|

@@ -15,14 +15,14 @@ pub const meter_ticks = 16
 
 // The driver asks for `current` and `overcurrent` again after it reads the meter, to see whether
 // the reading was spoiled. So they have to show the lines as they are now, and not as the tick
-// began.
+// began. No operation is `readonly`, since a card on a bus is read by sending it a command.
 pub port Card {
   // The lines that draw loop current, as a lifted phone does. The card filters out the ringing
   // voltage, so a lift shows at once even in the middle of a ring.
-  current() readonly -> Lines
+  current() -> Lines
 
   // The lines that draw more current than any phone could.
-  overcurrent() readonly -> Lines
+  overcurrent() -> Lines
 
   // Powers these lines and no others. They all have power at first. Stop ringing a line before
   // cutting its power.
@@ -38,5 +38,5 @@ pub port Card {
   start_meter(line: Line)
 
   // The line's load, rounded up, once `meter_ticks` have passed. It's 65,535 if it's off the scale.
-  read_meter() readonly -> Load
+  read_meter() -> Load
 }
