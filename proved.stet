@@ -4,7 +4,7 @@
 part laws/events, laws/loads, laws/offers, laws/rhythms, laws/rings, laws/shorts, laws/turns
 
 import ./card { Card }
-import ./driver/lines { all_lines, has, line_count }
+import ./driver/lines { all_lines, has, line_count, only }
 import ./driver/meter
 import ./driver/offers
 import ./driver/ringer

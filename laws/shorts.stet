@@ -117,3 +117,55 @@ spec fn WiringWatcher.describes(self, wiring: Wiring) -> Bool {
     :cut(ticks) => @ticks_until_power == ticks and @overloaded_ticks == 0 and @calm_ticks == 0
   }
 }
+
+// A card on which one line's phone is on its hook, and its wiring changes between any two
+// operations. A short lasts a tick or more, so within a tick one can end and another can begin, but
+// none can come and go.
+data ShortedRegisters {
+  // What the other lines show.
+  others: Reading,
+  line: Line,
+  // The line is shorted until this many operations have been done, and again from this many on.
+  ends: Int,
+  begins: Int,
+  operations: Int = 0,
+}
+
+fn ShortedRegisters.read(edit self, others: Lines) -> Lines {
+  is_shorted = @operations < @ends or @operations >= @begins
+  @operations += 1
+  if is_shorted { others | only(@line) } else { others & ~only(@line) }
+}
+
+ShortedRegisters is Card {
+  fn current(edit self) -> Lines { @read(@others.closed) }
+  fn overcurrent(edit self) -> Lines { @read(@others.overloaded) }
+  fn set_power(edit self, _lines: Lines) { @operations += 1 }
+  fn set_ringing(edit self, _lines: Lines) { @operations += 1 }
+  fn start_meter(edit self, _line: Line) { @operations += 1 }
+
+  fn read_meter(edit self) -> Load {
+    @operations += 1
+    @others.loads[@line]
+  }
+}
+
+// Wherever in a tick a short begins or ends, and whatever came before, it isn't taken for a phone.
+// It gives no lift, answer or flash, brings none closer, and takes nothing off a break.
+pub fn a_short_is_never_current(
+  edit driver: Driver,
+  others: Reading,
+  line: Line,
+  ends: Int,
+  begins: Int,
+) -> Events {
+  claim not has(result.lifted | result.answered | result.flashed, line)
+  claim driver.hooks.current_ticks(line) == 0
+  claim has(result.hung_up, line)
+    or driver.is_shorted(line)
+    or (old driver).is_shorted(line)
+    or driver.hooks.break_length(line) >= (old driver).hooks.break_length(line)
+
+  var card = ShortedRegisters { others, line, ends, begins }
+  with Card = edit card { driver.tick() }
+}
