@@ -16,8 +16,9 @@
 4. For as long as a phone is called, it gets its turn to ring, and each ring keeps its rhythm's
    shape. If its line is left alone, its first ring comes within 100 s plus `settle`, however many
    calls are urgent.
-5. Shorted wiring is never rung or taken for an answer. A line is reported and loses its power once
-   it has had `short` ticks of overcurrent with no `calm` between them.
+5. Shorted wiring is never rung. A short that lasts a tick or more is never taken for a lift, an
+   answer or a transfer, wherever in a tick it begins or ends. A line is reported and loses its
+   power once it has had `short` ticks of overcurrent with no `calm` between them.
 6. The timer routine is short, and never crashes, allocates or drops an event or a report.
 7. The simulated card panics at an overload, at ringing a line that's lifted, shorted or unpowered,
    and at misuse of the meter.
@@ -64,6 +65,8 @@
 - A lift after a hang-up is a new call, and not a second event of the same break.
 - A tick of overcurrent counts neither as current nor as a break. Until such ticks add up to a short,
   the line is rung and has events like any other, so a surge silences a ring just as a knock does.
+- The tick in which a short begins or ends is one of overcurrent if the short is there just before
+  or just after that tick reads the current.
 - Each try of a shorted line counts its overcurrent, and its calm, from 0.
 - A short ends a conversation with no `hung_up`, and is reported once however many tries it fails.
 - A phone that's off hook at start-up, or when its line is repaired, gives `lifted`.

@@ -21,7 +21,7 @@ fn main() {
 }
 ```
 
-For real hardware, provide the six operations of the `Card` port in card.stet. Only `tick` uses them. Any of them may change your provider or call a port of your own, so the card can be on a serial bus, as in test/bus.stet. It may ask for `current` and `overcurrent` twice, so read the registers afresh each time. The driver has no lock, so if `tick` runs in an interrupt, mask it around your other calls.
+For real hardware, provide the six operations of the `Card` port in card.stet. Only `tick` uses them. Any of them may change your provider or call a port of your own, so the card can be on a serial bus, as in test/bus.stet. One tick asks for `current` up to twice and `overcurrent` up to three times, so read the registers afresh each time. The driver has no lock, so if `tick` runs in an interrupt, mask it around your other calls.
 
 | Call | What it does |
 |-|-|
@@ -134,7 +134,7 @@ Mark few calls. While urgent ones fill the generator, a routine offer can reach 
     line 6, load 400  ...............................................................................................
 
 ## What's proved
-These hold for any rating, timings and rhythms, and in any order of calls, urgent or routine. All but the first hold whatever the card reports. If a line changes during a tick, its events go by what the driver read first. The laws about whole runs are in proved.stet and laws/.
+These hold for any rating, timings and rhythms, and in any order of calls, urgent or routine. All but the first hold whatever the card reports. A tick begins by reading the overcurrent, the current and the overcurrent again. Its events go by those, and a line has overcurrent if either read shows it. The laws about whole runs are in proved.stet and laws/.
 
 **The generator**
 - On the simulated card, the true loads of the phones that ring together never exceed the rating, and only a phone that's truly too heavy gives `too_heavy`. The driver never makes that card panic. Phones may be lifted or shorted between any two ticks, but this proof assumes that no line's load changes while it's being called.
@@ -152,6 +152,7 @@ These hold for any rating, timings and rhythms, and in any order of calls, urgen
 - `answered`, `lifted`, `flashed`, `hung_up`, `shorted` and `repaired` are each reported on exactly the ticks that the timings give. A line has at most one event on a tick.
 - A break in current gives at most one flash or hang-up, and never both, even if the contact bounces.
 - Gaps that are each too short for a flash, and followed by at least as much current, give neither.
+- A short that lasts a tick or more never counts as current, wherever in a tick it begins or ends. So it's never taken for a lift, an answer or a flash.
 - No line keeps its power after `short` ticks of overcurrent with no `calm` between them, or is `repaired` before it has been calm for that long. The power goes and returns on exactly the ticks that the timings give, even if the short flickers. But a short that shows only under ringing silences its own ring, so it may never add up to `short`, as with a ring of 1 s on and 4 s off.
 - A line is only without power between `shorted` and `repaired`, and in that time it isn't rung and has no other event. One that has never shown overcurrent never gives `shorted`.
 

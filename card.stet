@@ -13,9 +13,10 @@ pub type Load = generator.Load
 // The ticks that the load meter takes to settle.
 pub const meter_ticks = 16
 
-// The driver asks for `current` and `overcurrent` again after it reads the meter, to see whether
-// the reading was spoiled. So they have to show the lines as they are now, and not as the tick
-// began. No operation is `readonly`, since a card on a bus is read by sending it a command.
+// The driver asks for `overcurrent` on each side of `current`, to tell a short from a phone, and
+// for both again after it reads the meter, to see whether the reading was spoiled. So they have to
+// show the lines as they are now, and not as the tick began. No operation is `readonly`, since a
+// card on a bus is read by sending it a command.
 pub port Card {
   // The lines that draw loop current, as a lifted phone does. The card filters out the ringing
   // voltage, so a lift shows at once even in the middle of a ring.

@@ -273,7 +273,8 @@ pub fn Driver.tick(edit self) -> Events uses Card {
   }
 
   claim before Card.set_ringing(ringing) {
-    last Card.overcurrent returned overloaded and ringing & overloaded == 0
+    Card.overcurrent called
+      and every Card.overcurrent returned overloaded { ringing & overloaded == 0 }
   }
 
   // The power is set just once, so the laws on what it's left at also rule out a blink.
@@ -299,7 +300,13 @@ pub fn Driver.tick(edit self) -> Events uses Card {
     if @is_called(line) { serves_call(old self, self, line) }
   }
 
-  events = @advance(Card.current(), Card.overcurrent())
+  // A short shows as current too, and can begin or end between any two reads. One that's there as
+  // the current is read, and lasts a tick, has to be there just before or just after.
+  overcurrent_before = Card.overcurrent()
+  current = Card.current()
+  overcurrent = overcurrent_before | Card.overcurrent()
+
+  events = @advance(current, overcurrent)
   proof generator.is_within_rating(@ringer.generator, @ringing())
   Card.set_ringing(@ringing())
   Card.set_power(~@shorts.cut)

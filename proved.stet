@@ -13,21 +13,25 @@ import ./linecard { Driver, Event, Events, Line, Lines, Load, OfferNumber, Ratin
 import ./simulator { SimulatedCard, load_of_phones }
 
 // Whatever the card might show on one tick. The lines don't hold still, so they may show something
-// else later in it, once the relays have been set.
+// else after the current has been read, and again later, once the relays have been set.
 pub data Reading {
+  overloaded_before: Lines = 0,
   closed: Lines = 0,
-  overloaded: Lines = 0,
+  overloaded_after: Lines = 0,
   closed_later: Lines = 0,
   overloaded_later: Lines = 0,
   loads: [Load; line_count] = [0; line_count],
 }
+
+// A tick finds overcurrent on a line that shows it on either side of the current.
+fn Reading.overloaded(self) -> Lines { @overloaded_before | @overloaded_after }
 
 fn Reading.is_in_use_later(self, line: Line) -> Bool {
   has(@closed_later | @overloaded_later, line)
 }
 
 fn Reading.is_left_alone(self, line: Line) -> Bool {
-  not has(@closed | @overloaded, line) and not @is_in_use_later(line)
+  not has(@closed | @overloaded(), line) and not @is_in_use_later(line)
 }
 
 // A card that shows whatever it's given, and remembers what the driver has set.
@@ -39,13 +43,19 @@ pub data Registers {
 }
 
 Registers is Card {
-  fn current(self) -> Lines { @reading.closed }
-  fn overcurrent(self) -> Lines { @reading.overloaded }
+  fn current(edit self) -> Lines {
+    @reading.overloaded_before = @reading.overloaded_after
+    @reading.closed
+  }
+
+  fn overcurrent(self) -> Lines { @reading.overloaded_before }
   fn set_power(edit self, lines: Lines) { @powered = lines }
 
   fn set_ringing(edit self, lines: Lines) {
     @ringing = lines
-    (@reading.closed, @reading.overloaded) = (@reading.closed_later, @reading.overloaded_later)
+    @reading.closed = @reading.closed_later
+    @reading.overloaded_before = @reading.overloaded_later
+    @reading.overloaded_after = @reading.overloaded_later
   }
 
   fn start_meter(edit self, line: Line) { @metered = line }
@@ -77,7 +87,7 @@ fn Registers.tick(edit self, edit driver: Driver, reading: Reading) -> Events {
   claim result.repaired == old driver.shorts.shorted & ~driver.shorts.shorted
   claim every line in 0..line_count {
     driver.shorts.wiring[line]
-      == (old driver.shorts.wiring)[line].next(has(reading.overloaded, line), driver.hooks.timing)
+      == (old driver.shorts.wiring)[line].next(has(reading.overloaded(), line), driver.hooks.timing)
   }
 
   claim every line in 0..line_count {
@@ -95,7 +105,7 @@ fn Registers.tick(edit self, edit driver: Driver, reading: Reading) -> Events {
   claim driver.hooks.timing == old driver.hooks.timing
   claim every line in 0..line_count { result.count_on(line) <= 1 }
   claim every line in 0..line_count {
-    linecard.passes_on_hook(old driver, driver, result, line, reading.closed, reading.overloaded)
+    linecard.passes_on_hook(old driver, driver, result, line, reading.closed, reading.overloaded())
   }
 
   claim if (old self).has_meter_of(old driver) { @has_meter_of(driver) }
@@ -177,7 +187,7 @@ pub fn no_break_has_two_events(rating: Rating, timing: Timing, steps: [Step], li
       :offer(offer) => _ = offer.make(edit driver)
       :withdraw(number) => driver.withdraw(number)
       :tick(reading) => {
-        if has(reading.closed & ~reading.overloaded, line) {
+        if has(reading.closed & ~reading.overloaded(), line) {
           ticks_of_current += 1
         } else {
           if ticks_of_current >= timing.settle { events_in_break = 0 }

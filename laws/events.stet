@@ -102,7 +102,7 @@ fn HookWatcher.check_tick(
   if @is_shorted or event == :shorted {
     (@is_in_use, @ticks_of_current, @break_length, @longest) = (false, 0, 0, 0)
     @is_shorted = event != :repaired
-  } else if has(reading.overloaded, line) {
+  } else if has(reading.overloaded(), line) {
     @ticks_of_current = 0
   } else {
     expected = if has(reading.closed, line) { @see_current() } else { @see_no_current() }
@@ -156,7 +156,7 @@ pub fn crackle_gives_no_event(rating: Rating, timing: Timing, steps: [Step], lin
       :offer(offer) => _ = offer.make(edit driver)
       :withdraw(number) => driver.withdraw(number)
       :tick(reading) => {
-        if has(reading.overloaded, line) {
+        if has(reading.overloaded(), line) {
           ticks_of_current = 0
         } else if has(reading.closed, line) {
           ticks_of_current += 1

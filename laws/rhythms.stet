@@ -71,7 +71,7 @@ pub fn every_ring_keeps_its_shape(
       :tick(reading) => {
         spec was = driver
         _ = card.tick(edit driver, reading)
-        if has(reading.closed | reading.overloaded, line) { is_listening = false }
+        if has(reading.closed | reading.overloaded(), line) { is_listening = false }
         if not is_listening or not driver.is_called(line) { continue }
         prove not was.is_shorted(line)
           and not driver.is_shorted(line)

@@ -30,7 +30,7 @@ pub fn shorts_do_no_harm(rating: Rating, timing: Timing, steps: [Step], line: Li
       :withdraw(number) => driver.withdraw(number)
       :tick(reading) => {
         has_power = has(card.powered, line)
-        is_hot = has_power and has(reading.overloaded, line)
+        is_hot = has_power and has(reading.overloaded(), line)
         calm_ticks = if has_power and not is_hot { calm_ticks + 1 } else { 0 }
         hot_ticks = if has_power and calm_ticks < timing.calm { hot_ticks + Int(is_hot) } else { 0 }
         was_ever_hot = was_ever_hot or is_hot
@@ -95,7 +95,7 @@ pub fn short_events_are_exact(rating: Rating, timing: Timing, steps: [Step], lin
       :offer(offer) => _ = offer.make(edit driver)
       :withdraw(number) => driver.withdraw(number)
       :tick(reading) => {
-        expected = watcher.see(has(reading.overloaded, line))
+        expected = watcher.see(has(reading.overloaded(), line))
         events = card.tick(edit driver, reading)
         if has(events.shorted, line) != (expected == :shorted) { return false }
         if has(events.repaired, line) != (expected == :repaired) { return false }
@@ -139,7 +139,7 @@ fn ShortedRegisters.read(edit self, others: Lines) -> Lines {
 
 ShortedRegisters is Card {
   fn current(edit self) -> Lines { @read(@others.closed) }
-  fn overcurrent(edit self) -> Lines { @read(@others.overloaded) }
+  fn overcurrent(edit self) -> Lines { @read(@others.overloaded()) }
   fn set_power(edit self, _lines: Lines) { @operations += 1 }
   fn set_ringing(edit self, _lines: Lines) { @operations += 1 }
   fn start_meter(edit self, _line: Line) { @operations += 1 }

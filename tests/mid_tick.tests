@@ -89,8 +89,9 @@ fn Run.until(edit self, last_tick: Int) {
   }
 }
 
-// Runs to the end of a tick during which the trouble comes. A tick's first operation is to read the
-// current, and if it has too few, the trouble follows the last.
+// Runs to the end of a tick during which the trouble comes. A tick begins by reading the
+// overcurrent, the current and the overcurrent again. If it has too few operations, the trouble
+// follows the last.
 fn Run.disturb(edit self, tick: Int, plan: Plan) {
   @until(tick - 1)
   @card.plan = plan
@@ -101,14 +102,14 @@ fn Run.disturb(edit self, tick: Int, plan: Plan) {
 test "a phone that's lifted in a pause, just after the current is read, is answered" {
   tick = each(2101..=2140)
   var run = Run.new(1, 100, 65_535)
-  run.disturb(tick, Plan { trouble: :lifted, line: 0, operations: 1 })
+  run.disturb(tick, Plan { trouble: :lifted, line: 0, operations: 2 })
   run.until(3000)
   expect run.events == ["0 answered at {tick + 20}"] and run.driver.load(0) == 100
 }
 
 test "a line that shorts just before its meter is read is reported as shorted" {
   var run = Run.new(1, 100, 65_535)
-  run.disturb(2116, Plan { trouble: :shorted, line: 0, operations: 2 })
+  run.disturb(2116, Plan { trouble: :shorted, line: 0, operations: 3 })
   run.until(3000)
   expect run.events == ["0 shorted at 2166"] and run.driver.load(0) == 100
 }
@@ -117,7 +118,7 @@ test "a false reading that's low doesn't let a heavy phone ring" {
   var run = Run.new(0, 600, 40)
   run.until(50)
   run.driver.ring(0)
-  run.disturb(67, Plan { trouble: each(Trouble.all), line: 0, operations: 2 })
+  run.disturb(67, Plan { trouble: each(Trouble.all), line: 0, operations: 3 })
   run.until(70)
   (run.card.closed, run.card.overloaded) = (0, 0)
   run.until(3000)
@@ -138,21 +139,22 @@ test "whenever a lift or a short comes, and whatever the meter makes of it, it's
   var before = Run.new(calls, load, false_load)
   before.until(2100 + delay)
 
-  // The meter is read once in every 17 ticks at least, and no tick has more than 8 operations.
+  // The meter is read once in every 17 ticks at least, and no tick has more than 9 operations.
   for _ in 0..17 {
     (line, tick) = (before.card.metered, before.now + 1)
-    for operations in 1..=8 {
+    for operations in 1..=9 {
       var run = copy before
       run.disturb(tick, Plan { trouble, line, operations })
       run.until(tick + 50)
       expect run.driver.load(line) == load
 
-      // A tick's second operation is to read the overcurrent.
+      // The tick itself sees a lift before its second operation, and a short before its third.
+      (lifted_at, shorted_at) = (tick + 19 + Int(operations > 1), tick + 49 + Int(operations > 2))
       expect run.events == [
         match trouble {
-          :lifted if (run.card.rung >> line) & 1 == 1 => "{line} answered at {tick + 20}"
-          :lifted => "{line} lifted at {tick + 20}"
-          :shorted => "{line} shorted at {tick + if operations == 1 { 49 } else { 50 }}"
+          :lifted if (run.card.rung >> line) & 1 == 1 => "{line} answered at {lifted_at}"
+          :lifted => "{line} lifted at {lifted_at}"
+          :shorted => "{line} shorted at {shorted_at}"
         },
       ]
     }
