@@ -1,13 +1,13 @@
 // A driver and a simulated card, for the other tests to use.
 
-import linecard { Driver, Events, Rating }
+import linecard { Driver, Events, Rating, Timing }
 import linecard/card { Card }
 import linecard/simulator { SimulatedCard }
 
 pub type Office { pub driver: Driver, pub card: SimulatedCard }
 
-pub fn Office.new(rating: Rating = 500) -> Office {
-  Office { driver: Driver.new(rating), card: SimulatedCard.new(rating) }
+pub fn Office.new(rating: Rating = 500, timing: Timing = Timing {}) -> Office {
+  Office { driver: Driver.new(rating, timing), card: SimulatedCard.new(rating) }
 }
 
 pub fn Office.tick(edit self) -> Events {

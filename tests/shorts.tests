@@ -1,14 +1,17 @@
-import linecard { Rhythm, british_ring, standard_ring }
+import linecard { Rhythm, Timing, british_ring, standard_ring }
 import ./office { Office }
 
 // Runs some ticks on which line 0 is shorted whenever `is_shorted` says, given the office and the
-// tick's number. Lists the events, and each tick on which the line's power goes or returns.
+// tick's number. Lists the events and reports, and each tick on which the line's power goes or
+// returns.
 fn play(edit office: Office, ticks: Int, is_shorted: fn(Office, Int) -> Bool) -> Text {
   var seen = List<Text>()
   for tick in 1..=ticks {
     had_power = office.card.is_powered(0)
     office.card.phones[0].is_shorted = is_shorted(office, tick)
-    office.tick().each((line, event) => seen.push("{line} {event.name} at {tick}"))
+    events = office.tick()
+    events.each((line, event) => seen.push("{line} {event.name} at {tick}"))
+    if events.reports.on(0) is some(report) { seen.push("offer {report} at {tick}") }
     if office.card.is_powered(0) != had_power {
       seen.push("{if had_power { "off" } else { "on" }} at {tick}")
     }
@@ -17,11 +20,18 @@ fn play(edit office: Office, ticks: Int, is_shorted: fn(Office, Int) -> Bool) ->
   seen.join(", ")
 }
 
-fn short_under_ringing(rhythm: Rhythm) -> Text {
-  var office = Office.new()
-  office.driver.ring(0, rhythm) catch refusal { panic("{refusal}") }
-  play(edit office, 60_000, (now, _) => now.card.is_ringing(0))
+// A weak line is shorted on just the ticks after one that left it ringing.
+fn play_weak_line(edit office: Office, ticks: Int) -> Text {
+  play(edit office, ticks, (now, _) => now.card.is_ringing(0))
 }
+
+fn short_under_ringing(rhythm: Rhythm, timing: Timing = Timing {}) -> Text {
+  var office = Office.new(timing: timing)
+  office.driver.ring(0, rhythm) catch refusal { panic("{refusal}") }
+  play_weak_line(edit office, 60_000)
+}
+
+const brief_ring = Rhythm.new([1s, 4s]) catch e { panic("{e}") }
 
 fn two_surges(gap: Int) -> Text {
   var office = Office.new()
@@ -83,6 +93,58 @@ test "a short that only shows under ringing is reported, and passes its retry" {
     == "0 shorted at 1130, off at 1130, on at 6130, 0 repaired at 9130"
   expect short_under_ringing(british_ring)
     == "0 shorted at 3290, off at 3290, on at 8290, 0 repaired at 11290"
+}
+
+test "hits add up from one ring to the next, however long the pause" {
+  expect short_under_ringing(brief_ring)
+    == "0 shorted at 5122, off at 5122, on at 10122, 0 repaired at 13122"
+  expect short_under_ringing(standard_ring, Timing { settle: 40 })
+    == "0 shorted at 6101, off at 6101, on at 11101, 0 repaired at 14101"
+
+  // These pauses are stretched by the wait for room.
+  var office = Office.new(100)
+  for line in 0..=5 { office.driver.ring(line, british_ring) }
+  expect play_weak_line(edit office, 10_000) == "0 shorted at 6290, off at 6290"
+}
+
+test "an offer to a weak line finds the short, and doesn't blame the agent" {
+  var office = Office.new()
+  _ = office.driver.offer(0, 1, brief_ring)
+  expect play_weak_line(edit office, 60_000)
+    == "0 shorted at 5122, offer unanswered at 5122, off at 5122, on at 10122, 0 repaired at 13122"
+}
+
+test "hits add up from one call to the next, until the power is cut" {
+  var office = Office.new()
+  for _ in 0..2 {
+    _ = office.driver.offer(0, 1, brief_ring, rings: 1)
+    expect play_weak_line(edit office, 60_000) == "0 missed at 5100, offer unanswered at 5100"
+
+    // That ring had 48 hits.
+    _ = office.driver.offer(0, 1, brief_ring, rings: 1)
+    expect play_weak_line(edit office, 60_000)
+      == "0 shorted at 122, offer unanswered at 122, off at 122, on at 5122, 0 repaired at 8122"
+  }
+}
+
+test "a hit counts even if the program has just stopped the call" {
+  var office = Office.new()
+  for call in 1..=50 {
+    office.driver.ring(0)
+    expect play_weak_line(edit office, 100) == "" and office.card.is_ringing(0)
+    office.driver.stop_ringing(0)
+    expect play_weak_line(edit office, 4000)
+      == if call < 50 { "" } else { "0 shorted at 1, off at 1" }
+  }
+}
+
+test "a ring that finds no short clears a line's hits" {
+  var office = Office.new()
+  office.driver.ring(0, brief_ring)
+  seen =
+    play(edit office, 20_000, (now, tick) => { now.card.is_ringing(0) and tick is not 3001..=8000 })
+
+  expect seen == "0 shorted at 15122, off at 15122"
 }
 
 test "a short that keeps letting go is reported once, and is never rung" {
