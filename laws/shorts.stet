@@ -50,6 +50,42 @@ pub fn shorts_do_no_harm(rating: Rating, timing: Timing, steps: [Step], line: Li
   true
 }
 
+// The generator isn't put on a short again and again. A line that has been rung into one `short`
+// times in a row is reported on that tick, and loses its power. The times can be any distance
+// apart, and in different calls.
+pub fn ringing_into_a_short_is_found(
+  rating: Rating,
+  timing: Timing,
+  steps: [Step],
+  line: Line,
+) -> Bool {
+  claim result
+
+  var driver = Driver.new(rating, timing), card = Registers {}, times_in_a_row = 0
+  for step in steps {
+    match step {
+      :ring(other, rhythm, is_urgent) => driver.ring(other, rhythm, is_urgent) catch _ { continue }
+      :stop_ringing(other) => driver.stop_ringing(other)
+      :offer(offer) => _ = offer.make(edit driver)
+      :withdraw(number) => driver.withdraw(number)
+      :tick(reading) => {
+        if has(card.ringing, line) {
+          times_in_a_row = if has(reading.overloaded(), line) { times_in_a_row + 1 } else { 0 }
+        }
+
+        events = card.tick(edit driver, reading)
+        if times_in_a_row >= timing.short and not has(events.shorted & ~card.powered, line) {
+          return false
+        }
+
+        if not has(card.powered, line) { times_in_a_row = 0 }
+      }
+    }
+  }
+
+  true
+}
+
 // What someone can tell of one line's wiring by watching its overcurrent.
 data WiringWatcher {
   timing: Timing,

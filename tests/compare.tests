@@ -157,6 +157,30 @@ test "they agree in an office where phones have time to ring" (seed: u32) {
   _ = compare(seed, Timing { shortest_flash: 30, hang_up: 120, calm: 100, retry: 200 }, 15, 2500)
 }
 
+test "they agree on lines that short whenever they're rung" (
+  seed: u32,
+  settle: Brief,
+  short: Brief,
+  calm: Brief,
+) {
+  timing = Timing { settle, shortest_flash: 10, hang_up: 40, short, calm, retry: 50 }
+  var rng = random.new(seed), pair = Pair.new(600, timing), weak = Set<Line>()
+  for _ in 0..2000 {
+    if rng.below(8) == 0 { pair.disturb(edit rng, rng.below(12)) }
+    if rng.below(40) == 0 {
+      line = rng.below(12)
+      if weak.has(line) { _ = weak.swap_remove(line) } else { weak.add(line) }
+      pair.card.phones[line].is_shorted = false
+    }
+
+    for line in weak {
+      pair.card.phones[line].is_shorted = pair.card.is_ringing(line)
+    }
+
+    pair.tick()
+  }
+}
+
 test "they agree when loads change during calls" (seed: u32) {
   var rng = random.new(seed), pair = Pair.new(300, Timing {})
 

@@ -17,6 +17,8 @@ pub type PlainLine {
   overloaded_ticks: Int = 0,
   calm_ticks: Int = 0,
   power_returns: Int = 0,
+  was_left_ringing: Bool = false,
+  hits: Int = 0,
 
   // One item for each slot of the rhythm, which is empty if the line isn't called.
   rhythm: List<Bool> = [],
@@ -155,8 +157,10 @@ pub fn PlainDriver.tick(edit self, senses: [Sense], loads: [Int]) -> List<(Int, 
 
   if @now % 100 == 0 { @start_rings(@now / 100) }
   for n in 0..32 {
-    if not @is_ringing(n) { continue }
+    is_ringing = @is_ringing(n)
     edit line = @lines[n]
+    line.was_left_ringing = is_ringing
+    if not is_ringing { continue }
     line.has_rung = true
     line.sounded.push_unique(line.ring_slot)
   }
@@ -196,11 +200,12 @@ fn PlainDriver.watch_offer(edit self, number: Int) -> List<Int> {
 fn PlainDriver.watch_wiring(edit self, n: Int, sense: Sense) -> Text? {
   edit line = @lines[n]
   if @now <= line.power_returns { return none }
+  if line.was_left_ringing { line.hits = if sense == :overcurrent { line.hits + 1 } else { 0 } }
 
   if sense == :overcurrent {
     (line.overloaded_ticks, line.calm_ticks) = (line.overloaded_ticks + 1, 0)
-    if line.overloaded_ticks < @timing.short { return none }
-    (line.overloaded_ticks, line.power_returns) = (0, @now + @timing.retry)
+    if line.overloaded_ticks < @timing.short and line.hits < @timing.short { return none }
+    (line.overloaded_ticks, line.hits, line.power_returns) = (0, 0, @now + @timing.retry)
     (line.is_off_hook, line.break_length, line.longest_length) = (false, 0, 0)
     return if replace(edit line.is_shorted, true) { none } else { "shorted" }
   }
