@@ -18,7 +18,8 @@
    calls are urgent.
 5. Shorted wiring is never rung. A short that lasts a tick or more is never taken for a lift, an
    answer or a transfer, wherever in a tick it begins or ends. A line is reported and loses its
-   power once it has had `short` ticks of overcurrent with no `calm` between them.
+   power once it has had `short` ticks of overcurrent with no `calm` between them, or has been rung
+   into a short `short` times in a row, whatever the rhythm or the timings.
 6. The timer routine is short, and never crashes, allocates or drops an event or a report.
 7. The simulated card panics at an overload, at ringing a line that's lifted, shorted or unpowered,
    and at misuse of the meter.
@@ -30,8 +31,8 @@
 10. No phone rings for an offer that has ended.
 11. A phone gives `missed` only after it has sounded all of its rings, and never sounds more.
 12. An urgent call never cuts short or shifts a ring that has started.
-13. A program that marks nothing as urgent gets just the rings, events and reports that it got before
-    there were urgent calls.
+13. A program that marks nothing as urgent gets just the rings, events and reports that it would get
+    if there were no urgent calls.
 
 ## Other rules
 - The card's registers, the 1 ms tick and the default timings are invented, after North American
@@ -68,6 +69,7 @@
 - The tick in which a short begins or ends is one of overcurrent if the short is there just before
   or just after that tick reads the current.
 - Each try of a shorted line counts its overcurrent, and its calm, from 0.
+- A member whose rings all end before its line has had `short` hits still gives `missed`.
 - A short ends a conversation with no `hung_up`, and is reported once however many tries it fails.
 - A phone that's off hook at start-up, or when its line is repaired, gives `lifted`.
 - An ordinary call has no time limit. The program decides when to give up.

@@ -40,14 +40,14 @@ For real hardware, provide the six operations of the `Card` port in card.stet. O
 | `lifted` | Any other phone does. | `settle` |
 | `flashed` | Steady current returns after a break whose count reached 250 at any time, but never 1,100. | `shortest_flash` |
 | `hung_up` | A break's count reaches 1,100. | `hang_up` |
-| `shorted` | A line has drawn too much current for 50 ms in all, without 3 s of calm in between. Its power is cut. | `short`, `calm` |
+| `shorted` | A line has drawn too much current for 50 ms in all, without 3 s of calm in between, or has had 50 hits. Its power is cut. | `short`, `calm` |
 | `repaired` | A shorted line, which is tried every 5 s, has had power for 3 s without doing so. | `retry`, `calm` |
 | `too_heavy` | A called line's load is over the rating by itself. | |
 | `missed` | A member of an offer has had all of its rings, and the last one's period is up. | |
 
 A break lasts until current is steady again. Its count starts from 0, goes up one for each tick without current, and goes down one for each tick with current, never below 0. So a clean break's count is its length in milliseconds, and crackle doesn't add up. But a line that lacks current more than half of the time still does, and can give `flashed` or `hung_up`.
 
-Shorts that are further apart than `calm` are forgotten, so one that's briefer than `short` each time is never reported. A shorted line isn't rung while it's tried, so a short that needs ringing to show passes its retry, and is only found again by another call.
+A hit is a tick that finds overcurrent on a line which the tick before left ringing. A line's hits add up however far apart they are, even across calls. They go back to 0 only when a tick finds no overcurrent on it after one that left it ringing, or when its power is cut. Other shorts that are further apart than `calm` are forgotten, so one that's briefer than `short` each time is never reported. A shorted line isn't rung while it's tried, so a short that needs ringing to show passes its retry, and is only found again by another call.
 
 The rhythm is `standard_ring` (2 s on and 4 s off) unless you pass `double_ring`, `triple_ring`, `british_ring` or your own, such as `Rhythm.new([1s, 4s])`. Bursts and pauses are multiples of 100 ms, and one ring's bursts have to end within 3.2 s. A ring that doesn't fit waits its turn, so a generator for five bells keeps 15 in exact rhythm, and rings all 32 with longer pauses.
 
@@ -153,7 +153,8 @@ These hold for any rating, timings and rhythms, and in any order of calls, urgen
 - A break in current gives at most one flash or hang-up, and never both, even if the contact bounces.
 - Gaps that are each too short for a flash, and followed by at least as much current, give neither.
 - A short that lasts a tick or more never counts as current, wherever in a tick it begins or ends. So it's never taken for a lift, an answer or a flash.
-- No line keeps its power after `short` ticks of overcurrent with no `calm` between them, or is `repaired` before it has been calm for that long. The power goes and returns on exactly the ticks that the timings give, even if the short flickers. But a short that shows only under ringing silences its own ring, so it may never add up to `short`, as with a ring of 1 s on and 4 s off.
+- No line keeps its power after `short` ticks of overcurrent with no `calm` between them, or is `repaired` before it has been calm for that long. The power goes and returns on exactly the ticks that the timings give, even if the short flickers.
+- A line that has been rung into a short `short` times in a row gives `shorted` and loses its power on that tick, however far apart those times are.
 - A line is only without power between `shorted` and `repaired`, and in that time it isn't rung and has no other event. One that has never shown overcurrent never gives `shorted`.
 
 **Offers**
@@ -175,7 +176,7 @@ These hold for any rating, timings and rhythms, and in any order of calls, urgen
 
 ## What's only tested
 - That a phone rings within 0.62 s when there's room, and that phones which fit keep their exact period if they pause for at least 0.6 s between rings. The proved limit is only the worst case.
-- That an urgent call rings within 2.62 s and gives way no sooner than it should, and that a program which marks nothing gets the same rings, to the tick, as before there were urgent calls.
+- That an urgent call rings within 2.62 s and gives way no sooner than it should, and that a program which marks nothing gets the same rings, to the tick, as if there were no urgent calls.
 - Which refusal a call or an offer gets, and the default timings, rhythm, rings and limit.
 - That ties for the generator go to the lowest line, and how a ring carries on after a knock on the hook.
 - That `Rhythm.new` lays out the bursts and pauses that it's given, and that `Events.each` and `Reports.each` visit every event and report.

@@ -81,6 +81,8 @@ pub type Driver {
   internal readonly offers: Offers,
   // The lines that have rung since they were last called.
   internal readonly rung: Lines = 0,
+  // The lines that the last tick left ringing, even if their calls have been stopped since.
+  internal readonly left_ringing: Lines = 0,
 }
   // Nobody is called while they're on the phone, or while their line is shorted.
   claim @ringer.called & (@hooks.off_hook | @shorts.shorted) == 0
@@ -346,9 +348,7 @@ inline fn Driver.advance(edit self, current: Lines, overcurrent: Lines) -> Event
   claim @meter == old @meter
   claim result.shorted == @shorts.shorted & ~(old @shorts.shorted)
   claim result.repaired == old @shorts.shorted & ~@shorts.shorted
-  claim every line in 0..line_count {
-    @shorts.wiring[line] == (old @shorts.wiring)[line].next(has(overcurrent, line), @hooks.timing)
-  }
+  claim every line in 0..line_count { passes_on_wiring(old self, self, line, overcurrent) }
 
   claim every line in 0..line_count {
     @is_shorted(line)
@@ -361,7 +361,8 @@ inline fn Driver.advance(edit self, current: Lines, overcurrent: Lines) -> Event
   }
 
   claim every line in 0..line_count { result.count_on(line) <= 1 }
-  claim @rung == old @rung | (@ringer.generator.ringing & @hooks.idle())
+  claim @left_ringing == @ringer.generator.ringing & @hooks.idle()
+  claim @rung == old @rung | @left_ringing
   claim result.answered & ~(old @ringer.called) == 0
   claim every line in 0..line_count {
     passes_on_hook(old self, self, result, line, current, overcurrent)
@@ -384,7 +385,7 @@ inline fn Driver.advance(edit self, current: Lines, overcurrent: Lines) -> Event
   claim @ringer.measured & ~(old @ringer.measured) == 0
   claim @ringer.generator.loads == old @ringer.generator.loads
 
-  wiring = @shorts.step(overcurrent, @hooks.timing)
+  wiring = @shorts.step(overcurrent, @left_ringing, @hooks.timing)
 
   // A line stays out of service for the tick of its repair, so that it has only that one event.
   hook = @hooks.step(current, overcurrent, @shorts.shorted | wiring.repaired)
@@ -402,8 +403,9 @@ inline fn Driver.advance(edit self, current: Lines, overcurrent: Lines) -> Event
   // Calls have to end before the ringer's step, or it could start them another ring.
   @ringer.stop(gone | offered.left)
   @ringer.step()
-  @rung |= @ringing()
-  @offers.count_rings(@ringing(), @ringer.generator.booked)
+  @left_ringing = @ringing()
+  @rung |= @left_ringing
+  @offers.count_rings(@left_ringing, @ringer.generator.booked)
 
   Events {
     answered,
@@ -415,6 +417,17 @@ inline fn Driver.advance(edit self, current: Lines, overcurrent: Lines) -> Event
     missed: offered.missed,
     reports: reported,
   }
+}
+
+// A tick has done to a line's wiring just what the short detector's rules give.
+internal spec fn passes_on_wiring(
+  was: Driver,
+  now: Driver,
+  line: Line,
+  overcurrent: Lines,
+) -> Bool {
+  (is_overloaded, was_ringing) = (has(overcurrent, line), has(was.left_ringing, line))
+  shorts.follows_rules(was.shorts, now.shorts, line, is_overloaded, was_ringing, was.hooks.timing)
 }
 
 // A tick's events for a line are just what the hook detector's rules give.

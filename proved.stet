@@ -67,9 +67,15 @@ spec fn Registers.has_meter_of(self, driver: Driver) -> Bool {
   driver.meter.ticks_left == 0 or driver.meter.line == @metered
 }
 
+// The driver knows which relays it left on, and none of them is a shorted line's.
+spec fn Registers.has_relays_of(self, driver: Driver) -> Bool {
+  @ringing == driver.left_ringing and @ringing & driver.shorts.shorted == 0
+}
+
 // One tick of the real driver, with the facts about it that the laws share.
 fn Registers.tick(edit self, edit driver: Driver, reading: Reading) -> Events {
   claim @ringing == driver.ringer.generator.ringing & driver.hooks.idle()
+  claim @has_relays_of(driver)
   claim @powered == ~driver.shorts.cut
   claim driver.rung == old driver.rung | @ringing
   claim every line in 0..line_count { linecard.ends_call_on_news(old driver, driver, result, line) }
@@ -86,8 +92,7 @@ fn Registers.tick(edit self, edit driver: Driver, reading: Reading) -> Events {
   claim result.shorted == driver.shorts.shorted & ~(old driver.shorts.shorted)
   claim result.repaired == old driver.shorts.shorted & ~driver.shorts.shorted
   claim every line in 0..line_count {
-    driver.shorts.wiring[line]
-      == (old driver.shorts.wiring)[line].next(has(reading.overloaded(), line), driver.hooks.timing)
+    linecard.passes_on_wiring(old driver, driver, line, reading.overloaded())
   }
 
   claim every line in 0..line_count {

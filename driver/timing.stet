@@ -11,6 +11,7 @@ pub data Timing {
   // A break this long is a hang-up.
   hang_up: Ticks = 1100,
   // This much overcurrent in all is a short. Anything less is a surge, as when a line charges up.
+  // A line is also shorted once it's been rung into overcurrent this many times in a row.
   short: Ticks = 50,
   // This long without overcurrent clears a line of its surges, or repairs a shorted one.
   calm: Ticks = 3000,

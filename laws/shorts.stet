@@ -15,6 +15,7 @@ pub fn shorts_do_no_harm(rating: Rating, timing: Timing, steps: [Step], line: Li
   var hot_ticks = 0, calm_ticks = 0, was_ever_hot = false, is_reported = false
   for step in steps {
     invariant driver.hooks.timing == timing and card.powered == ~driver.shorts.cut
+    invariant card.has_relays_of(driver)
     invariant is_reported == driver.is_shorted(line)
     invariant was_ever_hot or driver.shorts.wiring[line] is :sound
     invariant match driver.shorts.wiring[line] {
@@ -63,6 +64,9 @@ pub fn ringing_into_a_short_is_found(
 
   var driver = Driver.new(rating, timing), card = Registers {}, times_in_a_row = 0
   for step in steps {
+    invariant driver.hooks.timing == timing and card.has_relays_of(driver)
+    invariant times_in_a_row == driver.shorts.hits[line] < timing.short
+
     match step {
       :ring(other, rhythm, is_urgent) => driver.ring(other, rhythm, is_urgent) catch _ { continue }
       :stop_ringing(other) => driver.stop_ringing(other)
@@ -86,26 +90,31 @@ pub fn ringing_into_a_short_is_found(
   true
 }
 
-// What someone can tell of one line's wiring by watching its overcurrent.
+// What someone can tell of one line's wiring by watching its overcurrent and its relay.
 data WiringWatcher {
   timing: Timing,
   is_shorted: Bool = false,
   overloaded_ticks: Int = 0,
   calm_ticks: Int = 0,
+  hits: Int = 0,
   ticks_until_power: Int = 0,
 }
 
 // The event that's due on this tick.
-fn WiringWatcher.see(edit self, is_overloaded: Bool) -> Event? {
+fn WiringWatcher.see(edit self, is_overloaded: Bool, was_ringing: Bool) -> Event? {
   if @ticks_until_power > 0 {
     @ticks_until_power -= 1
     return none
   }
 
+  if was_ringing {
+    @hits = if is_overloaded { @hits + 1 } else { 0 }
+  }
+
   if is_overloaded {
     (@overloaded_ticks, @calm_ticks) = (@overloaded_ticks + 1, 0)
-    if @overloaded_ticks < @timing.short { return none }
-    (@overloaded_ticks, @ticks_until_power) = (0, Int(@timing.retry))
+    if @overloaded_ticks < @timing.short and @hits < @timing.short { return none }
+    (@overloaded_ticks, @hits, @ticks_until_power) = (0, 0, Int(@timing.retry))
     if replace(edit @is_shorted, true) { none } else { :shorted }
   } else {
     @calm_ticks += 1
@@ -116,27 +125,21 @@ fn WiringWatcher.see(edit self, is_overloaded: Bool) -> Event? {
 }
 
 // Shorts and repairs are reported, and the power is cut and restored, on the very ticks that the
-// timings give. That includes a short that flickers.
+// timings give. That includes a short that flickers, or that only shows under ringing.
 pub fn short_events_are_exact(rating: Rating, timing: Timing, steps: [Step], line: Line) -> Bool {
   claim result
 
   var driver = Driver.new(rating, timing), card = Registers {}, watcher = WiringWatcher { timing }
   for step in steps {
-    invariant watcher.is_shorted == driver.is_shorted(line)
-    invariant watcher.describes(driver.shorts.wiring[line])
+    invariant card.has_relays_of(driver) and watcher.describes(driver, line)
 
     match step {
       :ring(other, rhythm, is_urgent) => driver.ring(other, rhythm, is_urgent) catch _ { continue }
       :stop_ringing(other) => driver.stop_ringing(other)
       :offer(offer) => _ = offer.make(edit driver)
       :withdraw(number) => driver.withdraw(number)
-      :tick(reading) => {
-        expected = watcher.see(has(reading.overloaded(), line))
-        events = card.tick(edit driver, reading)
-        if has(events.shorted, line) != (expected == :shorted) { return false }
-        if has(events.repaired, line) != (expected == :repaired) { return false }
-        if has(card.powered, line) != (watcher.ticks_until_power == 0) { return false }
-        if driver.is_shorted(line) != watcher.is_shorted { return false }
+      :tick(reading) => if not watcher.check_tick(edit driver, edit card, reading, line) {
+        return false
       }
     }
   }
@@ -144,13 +147,46 @@ pub fn short_events_are_exact(rating: Rating, timing: Timing, steps: [Step], lin
   true
 }
 
-spec fn WiringWatcher.describes(self, wiring: Wiring) -> Bool {
+fn WiringWatcher.check_tick(
+  edit self,
+  edit driver: Driver,
+  edit card: Registers,
+  reading: Reading,
+  line: Line,
+) -> Bool {
+  proved require card.has_relays_of(driver) and @describes(driver, line)
+  claim result
+  claim card.has_relays_of(driver) and @describes(driver, line)
+
+  spec was = driver
+  prove @ticks_until_power == 0 or not has(card.ringing, line)
+  expected = @see(has(reading.overloaded(), line), has(card.ringing, line))
+  events = card.tick(edit driver, reading)
+  prove linecard.passes_on_wiring(was, driver, line, reading.overloaded())
+  prove @hits == driver.shorts.hits[line]
+  prove @describes_wiring(driver.shorts.wiring[line])
+  prove @is_shorted == driver.is_shorted(line)
+  has(events.shorted, line) == (expected == :shorted)
+    and has(events.repaired, line) == (expected == :repaired)
+    and has(card.powered, line) == (@ticks_until_power == 0)
+    and driver.is_shorted(line) == @is_shorted
+}
+
+spec fn WiringWatcher.describes(self, driver: Driver, line: Line) -> Bool {
+  @timing == driver.hooks.timing
+    and @is_shorted == driver.is_shorted(line)
+    and @hits == driver.shorts.hits[line] < @timing.short
+    and @describes_wiring(driver.shorts.wiring[line])
+}
+
+spec fn WiringWatcher.describes_wiring(self, wiring: Wiring) -> Bool {
   match wiring {
     :sound => @ticks_until_power == 0 and @overloaded_ticks == 0
     :on_trial(trial) => @ticks_until_power == 0
       and @overloaded_ticks == trial.overloaded
       and @calm_ticks == trial.calm
-    :cut(ticks) => @ticks_until_power == ticks and @overloaded_ticks == 0 and @calm_ticks == 0
+    :cut(ticks) =>
+      @ticks_until_power == ticks and @overloaded_ticks == 0 and @calm_ticks == 0 and @hits == 0
   }
 }
 

@@ -200,7 +200,9 @@ fn PlainDriver.watch_offer(edit self, number: Int) -> List<Int> {
 fn PlainDriver.watch_wiring(edit self, n: Int, sense: Sense) -> Text? {
   edit line = @lines[n]
   if @now <= line.power_returns { return none }
-  if line.was_left_ringing { line.hits = if sense == :overcurrent { line.hits + 1 } else { 0 } }
+  if line.was_left_ringing {
+    line.hits = if sense == :overcurrent { line.hits + 1 } else { 0 }
+  }
 
   if sense == :overcurrent {
     (line.overloaded_ticks, line.calm_ticks) = (line.overloaded_ticks + 1, 0)
