@@ -12,6 +12,8 @@ pub type Act =
   | set_lifted(Line, Bool)
   | set_shorted(Line, Bool)
   | set_load(Line, Load)
+  // A new driver gets the card, just as the old one left it.
+  | restart(Timing)
 
 // The phones' true loads never add up to more than the rating, and only a phone that's truly too
 // heavy is reported as such. Nor does the card panic at anything else, such as a hasty measurement.
@@ -35,6 +37,7 @@ pub fn true_load_is_within_rating(rating: Rating, timing: Timing, acts: [Act]) -
       :set_lifted(line, is_lifted) => card.phones[line].is_lifted = is_lifted
       :set_shorted(line, is_shorted) => card.phones[line].is_shorted = is_shorted
       :set_load(line, load) => if not driver.is_called(line) { card.phones[line].load = load }
+      :restart(new_timing) => driver = Driver.new(rating, new_timing)
       :tick => {
         events = tick_on_phones(edit driver, edit card)
         if card.load() > rating { return false }
