@@ -42,6 +42,7 @@
 - The called lines that are between rings take turns on the one meter, for 16 ms each, until their
   rings start. So with many calls, a first ring can take 0.62 s even if there's room, and a pause
   between rings that's under 0.6 s can be stretched.
+- The meter isn't used on a driver's first tick, which only delays a call if `settle` is 1.
 - A reading is checked against the line's current straight after it's taken, so a good one counts on
   that same tick. A line whose reading is thrown away waits for its next turn on the meter.
 - A load of 0 is rung like any other, since electronic phones can measure 0. So an unplugged phone

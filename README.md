@@ -137,7 +137,7 @@ Mark few calls. While urgent ones fill the generator, a routine offer can reach 
 These hold for any rating, timings and rhythms, and in any order of calls, urgent or routine. All but the first hold whatever the card reports. A tick begins by reading the overcurrent, the current and the overcurrent again. Its events go by those, and a line has overcurrent if either read shows it. The laws about whole runs are in proved.stet and laws/.
 
 **The generator**
-- On the simulated card, the true loads of the phones that ring together never exceed the rating, and only a phone that's truly too heavy gives `too_heavy`. The driver never makes that card panic. Phones may be lifted or shorted between any two ticks, but this proof assumes that no line's load changes while it's being called.
+- On the simulated card, the true loads of the phones that ring together never exceed the rating, and only a phone that's truly too heavy gives `too_heavy`. The driver never makes that card panic. Phones may be lifted or shorted, and the driver restarted with the same rating, between any two ticks. But this proof assumes that no line's load changes while it's being called.
 - A load that does change during a call is counted once its line has been between rings for 520 ms plus `settle`, with no current or overcurrent. A ring that starts sooner, or has already started, can overload the generator, so leave a margin in the rating if phones may be plugged in during calls.
 - On any card, each ring needs a new reading of the meter, and the readings of the phones that ring together never exceed the rating.
 - A reading counts for nothing if the card shows current or overcurrent on its line straight afterward, and every reading is checked. It gives no `too_heavy`, changes no load and allows no ring. So a lift or a short that comes as the meter is read, and lasts, is never taken for a load.

@@ -87,6 +87,7 @@ pub type Driver {
   // Nobody is called while they're on the phone, or while their line is shorted.
   claim @ringer.called & (@hooks.off_hook | @shorts.shorted) == 0
   claim @offers.members & ~@ringer.called == 0
+  claim @meter.is_ready or @ringer.trusted() == 0
   claim every line in 0..line_count { is_within_rings(@offers, @ringer, line) }
   claim every pub method except [ring, offer] { @ringer.urgent == old @ringer.urgent }
   claim every pub method { @rating() == (old self).rating() }
@@ -94,6 +95,7 @@ pub type Driver {
 // `rating` is the most load that the generator can drive, so 500 is five old bell phones.
 pub fn Driver.new(rating: Rating, timing: Timing = Timing {}) -> Driver {
   claim result.rating() == rating
+  claim not result.meter.is_ready
 
   Driver {
     hooks: Hooks.new(timing),

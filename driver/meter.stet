@@ -10,11 +10,15 @@ pub type TicksLeft = Int where 0 <= it <= meter_ticks
 
 // The meter is free when it has no ticks left, and `line` is then the last one that it was on.
 pub type Meter {
+  // It sits out the first tick. An earlier driver may have left a line without power, and until
+  // that tick has restored it, the line looks idle even if it's lifted or shorted.
+  pub readonly is_ready: Bool = false,
   pub readonly line: Line = 31,
   pub readonly ticks_left: TicksLeft = 0,
   // The line whose reading the last tick threw away, if there is one.
   pub readonly spoiled: ProofOnly<Line?> = proof_only(none),
 }
+  claim @is_ready or @ticks_left == 0
 
 pub fn Meter.new() -> Meter { Meter {} }
 
@@ -22,11 +26,16 @@ pub fn Meter.new() -> Meter { Meter {} }
 pub spec fn Meter.ticks_until_read(self, line: Line) -> Int {
   claim 1 <= result <= longest_wait
 
-  if @ticks_left == 0 { longest_wait } else { @ticks_left + meter_ticks * distance(@line, line) }
+  if not @is_ready { return longest_wait }
+  if @ticks_left == 0 {
+    longest_wait - 1
+  } else {
+    @ticks_left + meter_ticks * distance(@line, line)
+  }
 }
 
-// One tick to start, and then a measurement of each line.
-pub const longest_wait = 1 + meter_ticks * line_count
+// One tick to get ready, one to start, and then a measurement of each line.
+pub const longest_wait = 2 + meter_ticks * line_count
 
 spec fn distance(from: Line, to: Line) -> Int {
   if to >= from { to - from } else { to + line_count - from }
@@ -42,6 +51,7 @@ pub spec fn moves_on(was: Meter, now: Meter, line: Line) -> Bool {
 pub fn Meter.step(edit self, wanted: Lines) -> Reading? {
   claim if result is some(reading) { has(wanted, reading.line) }
   claim if @ticks_left > 0 { has(wanted, @line) }
+  claim @is_ready
 
   // Each tick brings every wanted line closer to its reading, unless that turns out to be spoiled.
   claim every line in 0..line_count {
@@ -51,6 +61,7 @@ pub fn Meter.step(edit self, wanted: Lines) -> Reading? {
   }
 
   @spoiled = proof_only(none)
+  if not replace(edit @is_ready, true) { return none }
   if @ticks_left == 0 or not has(wanted, @line) {
     @start_next(wanted)
     return none
@@ -69,6 +80,7 @@ pub fn Meter.step(edit self, wanted: Lines) -> Reading? {
 }
 
 fn Meter.start_next(edit self, wanted: Lines) {
+  proved require @is_ready
   claim @ticks_left == if wanted == 0 { 0 } else { meter_ticks }
   claim wanted == 0 or has(wanted, @line)
   claim every line in 0..line_count {

@@ -25,7 +25,7 @@ pub fn true_load_is_within_rating(rating: Rating, timing: Timing, acts: [Act]) -
   var driver = Driver.new(rating, timing), card = SimulatedCard.new(rating)
   for act in acts {
     invariant driver.rating() == rating and card.rating == rating
-    invariant card.powered == ~driver.shorts.cut
+    invariant powers_agree(driver, card)
     invariant meters_agree(driver, card)
     invariant loads_agree(driver, card)
 
@@ -52,7 +52,7 @@ pub fn true_load_is_within_rating(rating: Rating, timing: Timing, acts: [Act]) -
 }
 
 fn tick_on_phones(edit driver: Driver, edit card: SimulatedCard) -> Events {
-  proved require driver.rating() == card.rating and card.powered == ~driver.shorts.cut
+  proved require driver.rating() == card.rating and powers_agree(driver, card)
   proved require meters_agree(driver, card) and loads_agree(driver, card)
   claim never panics
   claim card.phones == old card.phones and card.rating == old card.rating
@@ -65,6 +65,11 @@ fn tick_on_phones(edit driver: Driver, edit card: SimulatedCard) -> Events {
   }
 
   with Card = edit card { driver.tick() }
+}
+
+// A new driver doesn't know which lines have power until it has set that itself.
+spec fn powers_agree(driver: Driver, card: SimulatedCard) -> Bool {
+  not driver.meter.is_ready or card.powered == ~driver.shorts.cut
 }
 
 // If the driver is waiting on a measurement, the card is making it, and it isn't spoiled.

@@ -300,6 +300,7 @@ fn PlainDriver.needs_meter(self, n: Int) -> Bool {
 
 // Returns a line that has turned out to be too heavy.
 fn PlainDriver.measure(edit self, loads: [Int]) -> Int? {
+  if @now == 1 { return none }
   n = @meter_line
   var too_heavy: Int? = none, choices = 32
   if @meter_ready is some(ready) and @needs_meter(n) {
