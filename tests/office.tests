@@ -14,10 +14,10 @@ pub fn Office.tick(edit self) -> Events {
   with Card = edit @card { @driver.tick() }
 }
 
-// Runs some ticks, and lists their events. The first of them is tick 1.
-pub fn Office.run(edit self, ticks: Int) -> Text {
+// Runs some ticks, and lists their events. The first of them is tick number `first`.
+pub fn Office.run(edit self, ticks: Int, first: Int = 1) -> Text {
   var seen = List<Text>()
-  for tick in 1..=ticks {
+  for tick in first..first + ticks {
     @tick().each((line, event) => seen.push("{line} {event.name} at {tick}"))
   }
 
