@@ -1,7 +1,8 @@
 // Laws about whole runs of the driver. This file is only here for its proofs, and the package's
 // users can't import it.
 
-part laws/events, laws/loads, laws/offers, laws/rhythms, laws/rings, laws/shorts, laws/turns
+part laws/events, laws/loads, laws/offers, laws/rhythms, laws/rings, laws/shorts
+part laws/takeovers, laws/turns
 
 import ./card { Card }
 import ./driver/lines { all_lines, has, line_count, only }

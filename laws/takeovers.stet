@@ -1,0 +1,35 @@
+// Says, from outside the driver, whom it may ring when it has taken over a card in use.
+
+part of proved
+
+// Any agent may be busy, even one whose line has no current. So no phone is called, rung or
+// answered until its line has given `hung_up` or `repaired`.
+pub fn a_takeover_rings_no_busy_phone(
+  rating: Rating,
+  timing: Timing,
+  steps: [Step],
+  line: Line,
+) -> Bool {
+  claim result
+
+  var driver = Driver.new(rating, timing), card = Registers {}, may_be_busy = true
+  for step in steps {
+    invariant not may_be_busy or driver.is_off_hook(line) or driver.is_shorted(line)
+
+    match step {
+      :ring(other, rhythm, is_urgent) => driver.ring(other, rhythm, is_urgent) catch _ { continue }
+      :stop_ringing(other) => driver.stop_ringing(other)
+      :offer(offer) => _ = offer.make(edit driver)
+      :withdraw(number) => driver.withdraw(number)
+      :tick(reading) => {
+        events = card.tick(edit driver, reading)
+        if may_be_busy and has(card.ringing | events.answered, line) { return false }
+        if has(events.hung_up | events.repaired, line) { may_be_busy = false }
+      }
+    }
+
+    if may_be_busy and driver.is_called(line) { return false }
+  }
+
+  true
+}
