@@ -33,6 +33,7 @@
 12. An urgent call never cuts short or shifts a ring that has started.
 13. A program that marks nothing as urgent gets just the rings, events and reports that it would get
     if there were no urgent calls.
+14. A driver that takes over a card rings no phone until that line has given `hung_up` or `repaired`.
 
 ## Other rules
 - The card's registers, the 1 ms tick and the default timings are invented, after North American
@@ -72,7 +73,8 @@
 - Each try of a shorted line counts its overcurrent, and its calm, from 0.
 - A member whose rings all end before its line has had `short` hits still gives `missed`.
 - A short ends a conversation with no `hung_up`, and is reported once however many tries it fails.
-- A phone that's off hook at start-up, or when its line is repaired, gives `lifted`.
+- A phone that's off hook when its line is repaired gives `lifted`. So does one that's off hook at
+  start-up, unless the driver is taking over.
 - An ordinary call has no time limit. The program decides when to give up.
 - A member of an offer is still measured in its last pause, so it can leave with `too_heavy` then.
 - The meter is read last in a tick. So a member that gives `missed`, or whose offer is taken or

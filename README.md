@@ -25,7 +25,7 @@ For real hardware, provide the six operations of the `Card` port in card.stet. O
 
 | Call | What it does |
 |-|-|
-| `Driver.new(rating, timing)` | Makes a driver. `timing` is optional. |
+| `Driver.new(rating, timing, is_taking_over)` | Makes a driver. Only `rating` is needed. See Restarting, below. |
 | `ring(line, rhythm, is_urgent)` | Rings until the line has an event. It fails if the line is off hook, shorted or already called. |
 | `stop_ringing(line)` | Silences the line on the next tick. |
 | `offer(number, phones, rhythm, rings, limit, is_urgent)` | Offers one call to a group of phones, and returns its members. See below. |
@@ -122,6 +122,37 @@ fn main() {
 
 Mark few calls. While urgent ones fill the generator, a routine offer can reach its limit without having rung.
 
+## Restarting
+If phones may be in use as a driver starts, pass `is_taking_over: true`. Otherwise it takes an agent who is tapping the hook for idle, and may ring them. Here the restart comes in the middle of line 3's tap.
+
+```stet
+import bank/linecard { Driver }
+import bank/linecard/card { Card }
+import bank/linecard/simulator { SimulatedCard }
+
+fn main() {
+  var driver = Driver.new(500), card = SimulatedCard.new(500)
+  for now in 1..=2100 {
+    if now == 1001 { driver = Driver.new(500, is_taking_over: true) }
+    card.phones[3].is_lifted = now <= 900 or now > 1500
+    events = with Card = edit card { driver.tick() }
+    events.each((line, event) => if line == 2 or line == 3 {
+      Console.print("{now}: line {line} {event.name}")
+    })
+  }
+}
+```
+
+    20: line 3 lifted
+    1520: line 3 flashed
+    2100: line 2 hung_up
+
+The new driver starts with every phone off hook and no break counted, and then follows the usual rules. So each idle phone gives `hung_up` after 1.1 s, and can't be called until then. A phone in steady use gives no event.
+
+**Only the part of a tap after the restart counts.** A tap with less than 250 ms left gives no `flashed`, so the agent has to tap again. Nor can the driver tell a tap from an idle phone that's lifted in that first 1.1 s, which gives `flashed` or nothing, and not `lifted`.
+
+No new driver knows the old one's calls, offers, hits or shorts. Its first tick silences every line and gives each one power, so a short that's still there gives `shorted` again. The old offers are never reported, so make them again once their phones are free.
+
 ## The demo
 `stet build demo/main.stet -o tmp/demo && tmp/demo` calls seven phones on a generator rated for 300, and charts them. Here `#` is ringing, `=` is lifted and `x` is a cut in power.
 
@@ -134,7 +165,7 @@ Mark few calls. While urgent ones fill the generator, a routine offer can reach 
     line 6, load 400  ...............................................................................................
 
 ## What's proved
-These hold for any rating, timings and rhythms, and in any order of calls, urgent or routine. All but the first hold whatever the card reports. A tick begins by reading the overcurrent, the current and the overcurrent again. Its events go by those, and a line has overcurrent if either read shows it. The laws about whole runs are in proved.stet and laws/.
+These hold for any rating, timings and rhythms, in any order of calls, urgent or routine, and whether or not the driver took over its card. Only the first runs on through a restart, and the rest are about one driver. Those hold whatever the card reports. A tick begins by reading the overcurrent, the current and the overcurrent again. Its events go by those, and a line has overcurrent if either read shows it. The laws about whole runs are in proved.stet and laws/.
 
 **The generator**
 - On the simulated card, the true loads of the phones that ring together never exceed the rating, and only a phone that's truly too heavy gives `too_heavy`. The driver never makes that card panic. Phones may be lifted or shorted, and the driver restarted with the same rating, between any two ticks. But this proof assumes that no line's load changes while it's being called.
@@ -144,6 +175,7 @@ These hold for any rating, timings and rhythms, and in any order of calls, urgen
 
 **Ringing**
 - Only a called phone rings. A call is refused only if the line is off hook, shorted or already called, and lasts until the line has an event, you stop it or its own offer ends. An ordinary call never gives `missed`.
+- A driver that takes over a card doesn't call or ring a phone until that line has given `hung_up` or `repaired`.
 - Every tick sets the ringing relays, and leaves out each line on which it has just read current or overcurrent. So ringing stops on the first tick after a phone is lifted.
 - Whatever the other lines do, a called phone rings within 100 s plus `settle`, unless its call ends first. A later ring can take its rhythm's period longer. Any current or overcurrent on its own line starts that longer wait afresh, so a line that keeps crackling may never ring.
 - A ring's bursts, and the gaps between them, are exactly as long as its `Rhythm` says. The pause before the next ring may be longer than it says, but never shorter. This covers a call until the first current or overcurrent on its line.

@@ -93,12 +93,18 @@ pub type Driver {
   claim every pub method { @rating() == (old self).rating() }
 
 // `rating` is the most load that the generator can drive, so 500 is five old bell phones.
-pub fn Driver.new(rating: Rating, timing: Timing = Timing {}) -> Driver {
+// A driver that's taking over a card in use can't tell an idle phone from one whose hook is being
+// tapped. So it starts with every phone off hook, and can't call one until it has hung up.
+pub fn Driver.new(
+  rating: Rating,
+  timing: Timing = Timing {},
+  is_taking_over: Bool = false,
+) -> Driver {
   claim result.rating() == rating
   claim not result.meter.is_ready
 
   Driver {
-    hooks: Hooks.new(timing),
+    hooks: Hooks.new(timing, if is_taking_over { lines.all_lines } else { 0 }),
     shorts: Shorts.new(),
     ringer: Ringer.new(rating),
     meter: Meter.new(),

@@ -172,10 +172,16 @@ pub type Step =
 
 // Watches one line from outside, and counts the flashes and hang-ups that are reported for each of
 // its breaks. A new break begins only when current that has been steady stops.
-pub fn no_break_has_two_events(rating: Rating, timing: Timing, steps: [Step], line: Line) -> Bool {
+pub fn no_break_has_two_events(
+  rating: Rating,
+  timing: Timing,
+  is_taking_over: Bool,
+  steps: [Step],
+  line: Line,
+) -> Bool {
   claim result
 
-  var driver = Driver.new(rating, timing), card = Registers {}
+  var driver = Driver.new(rating, timing, is_taking_over), card = Registers {}
   var ticks_of_current = 0, events_in_break = 0
   for step in steps {
     invariant driver.hooks.timing == timing

@@ -88,7 +88,7 @@ pub spec fn follows_rules(
       == (not is_over and (was.is_long_enough(line) or length >= was.timing.shortest_flash))
 }
 
-pub fn Hooks.new(timing: Timing) -> Hooks { Hooks { timing } }
+pub fn Hooks.new(timing: Timing, off_hook: Lines = 0) -> Hooks { Hooks { timing, off_hook } }
 
 // The lines that are on hook, and have steadily had no current. One tick of current takes a line
 // out of these, and a bouncing contact keeps it out.

@@ -51,10 +51,17 @@ fn HookWatcher.see_no_current(edit self) -> Event? {
 // ends. An ordinary call never gives `missed`.
 // - It takes the driver's word for shorts, `too_heavy`, a member's `missed` and the reports, which
 //   have laws of their own.
-pub fn hook_events_are_exact(rating: Rating, timing: Timing, steps: [Step], line: Line) -> Bool {
+pub fn hook_events_are_exact(
+  rating: Rating,
+  timing: Timing,
+  is_taking_over: Bool,
+  steps: [Step],
+  line: Line,
+) -> Bool {
   claim result
 
-  var driver = Driver.new(rating, timing), card = Registers {}, watcher = HookWatcher { timing }
+  var driver = Driver.new(rating, timing, is_taking_over), card = Registers {}
+  var watcher = HookWatcher { timing, is_in_use: is_taking_over }
   for step in steps {
     invariant watcher.describes(driver, line)
 
@@ -134,10 +141,16 @@ spec fn HookWatcher.describes(self, driver: Driver, line: Line) -> Bool {
 // been too short for a flash, and followed by at least as much current, there's no flash or
 // hang-up.
 // - Overcurrent isn't part of a gap, or of the current that follows one.
-pub fn crackle_gives_no_event(rating: Rating, timing: Timing, steps: [Step], line: Line) -> Bool {
+pub fn crackle_gives_no_event(
+  rating: Rating,
+  timing: Timing,
+  is_taking_over: Bool,
+  steps: [Step],
+  line: Line,
+) -> Bool {
   claim result
 
-  var driver = Driver.new(rating, timing), card = Registers {}
+  var driver = Driver.new(rating, timing, is_taking_over), card = Registers {}
   var is_crackle = true, gap = 0, current_since_gap = 0, ticks_of_current = 0
   for step in steps {
     invariant driver.hooks.timing == timing

@@ -12,8 +12,8 @@ pub type Act =
   | set_lifted(Line, Bool)
   | set_shorted(Line, Bool)
   | set_load(Line, Load)
-  // A new driver gets the card, just as the old one left it.
-  | restart(Timing)
+  // A new driver gets the card, just as the old one left it. The Bool says that it's taking over.
+  | restart(Timing, Bool)
 
 // The phones' true loads never add up to more than the rating, and only a phone that's truly too
 // heavy is reported as such. Nor does the card panic at anything else, such as a hasty measurement.
@@ -37,7 +37,7 @@ pub fn true_load_is_within_rating(rating: Rating, timing: Timing, acts: [Act]) -
       :set_lifted(line, is_lifted) => card.phones[line].is_lifted = is_lifted
       :set_shorted(line, is_shorted) => card.phones[line].is_shorted = is_shorted
       :set_load(line, load) => if not driver.is_called(line) { card.phones[line].load = load }
-      :restart(new_timing) => driver = Driver.new(rating, new_timing)
+      :restart(new_timing, takes_over) => driver = Driver.new(rating, new_timing, takes_over)
       :tick => {
         events = tick_on_phones(edit driver, edit card)
         if card.load() > rating { return false }
@@ -110,12 +110,13 @@ const promised_delay = 520
 pub fn a_changed_load_is_soon_counted(
   rating: Rating,
   timing: Timing,
+  is_taking_over: Bool,
   steps: [Step],
   line: Line,
 ) -> Bool {
   claim result
 
-  var driver = Driver.new(rating, timing), card = Registers {}
+  var driver = Driver.new(rating, timing, is_taking_over), card = Registers {}
   var load: Load = 0, ticks_waited = 0, must_be_counted = false
   for step in steps {
     invariant driver.hooks.timing == timing and card.has_meter_of(driver)
@@ -133,7 +134,22 @@ pub fn a_changed_load_is_soon_counted(
           (load, ticks_waited, must_be_counted) = (reading.loads[line], 0, false)
         }
 
+        spec was = driver
         _ = card.tick(edit driver, reading)
+        prove if driver.load(line) != load { linecard.waits_for_meter(was, driver, line) }
+        prove if reading.is_left_alone(line) and driver.is_called(line) {
+          driver.meter.spoiled != line
+            and not driver.is_off_hook(line)
+            and driver.hooks.quiet_ticks(line)
+              == min(was.hooks.quiet_ticks(line) + 1, Int(timing.settle))
+        }
+
+        prove if driver.load(line) != load
+            and reading.is_left_alone(line)
+            and is_between_rings(driver, line) {
+          ticks_until_counted(driver, line) < ticks_until_counted(was, line)
+        }
+
         ticks_waited = if reading.is_left_alone(line) and is_between_rings(driver, line) {
           ticks_waited + 1
         } else {

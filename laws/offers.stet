@@ -21,13 +21,14 @@ data OfferWatcher {
 pub fn an_offer_is_reported_once(
   rating: Rating,
   timing: Timing,
+  is_taking_over: Bool,
   steps: [Step],
   number: OfferNumber,
   line: Line,
 ) -> Bool {
   claim result
 
-  var driver = Driver.new(rating, timing), card = Registers {}
+  var driver = Driver.new(rating, timing, is_taking_over), card = Registers {}
   var watcher = OfferWatcher { number, line }
   for step in steps {
     invariant watcher.number == number and watcher.line == line and watcher.describes(driver)

@@ -27,12 +27,13 @@ fn Listener.hear(edit self, is_ringing: Bool) -> Bool {
 pub fn every_ring_keeps_its_shape(
   rating: Rating,
   timing: Timing,
+  is_taking_over: Bool,
   steps: [Step],
   line: Line,
 ) -> Bool {
   claim result
 
-  var driver = Driver.new(rating, timing), card = Registers {}
+  var driver = Driver.new(rating, timing, is_taking_over), card = Registers {}
   var listener = Listener { rhythm: linecard.standard_ring, slot: 0 }, is_listening = false
   for step in steps {
     invariant if is_listening and driver.is_called(line) { listener.describes(driver, line) }

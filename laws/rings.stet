@@ -12,12 +12,13 @@ data RingCounter { listener: Listener, rings_left: Int, has_sounded: Bool = fals
 pub fn a_member_gets_just_its_rings(
   rating: Rating,
   timing: Timing,
+  is_taking_over: Bool,
   steps: [Step],
   line: Line,
 ) -> Bool {
   claim result
 
-  var driver = Driver.new(rating, timing), card = Registers {}
+  var driver = Driver.new(rating, timing, is_taking_over), card = Registers {}
   var counter = RingCounter.new(linecard.standard_ring, 0), is_member = false
   for step in steps {
     invariant is_member == has(driver.offers.members, line)

@@ -8,10 +8,16 @@ part of proved
 // - A line is only without power after it's been reported as shorted, and until it's repaired. All
 //   that time it isn't rung, and has no other event.
 // - A line that has never shown overcurrent is never reported as shorted.
-pub fn shorts_do_no_harm(rating: Rating, timing: Timing, steps: [Step], line: Line) -> Bool {
+pub fn shorts_do_no_harm(
+  rating: Rating,
+  timing: Timing,
+  is_taking_over: Bool,
+  steps: [Step],
+  line: Line,
+) -> Bool {
   claim result
 
-  var driver = Driver.new(rating, timing), card = Registers {}
+  var driver = Driver.new(rating, timing, is_taking_over), card = Registers {}
   var hot_ticks = 0, calm_ticks = 0, was_ever_hot = false, is_reported = false
   for step in steps {
     invariant driver.hooks.timing == timing and card.powered == ~driver.shorts.cut
@@ -35,7 +41,21 @@ pub fn shorts_do_no_harm(rating: Rating, timing: Timing, steps: [Step], line: Li
         calm_ticks = if has_power and not is_hot { calm_ticks + 1 } else { 0 }
         hot_ticks = if has_power and calm_ticks < timing.calm { hot_ticks + Int(is_hot) } else { 0 }
         was_ever_hot = was_ever_hot or is_hot
+        spec was = driver
+        prove has_power or not has(card.ringing, line)
         event = card.tick(edit driver, reading).on(line)
+        prove linecard.passes_on_wiring(was, driver, line, reading.overloaded())
+        prove has(card.powered, line) == (driver.shorts.wiring[line] is not :cut(_))
+        prove (event == :shorted) == (driver.is_shorted(line) and not was.is_shorted(line))
+        prove (event == :repaired) == (was.is_shorted(line) and not driver.is_shorted(line))
+        prove was.is_shorted(line) == is_reported
+        prove if is_reported {
+          not was.is_called(line) and (event is none or event == :repaired)
+        }
+
+        prove was_ever_hot or not driver.is_shorted(line)
+        prove hot_ticks < timing.short or not has(card.powered, line)
+        prove event != :repaired or calm_ticks >= timing.calm
         if is_reported and event is not none and event != :repaired { return false }
         if event == :shorted { is_reported = true }
         if event == :repaired { is_reported = false }
@@ -57,12 +77,13 @@ pub fn shorts_do_no_harm(rating: Rating, timing: Timing, steps: [Step], line: Li
 pub fn ringing_into_a_short_is_found(
   rating: Rating,
   timing: Timing,
+  is_taking_over: Bool,
   steps: [Step],
   line: Line,
 ) -> Bool {
   claim result
 
-  var driver = Driver.new(rating, timing), card = Registers {}, times_in_a_row = 0
+  var driver = Driver.new(rating, timing, is_taking_over), card = Registers {}, times_in_a_row = 0
   for step in steps {
     invariant driver.hooks.timing == timing and card.has_relays_of(driver)
     invariant times_in_a_row == driver.shorts.hits[line] < timing.short
@@ -126,10 +147,17 @@ fn WiringWatcher.see(edit self, is_overloaded: Bool, was_ringing: Bool) -> Event
 
 // Shorts and repairs are reported, and the power is cut and restored, on the very ticks that the
 // timings give. That includes a short that flickers, or that only shows under ringing.
-pub fn short_events_are_exact(rating: Rating, timing: Timing, steps: [Step], line: Line) -> Bool {
+pub fn short_events_are_exact(
+  rating: Rating,
+  timing: Timing,
+  is_taking_over: Bool,
+  steps: [Step],
+  line: Line,
+) -> Bool {
   claim result
 
-  var driver = Driver.new(rating, timing), card = Registers {}, watcher = WiringWatcher { timing }
+  var driver = Driver.new(rating, timing, is_taking_over), card = Registers {}
+  var watcher = WiringWatcher { timing }
   for step in steps {
     invariant card.has_relays_of(driver) and watcher.describes(driver, line)
 

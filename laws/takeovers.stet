@@ -12,7 +12,8 @@ pub fn a_takeover_rings_no_busy_phone(
 ) -> Bool {
   claim result
 
-  var driver = Driver.new(rating, timing), card = Registers {}, may_be_busy = true
+  var driver = Driver.new(rating, timing, is_taking_over: true), card = Registers {}
+  var may_be_busy = true
   for step in steps {
     invariant not may_be_busy or driver.is_off_hook(line) or driver.is_shorted(line)
 

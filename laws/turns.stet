@@ -11,12 +11,13 @@ const promised_wait = 100_000
 pub fn every_called_phone_gets_its_turn(
   rating: Rating,
   timing: Timing,
+  is_taking_over: Bool,
   steps: [Step],
   line: Line,
 ) -> Bool {
   claim result
 
-  var driver = Driver.new(rating, timing), card = Registers {}
+  var driver = Driver.new(rating, timing, is_taking_over), card = Registers {}
   var period: u16 = 0, ticks_allowed = 0
   for step in steps {
     invariant if driver.is_called(line) {

@@ -181,6 +181,23 @@ test "they agree on lines that short whenever they're rung" (
   }
 }
 
+test "they agree when both are restarted, whether or not they take over" (seed: u32) {
+  var rng = random.new(seed), pair = Pair.new(300, Timing {})
+  for now in 0..2000 {
+    if now == 0 or rng.below(300) == 0 {
+      settle = [u16(1), 1, 2, 20][rng.below(4)]
+      timing = Timing { settle, shortest_flash: 10, hang_up: 40, short: 5, calm: 50, retry: 200 }
+      is_taking_over = rng.below(2) == 0
+      pair.driver = Driver.new(300, timing, is_taking_over)
+      pair.plain = PlainDriver.new(300, timing, is_taking_over)
+      for _ in 0..8 { pair.ring(rng.below(12), [1, 1]) }
+    }
+
+    if rng.below(5) == 0 { pair.disturb(edit rng, rng.below(12)) }
+    pair.tick()
+  }
+}
+
 test "they agree when loads change during calls" (seed: u32) {
   var rng = random.new(seed), pair = Pair.new(300, Timing {})
 

@@ -40,7 +40,7 @@ type PlainOffer { members: List<Int>, rings: Int, last_tick: Int }
 pub type PlainDriver {
   rating: Int,
   timing: Timing,
-  pub lines: List<PlainLine> = List.filled(32, PlainLine {}),
+  pub lines: List<PlainLine>,
   now: Int = 0,
   // The urgent calls, and then the routine ones.
   queue: List<Int> = [],
@@ -53,8 +53,8 @@ pub type PlainDriver {
   pub reports: List<(Int, Text)> = [],
 }
 
-pub fn PlainDriver.new(rating: Int, timing: Timing) -> PlainDriver {
-  PlainDriver { rating, timing }
+pub fn PlainDriver.new(rating: Int, timing: Timing, is_taking_over: Bool = false) -> PlainDriver {
+  PlainDriver { rating, timing, lines: List.filled(32, PlainLine { is_off_hook: is_taking_over }) }
 }
 
 pub fn PlainDriver.is_called(self, n: Int) -> Bool { not @lines[n].rhythm.is_empty() }

@@ -30,7 +30,7 @@ test "nor on a phone that was lifted while its line had no power" {
 }
 
 fn take_over(edit office: Office, timing: Timing = Timing {}) {
-  office.driver = Driver.new(500, timing)
+  office.driver = Driver.new(500, timing, is_taking_over: true)
 }
 
 // Lists a hang-up on every line but some.
