@@ -1,10 +1,7 @@
 # Notes
 
 ## Open questions
-- Should urgent calls be able to keep a routine call from ringing for over 100 s? If they always went
-  first, as their ticket says, three of them on a generator for one bell, or 15 on one for five,
-  would silence every routine call for as long as they lasted. That breaks rule 4, which the ticket
-  doesn't name. So rule 4 is kept, and an urgent ring gives way at the last safe moment, as below.
+None.
 
 ## Rules that must always hold
 1. The phones that ring together never load the generator beyond its rating. A load that changes
@@ -15,7 +12,7 @@
    that are each too short for a flash, and followed by at least as much current, give none.
 4. For as long as a phone is called, it gets its turn to ring, and each ring keeps its rhythm's
    shape. If its line is left alone, its first ring comes within 100 s plus `settle`, however many
-   calls are urgent.
+   calls are urgent. Urgent calls give way to keep this.
 5. Shorted wiring is never rung. A short that lasts a tick or more is never taken for a lift, an
    answer or a transfer, wherever in a tick it begins or ends. A line is reported and loses its
    power once it has had `short` ticks of overcurrent with no `calm` between them, or has been rung

@@ -49,6 +49,8 @@ A break lasts until current is steady again. Its count starts from 0, goes up on
 
 A hit is a tick that finds overcurrent on a line which the tick before left ringing. A line's hits add up however far apart they are, even across calls. They go back to 0 only when a tick finds no overcurrent on it after one that left it ringing, or when its power is cut. Other shorts that are further apart than `calm` are forgotten, so one that's briefer than `short` each time is never reported. A shorted line isn't rung while it's tried, so a short that needs ringing to show passes its retry, and is only found again by another call.
 
+Harmless surges add up if a rhythm's pause is under `calm`, as the British ring's 2 s is. A surge of 5 ms at each of its bursts gives `shorted` within 13 s, and cuts off a working phone. A shorter `calm` cures this, such as `Timing { calm: 2000 }`, and hits still find a short that shows under ringing.
+
 The rhythm is `standard_ring` (2 s on and 4 s off) unless you pass `double_ring`, `triple_ring`, `british_ring` or your own, such as `Rhythm.new([1s, 4s])`. Bursts and pauses are multiples of 100 ms, and one ring's bursts have to end within 3.2 s. A ring that doesn't fit waits its turn, so a generator for five bells keeps 15 in exact rhythm, and rings all 32 with longer pauses.
 
 ## Offering a call to a group
@@ -120,7 +122,7 @@ fn main() {
 - **It gives way before a routine call waits too long.** Every phone is promised a ring within 100 s, even if urgent calls fill the generator. So a routine ring goes first when the urgent one could make some routine call wait over 99.2 s for room. That allows for the waiting phones having to ring one at a time, since their loads can change. With standard rings, it takes a routine call that has waited 97 s, less 2 s for each routine call before it.
 - **In all else it's like any other call,** with the same refusals, events and reports. You can't make a call urgent once it's been made, and the line's next call is routine unless you mark it too.
 
-Mark few calls. While urgent ones fill the generator, a routine offer can reach its limit without having rung.
+Mark few calls. While urgent ones fill the generator, a routine offer can reach its limit without having rung. An urgent offer, too, can run out unrung behind a long backlog, since it gives way to the routine calls that have waited too long.
 
 ## Restarting
 If phones may be in use as a driver starts, pass `is_taking_over: true`. Otherwise it takes an agent who is tapping the hook for idle, and may ring them. Here the restart comes in the middle of line 3's tap.

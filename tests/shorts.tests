@@ -164,6 +164,18 @@ test "surges add up unless the line is calm for 3 s between them" {
   expect two_surges(2999) == "0 shorted at 3049, off at 3049, on at 8049, 0 repaired at 11049"
 }
 
+// Line 0 has a harmless surge of 5 ms as each burst of the British ring begins.
+fn british_surges(timing: Timing, ticks: Int) -> Text {
+  var office = Office.new(timing: timing)
+  office.driver.ring(0, british_ring) catch refusal { panic("{refusal}") }
+  play(edit office, ticks, (_, tick) => tick % 3000 is 101..=105 | 701..=705)
+}
+
+test "harmless surges add up if a rhythm's pause is under `calm`, and a shorter one cures that" {
+  expect british_surges(Timing {}, 15_000) == "0 shorted at 12705, off at 12705"
+  expect british_surges(Timing { calm: 2000 }, 200_000) == ""
+}
+
 test "a line that has had a surge is rung and answered as usual" {
   var office = Office.new()
   office.driver.ring(0)

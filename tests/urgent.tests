@@ -220,6 +220,17 @@ test "an urgent ring still goes first if it leaves the routine call exactly enou
   expect diary.starts_of(0) == [first_ring]
 }
 
+test "an urgent offer can run out unrung behind a long backlog" {
+  var diary = Diary.new(100)
+  diary.call(0, 2, is_urgent: true)
+  diary.call(3, 30)
+  diary.until(45_000)
+  for line in 0..=2 { diary.office.driver.stop_ringing(line) }
+  _ = diary.office.driver.offer(0, u32(1) << 31, is_urgent: true)
+  diary.until(75_000)
+  expect diary.seen == ["offer 0 unanswered at 75000"] and diary.starts_of(31) == []
+}
+
 test "one urgent call goes first every time, even with 31 routine calls in a long queue" {
   var diary = Diary.new(100)
   diary.call(0, 30)
