@@ -102,6 +102,18 @@ fn about_to_take() -> Rig {
   rig
 }
 
+// The next tick finds the last hit on each of 32 lines, and cuts them all off.
+fn about_to_short() -> Rig {
+  var rig = called(3200, 1000)
+  for _ in 0..49 * 21 {
+    rig.card.overloaded = rig.card.ringing
+    _ = rig.tick()
+  }
+
+  rig.card.overloaded = rig.card.ringing
+  rig
+}
+
 // The next tick begins a slot, and gives up on 32 offers whose phones are ringing.
 fn about_to_give_up() -> Rig { offered(1000, 999) }
 
@@ -119,6 +131,7 @@ fn main() {
       ("32 rings start", about_to_start()),
       ("16 rings pass 16", about_to_start(urgent_count: 16)),
       ("32 answers", about_to_answer()),
+      ("32 last hits", about_to_short()),
       ("32 offers taken", about_to_take()),
       ("32 offers given up", about_to_give_up()),
     ] {
@@ -141,6 +154,9 @@ test "the single ticks have as much work as their names say" {
 
   var passing = about_to_start(urgent_count: 16)
   expect passing.card.ringing == 0 and passing.tick() == 32
+
+  var shorting = about_to_short()
+  expect shorting.card.ringing == all_lines and shorting.tick() == 32 and shorting.card.ringing == 0
 
   var taking = about_to_take(), giving_up = about_to_give_up()
   expect taking.tick() == 64

@@ -183,3 +183,19 @@ test "a line that has had a surge is rung and answered as usual" {
   office.card.phones[0].is_lifted = true
   expect office.run(5000) == "0 answered at 20"
 }
+
+test "the largest `short` is reached by hits alone, on every line" {
+  var office = Office.new(3200, Timing { settle: 1, short: 65_535, calm: 1 })
+  var hits = [0; 32], found: u32 = 0
+  for line in 0..32 { office.driver.ring(line, Rhythm.new([3200ms, 100ms])) }
+  for _ in 0..160_000 {
+    for line in 0..32 {
+      office.card.phones[line].is_shorted = office.card.is_ringing(line)
+      hits[line] += Int(office.card.is_ringing(line))
+    }
+
+    found |= office.tick().shorted
+  }
+
+  expect found == 0xffff_ffff and hits == [65_535; 32]
+}
