@@ -25,8 +25,10 @@ pub fn true_load_is_within_rating(rating: Rating, timing: Timing, acts: [Act]) -
   var driver = Driver.new(rating, timing), card = SimulatedCard.new(rating)
   for act in acts {
     invariant driver.rating() == rating and card.rating == rating
-    invariant powers_agree(driver, card)
+
+    // Between acts, the driver's picture of the card is true in all that a tick relies on.
     invariant meters_agree(driver, card)
+    invariant powers_agree(driver, card)
     invariant loads_agree(driver, card)
 
     match act {

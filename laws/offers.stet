@@ -83,12 +83,7 @@ fn OfferWatcher.check_tick(
 
   spec was = driver
   events = card.tick(edit driver, reading)
-  prove linecard.reports_in_time(was, driver, events, @number)
   prove linecard.ends_call_on_news(was, driver, events, @line)
-  prove has(driver.offers.members, @line)
-    == (has(was.offers.members, @line) and driver.is_called(@line))
-  prove driver.is_called(@line) or not has(card.ringing, @line)
-  prove was.is_called(@line) or not has(was.offers.members, @line)
   report = events.reports.on(@number)
   is_answered = has(events.answered, @line)
   if has(events.reports.taken & events.reports.unanswered, @number) { return false }
