@@ -167,7 +167,7 @@ No new driver knows the old one's calls, offers, hits or shorts. Its first tick 
     line 6, load 400  ...............................................................................................
 
 ## What's proved
-These hold for any rating, timings and rhythms, in any order of calls, urgent or routine, and whether or not the driver took over its card. Only the first runs on through a restart, and the rest are about one driver. Those hold whatever the card reports. A tick begins by reading the overcurrent, the current and the overcurrent again. Its events go by those, and a line has overcurrent if either read shows it. The laws about whole runs are in proved.stet and laws/.
+These hold for any rating, timings and rhythms, in any order of calls, urgent or routine, and whether or not the driver took over its card. The first holds through restarts too. The rest are about one driver, and hold whatever the card reports. A tick begins by reading the overcurrent, the current and the overcurrent again. Its events go by those, and a line has overcurrent if either read shows it. The laws about whole runs are in proved.stet and laws/.
 
 **The generator**
 - On the simulated card, the true loads of the phones that ring together never exceed the rating, and only a phone that's truly too heavy gives `too_heavy`. The driver never makes that card panic. Phones may be lifted or shorted, and the driver restarted with the same rating, between any two ticks. But this proof assumes that no line's load changes while it's being called.
@@ -186,7 +186,7 @@ These hold for any rating, timings and rhythms, in any order of calls, urgent or
 - `answered`, `lifted`, `flashed`, `hung_up`, `shorted` and `repaired` are each reported on exactly the ticks that the timings give. A line has at most one event on a tick.
 - A break in current gives at most one flash or hang-up, and never both, even if the contact bounces.
 - Gaps that are each too short for a flash, and followed by at least as much current, give neither.
-- A short that lasts a tick or more never counts as current, wherever in a tick it begins or ends. So it's never taken for a lift, an answer or a flash.
+- A short that lasts a tick or more never counts as current, wherever in a tick it begins or ends, so long as the card shows its overcurrent whenever it shows its current. So it's never taken for a lift, an answer or a flash.
 - No line keeps its power after `short` ticks of overcurrent with no `calm` between them, or is `repaired` before it has been calm for that long. The power goes and returns on exactly the ticks that the timings give, even if the short flickers.
 - A line that has been rung into a short `short` times in a row gives `shorted` and loses its power on that tick, however far apart those times are.
 - A line is only without power between `shorted` and `repaired`, and in that time it isn't rung and has no other event. One that has never shown overcurrent never gives `shorted`.

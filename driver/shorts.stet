@@ -104,6 +104,7 @@ pub fn Shorts.step(edit self, overcurrent: Lines, ringing: Lines, timing: Timing
     if wiring is :cut(_) { cut |= only(line) }
   }
 
+  // A line's last hit cuts it off, whatever its trial has come to.
   hit = ringing & overcurrent
   if hit != 0 {
     last_hit = hit & one_hit_left(@hits, timing.short)
