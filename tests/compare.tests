@@ -5,6 +5,7 @@ import linecard { Driver, Line, Lines, OfferNumber, Rating, Rhythm, Timing }
 import random
 import linecard/card { Card }
 import linecard/simulator { SimulatedCard }
+import ./office { spell }
 import ./plain { PlainDriver, Sense }
 
 type Pair {
@@ -45,18 +46,7 @@ fn Pair.tick(edit self) {
   ) == actual.size
 
   var reports = List<(Int, Text)>()
-  events.reports.each(
-    (number, report) => reports.push(
-      (
-        number,
-        match report {
-          :taken(line) => "taken by {line}"
-          :unanswered => "unanswered"
-        },
-      )
-    )
-  )
-
+  events.reports.each((number, report) => reports.push((number, spell(report))))
   expect reports == @plain.reports and events.reports.taken & events.reports.unanswered == 0
   for (_, report) in reports { @seen.add(report.cut(' ').0) }
   for number in 0..32 {

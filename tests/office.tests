@@ -1,17 +1,82 @@
-// A driver and a simulated card, for the other tests to use.
+// A driver, a card and the one clock that the other tests use. The first tick is tick 1, and ticks
+// are numbered straight on, even through a restart.
 
-import linecard { Driver, Events, Rating, Timing }
+import linecard { Driver, Events, Line, Lines, Rating, Report, Timing }
 import linecard/card { Card }
 import linecard/simulator { SimulatedCard }
 
-pub type Office { pub driver: Driver, pub card: SimulatedCard }
+pub type Office {
+  pub driver: Driver,
+  pub card: SimulatedCard,
+  // The number of the last tick that has run.
+  pub readonly now: Int = 0,
+  // Every event and report so far.
+  pub readonly seen: List<Text> = [],
+  // The line and the tick of every burst that has started, and of every one that has ended.
+  pub readonly starts: List<(Int, Int)> = [],
+  pub readonly ends: List<(Int, Int)> = [],
+}
 
 pub fn Office.new(rating: Rating = 500, timing: Timing = Timing {}) -> Office {
   Office { driver: Driver.new(rating, timing), card: SimulatedCard.new(rating) }
 }
 
+// Runs the next tick, and writes down all that it does.
 pub fn Office.tick(edit self) -> Events {
-  with Card = edit @card { @driver.tick() }
+  @now += 1
+  was_ringing = @card.ringing
+  events = with Card = edit @card { @driver.tick() }
+  events.each((line, event) => @seen.push("{line} {event.name} at {@now}"))
+  events.reports.each((number, report) => @seen.push("offer {number} {spell(report)} at {@now}"))
+  each_line(@card.ringing & ~was_ringing, line => @starts.push((line, @now)))
+  each_line(was_ringing & ~@card.ringing, line => @ends.push((line, @now)))
+  events
+}
+
+// Runs to the end of a tick.
+pub fn Office.until(edit self, last_tick: Int) {
+  expect last_tick >= @now
+  while @now < last_tick { _ = @tick() }
+}
+
+// The lines that ring on this tick.
+pub fn Office.ringing_at(edit self, tick: Int) -> Lines {
+  @until(tick)
+  @card.ringing
+}
+
+// The ticks on which a line's bursts started.
+pub fn Office.starts_of(self, line: Line) -> List<Int> {
+  @starts.filter(start => start.0 == line).map(start => start.1)
+}
+
+// The line has current from this tick on.
+pub fn Office.lift(edit self, line: Line, tick: Int) {
+  @until(tick - 1)
+  @card.phones[line].is_lifted = true
+}
+
+// The line has current for a few ticks, starting with this one.
+pub fn Office.knock(edit self, line: Line, tick: Int, ticks: Int) {
+  @lift(line, tick)
+  @until(tick + ticks - 1)
+  @card.phones[line].is_lifted = false
+}
+
+pub fn spell(report: Report) -> Text {
+  match report {
+    :taken(line) => "taken by {line}"
+    :unanswered => "unanswered"
+  }
+}
+
+pub fn only(line: Line) -> Lines { u32(1) << line }
+
+fn each_line(lines: Lines, visit: fn(Line)) {
+  if lines == 0 { return }
+  for line in 0..32 {
+    if lines & only(line) != 0 { visit(line) }
+  }
 }
 
 // Runs some ticks, and lists their events. The first of them is tick number `first`.
