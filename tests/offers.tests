@@ -12,6 +12,12 @@ fn Office.called(self) -> Lines {
 
 fn span(first: Line, last: Line) -> Lines { (only(last) - only(first)) | only(last) }
 
+// What's seen by tick 31,000 of a line that lost its power at 50, and is shorted for good.
+fn failed_tries(line: Line) -> Text {
+  tries = List.filled_by(6, n => 5050 * (n + 1))
+  tries.map(tick => "{line} power on at {tick}, {line} power off at {tick + 50}").join(", ")
+}
+
 test "an offer leaves out the lines that aren't free, and a refusal changes nothing" {
   var office = Office.new()
   office.driver.ring(2)
@@ -30,9 +36,10 @@ test "an offer leaves out the lines that aren't free, and a refusal changes noth
   // The ordinary call isn't disturbed when the offer is taken.
   office.lift(3, 1001)
   expect office.ringing_at(2099) == only(2) and office.ringing_at(2100) == 0
-  office.until(31_000)
-  expect office.seen
-    == ["0 lifted at 20", "1 shorted at 50", "3 answered at 1020", "offer 0 taken by 3 at 1020"]
+  expect office.news_until(5000)
+    == "0 lifted at 20, 1 shorted at 50, 1 power off at 50, "
+      + "3 answered at 1020, offer 0 taken by 3 at 1020"
+  expect office.news_until(31_000) == failed_tries(1)
 }
 
 test "an offer is unanswered on the tick that its last member is lifted, shorted or too heavy" {
@@ -43,9 +50,10 @@ test "an offer is unanswered on the tick that its last member is lifted, shorted
   office.lift(1, 1)
   office.until(36)
   expect office.driver.members(0) == only(2)
-  office.until(31_000)
-  expect office.seen
-    == ["1 lifted at 20", "0 too_heavy at 36", "2 shorted at 50", "offer 0 unanswered at 50"]
+  expect office.news_until(5000)
+    == "1 lifted at 20, 0 too_heavy at 36, 2 shorted at 50, "
+      + "offer 0 unanswered at 50, 2 power off at 50"
+  expect office.news_until(31_000) == failed_tries(2)
 }
 
 test "a last member that's too heavy ends its offer on that very tick" {
@@ -121,9 +129,9 @@ test "a lower member that hasn't rung doesn't take the offer, and a short is sti
   expect office.ringing_at(970) == only(1)
   office.card.phones[2].is_shorted = true
   for line in 0..2 { office.lift(line, 1001) }
-  office.until(2000)
-  expect office.seen
-    == ["0 lifted at 1020", "1 answered at 1020", "2 shorted at 1020", "offer 0 taken by 1 at 1020"]
+  expect office.news_until(2000)
+    == "0 lifted at 1020, 1 answered at 1020, 2 shorted at 1020, "
+      + "offer 0 taken by 1 at 1020, 2 power off at 1020"
 }
 
 test "32 offers can be taken on one tick" {
@@ -168,7 +176,7 @@ test "a short on the last tick of the last pause is the member's only event" {
   office.until(6050)
   office.card.phones[0].is_shorted = true
   office.until(7000)
-  expect office.seen == ["0 shorted at 6100", "offer 0 unanswered at 6100"]
+  expect office.seen == ["0 shorted at 6100", "offer 0 unanswered at 6100", "0 power off at 6100"]
 }
 
 const blip = Rhythm.new([100ms, 900ms]) catch e { panic("{e}") }

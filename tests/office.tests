@@ -10,8 +10,9 @@ pub type Office {
   pub card: SimulatedCard,
   // The number of the last tick that has run.
   pub readonly now: Int = 0,
-  // Every event and report so far.
+  // Every event, report and change of power so far, and how many of them `news` has told.
   pub readonly seen: List<Text> = [],
+  told: Size = 0,
   // The line and the tick of every burst that has started, and of every one that has ended.
   pub readonly starts: List<(Int, Int)> = [],
   pub readonly ends: List<(Int, Int)> = [],
@@ -24,10 +25,12 @@ pub fn Office.new(rating: Rating = 500, timing: Timing = Timing {}) -> Office {
 // Runs the next tick, and writes down all that it does.
 pub fn Office.tick(edit self) -> Events {
   @now += 1
-  was_ringing = @card.ringing
+  (was_ringing, had_power) = (@card.ringing, @card.powered)
   events = with Card = edit @card { @driver.tick() }
   events.each((line, event) => @seen.push("{line} {event.name} at {@now}"))
   events.reports.each((number, report) => @seen.push("offer {number} {spell(report)} at {@now}"))
+  each_line(had_power & ~@card.powered, line => @seen.push("{line} power off at {@now}"))
+  each_line(@card.powered & ~had_power, line => @seen.push("{line} power on at {@now}"))
   each_line(@card.ringing & ~was_ringing, line => @starts.push((line, @now)))
   each_line(was_ringing & ~@card.ringing, line => @ends.push((line, @now)))
   events
@@ -37,6 +40,17 @@ pub fn Office.tick(edit self) -> Events {
 pub fn Office.until(edit self, last_tick: Int) {
   expect last_tick >= @now
   while @now < last_tick { _ = @tick() }
+}
+
+// Lists what has been seen since this was last asked.
+pub fn Office.news(edit self) -> Text {
+  first = replace(edit @told, @seen.size)
+  @seen[first..].join(", ")
+}
+
+pub fn Office.news_until(edit self, last_tick: Int) -> Text {
+  @until(last_tick)
+  @news()
 }
 
 // The lines that ring on this tick.
@@ -77,31 +91,4 @@ fn each_line(lines: Lines, visit: fn(Line)) {
   for line in 0..32 {
     if lines & only(line) != 0 { visit(line) }
   }
-}
-
-// Runs some ticks, and lists their events. The first of them is tick number `first`.
-pub fn Office.run(edit self, ticks: Int, first: Int = 1) -> Text {
-  var seen = List<Text>()
-  for tick in first..first + ticks {
-    @tick().each((line, event) => seen.push("{line} {event.name} at {tick}"))
-  }
-
-  seen.join(", ")
-}
-
-// Runs some ticks that should have no events, and lists for each line the ticks on which its bursts
-// began.
-pub fn Office.burst_starts(edit self, ticks: Int) -> List<List<Int>> {
-  var starts = List.filled(32, List<Int>())
-  for tick in 1..=ticks {
-    before = @card.ringing
-    expect @run(1) == ""
-    began = @card.ringing & ~before
-    if began == 0 { continue }
-    for line in 0..32 {
-      if (began >> line) & 1 == 1 { starts[line].push(tick) }
-    }
-  }
-
-  starts
 }

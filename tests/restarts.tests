@@ -7,7 +7,8 @@ import ./office { Office }
 fn with_a_dead_line(timing: Timing) -> Office {
   var office = Office.new(timing: timing)
   office.card.phones[0].is_shorted = true
-  expect office.run(1000) == "0 shorted at 50" and not office.card.is_powered(0)
+  expect office.news_until(1000) == "0 shorted at 50, 0 power off at 50"
+    and not office.card.is_powered(0)
   office
 }
 
@@ -16,7 +17,7 @@ test "a new driver doesn't put the meter on a short that had lost its power" {
   var office = with_a_dead_line(timing)
   office.driver = Driver.new(500, timing)
   office.driver.ring(0)
-  expect office.run(1000, first: 1001) == "0 shorted at 1051"
+  expect office.news_until(2000) == "0 power on at 1001, 0 shorted at 1051, 0 power off at 1051"
 }
 
 test "nor on a phone that was lifted while its line had no power" {
@@ -26,7 +27,7 @@ test "nor on a phone that was lifted while its line had no power" {
   office.card.phones[0].is_lifted = true
   office.driver = Driver.new(500, timing)
   office.driver.ring(0)
-  expect office.run(1000, first: 1001) == "0 lifted at 1002"
+  expect office.news_until(2000) == "0 power on at 1001, 0 lifted at 1002"
 }
 
 fn take_over(edit office: Office, timing: Timing = Timing {}) {
@@ -42,37 +43,35 @@ fn hang_ups(tick: Int, busy: [Int]) -> Text {
 test "an agent who is tapping the hook during a takeover keeps the transfer, and isn't called" {
   var office = Office.new()
   office.card.phones[3].is_lifted = true
-  expect office.run(900) == "3 lifted at 20"
+  expect office.news_until(900) == "3 lifted at 20"
   office.card.phones[3].is_lifted = false
-  expect office.run(100) == ""
+  expect office.news_until(1000) == ""
   take_over(edit office)
   expect office.driver.offer(0, 0b1111) fails :nobody_free
-  expect office.run(500) == ""
+  expect office.news_until(1500) == ""
   office.card.phones[3].is_lifted = true
-  expect office.run(600, first: 1501) == "3 flashed at 1520, {hang_ups(2100, [3])}"
+  expect office.news_until(2100) == "3 flashed at 1520, {hang_ups(2100, [3])}"
   expect office.driver.offer(0, 0b1111) == 0b111
-  expect office.run(99) == "" and office.card.ringing == 0
-  expect office.run(1) == "" and office.card.ringing == 0b111
+  expect office.news_until(2199) == "" and office.card.ringing == 0
+  expect office.news_until(2200) == "" and office.card.ringing == 0b111
 }
 
 test "only the part of a tap after a takeover counts, and a phone in steady use gives no event" {
   var office = Office.new()
   office.card.phones[3].is_lifted = true
   office.card.phones[4].is_lifted = true
-  expect office.run(900) == "3 lifted at 20, 4 lifted at 20"
+  expect office.news_until(900) == "3 lifted at 20, 4 lifted at 20"
   office.card.phones[3].is_lifted = false
-  expect office.run(500) == ""
+  expect office.news_until(1400) == ""
   take_over(edit office)
-  var seen = List<Text>()
   for tick in 1401..=6000 {
     expect office.driver.is_off_hook(4)
     expect office.driver.ring(4) fails :off_hook
     office.card.phones[3].is_lifted = 1501 <= tick <= 3000
-    events = office.run(1, first: tick)
-    if events != "" { seen.push(events) }
+    office.until(tick)
   }
 
-  expect seen == [hang_ups(2500, [3, 4]), "3 hung_up at 4100"]
+  expect office.news() == "{hang_ups(2500, [3, 4])}, 3 hung_up at 4100"
 }
 
 test "a short that had lost its power is found again after a takeover, and can be repaired" {
@@ -80,9 +79,10 @@ test "a short that had lost its power is found again after a takeover, and can b
   var office = with_a_dead_line(timing)
   take_over(edit office, timing)
   expect office.driver.ring(0) fails :off_hook
-  expect office.run(1000, first: 1001) == "0 shorted at 1051"
+  expect office.news_until(2000) == "0 power on at 1001, 0 shorted at 1051, 0 power off at 1051"
   office.card.phones[0].is_shorted = false
-  expect office.run(8000, first: 2001) == "{hang_ups(2100, [0])}, 0 repaired at 9051"
+  expect office.news_until(10_000)
+    == "{hang_ups(2100, [0])}, 0 power on at 6051, 0 repaired at 9051"
   office.driver.ring(0)
-  expect office.run(100) == "" and office.card.is_ringing(0)
+  expect office.news_until(10_100) == "" and office.card.is_ringing(0)
 }
