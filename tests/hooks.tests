@@ -1,7 +1,7 @@
-import ./office { Office }
+import ./office { Office, new_office }
 
 test "an agent lifts a phone, taps its hook and hangs up" {
-  var office = Office.new()
+  var office = new_office()
   office.card.phones[3].is_lifted = true
   expect office.news_until(500) == "3 lifted at 20"
   office.card.phones[3].is_lifted = false
@@ -15,7 +15,7 @@ test "an agent lifts a phone, taps its hook and hangs up" {
 }
 
 test "a surge neither lengthens a break nor shortens it" {
-  var office = Office.new()
+  var office = new_office()
   office.card.phones[3].is_lifted = true
   expect office.news_until(100) == "3 lifted at 20"
   office.card.phones[3].is_lifted = false
@@ -27,7 +27,7 @@ test "a surge neither lengthens a break nor shortens it" {
 }
 
 test "no event is dropped when every line has one on the same tick" {
-  var office = Office.new()
+  var office = new_office()
   for edit phone in office.card.phones { phone.is_lifted = true }
   expect office.news_until(100) == List.filled_by(32, line => "{line} lifted at 20").join(", ")
 }

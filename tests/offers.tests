@@ -1,5 +1,5 @@
 import linecard { Line, Lines, Rhythm, triple_ring }
-import ./office { Office, only }
+import ./office { Office, new_office, only }
 
 fn Office.called(self) -> Lines {
   var called: Lines = 0
@@ -19,7 +19,7 @@ fn failed_tries(line: Line) -> Text {
 }
 
 test "an offer leaves out the lines that aren't free, and a refusal changes nothing" {
-  var office = Office.new()
+  var office = new_office()
   office.driver.ring(2)
   office.card.phones[1].is_shorted = true
   office.lift(0, 1)
@@ -43,7 +43,7 @@ test "an offer leaves out the lines that aren't free, and a refusal changes noth
 }
 
 test "an offer is unanswered on the tick that its last member is lifted, shorted or too heavy" {
-  var office = Office.new()
+  var office = new_office()
   office.card.phones[0].load = 600
   office.card.phones[2].is_shorted = true
   expect office.driver.offer(0, span(0, 2)) == span(0, 2)
@@ -57,7 +57,7 @@ test "an offer is unanswered on the tick that its last member is lifted, shorted
 }
 
 test "a last member that's too heavy ends its offer on that very tick" {
-  var office = Office.new()
+  var office = new_office()
   office.card.phones[9].load = 600
   _ = office.driver.offer(31, only(9))
   office.until(100)
@@ -65,7 +65,7 @@ test "a last member that's too heavy ends its offer on that very tick" {
 }
 
 test "an offer is unanswered on the tick after the program stops its last member" {
-  var office = Office.new()
+  var office = new_office()
   _ = office.driver.offer(0, span(0, 1))
   office.until(500)
   office.driver.stop_ringing(0)
@@ -78,7 +78,7 @@ test "an offer is unanswered on the tick after the program stops its last member
 }
 
 test "a withdrawn offer isn't reported, even if its members were all stopped" {
-  var office = Office.new()
+  var office = new_office()
   _ = office.driver.offer(0, span(0, 1))
   expect office.ringing_at(500) == span(0, 1)
   for line in 0..each(0..=2) { office.driver.stop_ringing(line) }
@@ -89,7 +89,7 @@ test "a withdrawn offer isn't reported, even if its members were all stopped" {
 }
 
 test "withdrawing an offer doesn't touch the lines that have left it, or any other call" {
-  var office = Office.new()
+  var office = new_office()
   _ = office.driver.offer(0, span(0, 2))
   for line in 0..2 { office.driver.stop_ringing(line) }
   office.driver.ring(0)
@@ -100,7 +100,7 @@ test "withdrawing an offer doesn't touch the lines that have left it, or any oth
 }
 
 test "the first member to answer takes the offer, and the others fall silent on that tick" {
-  var office = Office.new()
+  var office = new_office()
   expect office.driver.offer(0, span(0, 4)) == span(0, 4)
   expect office.ringing_at(99) == 0 and office.ringing_at(100) == span(0, 3)
   expect office.ringing_at(199) == span(0, 3) and office.ringing_at(200) == span(0, 4)
@@ -112,7 +112,7 @@ test "the first member to answer takes the offer, and the others fall silent on 
 }
 
 test "of two members that would answer on one tick, the lower does" {
-  var office = Office.new()
+  var office = new_office()
   _ = office.driver.offer(0, span(0, 4))
   for line in [1, 3] { office.lift(line, 1001) }
   office.until(31_000)
@@ -120,7 +120,7 @@ test "of two members that would answer on one tick, the lower does" {
 }
 
 test "a lower member that hasn't rung doesn't take the offer, and a short is still reported" {
-  var office = Office.new()
+  var office = new_office()
   _ = office.driver.offer(0, span(0, 2))
   office.card.phones[2].load = 500
 
@@ -135,7 +135,7 @@ test "a lower member that hasn't rung doesn't take the offer, and a short is sti
 }
 
 test "32 offers can be taken on one tick" {
-  var office = Office.new(3200)
+  var office = new_office(3200)
   for line in 0..32 { _ = office.driver.offer(31 - line, only(line)) }
   for line in 0..32 { office.lift(line, 1001) }
   office.until(2000)
@@ -146,7 +146,7 @@ test "32 offers can be taken on one tick" {
 const four_missed = List.filled_by(4, line => "{line} missed at 12100")
 
 test "each member is missed when its last ring's period is up" {
-  var office = Office.new()
+  var office = new_office()
   _ = office.driver.offer(0, span(0, 4), rings: 2)
   expect office.ringing_at(12_100) == 0 and office.driver.members(0) == only(4)
   office.until(31_000)
@@ -154,7 +154,7 @@ test "each member is missed when its last ring's period is up" {
 }
 
 test "an answer on the last tick of the last pause takes the offer, and nobody is missed" {
-  var office = Office.new()
+  var office = new_office()
   _ = office.driver.offer(0, span(0, 4), rings: 2)
   office.lift(2, 12_081)
   office.until(31_000)
@@ -162,7 +162,7 @@ test "an answer on the last tick of the last pause takes the offer, and nobody i
 }
 
 test "a lift that's a tick later is too late" {
-  var office = Office.new()
+  var office = new_office()
   _ = office.driver.offer(0, span(0, 4), rings: 2)
   office.lift(2, 12_082)
   office.until(31_000)
@@ -171,7 +171,7 @@ test "a lift that's a tick later is too late" {
 }
 
 test "a short on the last tick of the last pause is the member's only event" {
-  var office = Office.new()
+  var office = new_office()
   _ = office.driver.offer(0, only(0), rings: 1)
   office.until(6050)
   office.card.phones[0].is_shorted = true
@@ -182,14 +182,14 @@ test "a short on the last tick of the last pause is the member's only event" {
 const blip = Rhythm.new([100ms, 900ms]) catch e { panic("{e}") }
 
 test "a member sounds just its rings" {
-  var office = Office.new()
+  var office = new_office()
   _ = office.driver.offer(0, only(0), blip, 2)
   for tick in 1..=4000 { expect office.ringing_at(tick) == u32(tick / 100 is 1 | 11) }
   expect office.seen == ["0 missed at 2100", "offer 0 unanswered at 2100"]
 }
 
 test "a ring that knocks silence altogether doesn't count" {
-  var office = Office.new()
+  var office = new_office()
   _ = office.driver.offer(0, only(0), blip, 2)
   for tick in 1091..=1191 by 20 { office.knock(0, tick, 10) }
   for tick in 1201..=4000 { expect office.ringing_at(tick) == u32(tick / 100 == 21) }
@@ -197,7 +197,7 @@ test "a ring that knocks silence altogether doesn't count" {
 }
 
 test "a ring that sounds for only its first or last tick counts" {
-  var office = Office.new()
+  var office = new_office()
   _ = office.driver.offer(0, only(0), blip, 2)
   first = each(1101, 1099)
 
@@ -209,7 +209,7 @@ test "a ring that sounds for only its first or last tick counts" {
 }
 
 test "a ring counts once, however many bursts and knocks it has" {
-  var office = Office.new()
+  var office = new_office()
   _ = office.driver.offer(0, only(0), triple_ring)
   for tick in [200, 800, 6300] { office.knock(0, tick, 5) }
   office.until(31_000)
@@ -217,7 +217,7 @@ test "a ring counts once, however many bursts and knocks it has" {
 }
 
 test "a line that's called again in mid-ring starts afresh" {
-  var office = Office.new()
+  var office = new_office()
   _ = office.driver.offer(0, span(0, 1), rings: 1)
   expect office.ringing_at(500) == span(0, 1)
   office.driver.withdraw(0)
@@ -229,7 +229,7 @@ test "a line that's called again in mid-ring starts afresh" {
 }
 
 test "at its limit an offer is unanswered, and its members fall silent in mid-burst" {
-  var office = Office.new(), rung: Lines = 0
+  var office = new_office(), rung: Lines = 0
   _ = office.driver.offer(0, span(0, 31), rings: 1, limit: 9000)
   for tick in 1..9000 { rung |= office.ringing_at(tick) }
   expect office.ringing_at(8999) == span(20, 24) and rung == span(0, 24)
@@ -242,7 +242,7 @@ test "at its limit an offer is unanswered, and its members fall silent in mid-bu
 }
 
 test "an offer to a phone that's knocked too often to ring is unanswered after 30 s" {
-  var office = Office.new()
+  var office = new_office()
   _ = office.driver.offer(0, only(0))
   for tick in 1..=31_000 {
     office.card.phones[0].is_lifted = tick % 30 == 1
@@ -253,7 +253,7 @@ test "an offer to a phone that's knocked too often to ring is unanswered after 3
 }
 
 test "an answer on the limit's tick takes the offer, and one that's a tick later is a lift" {
-  var office = Office.new()
+  var office = new_office()
   limit = each(u32(1020), 1019)
   _ = office.driver.offer(0, only(0), limit: limit)
   office.lift(0, 1001)
@@ -267,21 +267,21 @@ test "an answer on the limit's tick takes the offer, and one that's a tick later
 }
 
 test "a member is still missed on the limit's tick" {
-  var office = Office.new()
+  var office = new_office()
   _ = office.driver.offer(0, span(0, 4), rings: 2, limit: 12_100)
   office.until(13_000)
   expect office.seen == four_missed + ["offer 0 unanswered at 12100"]
 }
 
 test "32 offers can reach their limits together" {
-  var office = Office.new()
+  var office = new_office()
   for line in 0..32 { _ = office.driver.offer(line, only(line), limit: 5000) }
   office.until(31_000)
   expect office.seen == List.filled_by(32, number => "offer {number} unanswered at 5000")
 }
 
 test "a number that's withdrawn can be used again at once, and has its own limit" {
-  var office = Office.new()
+  var office = new_office()
   _ = office.driver.offer(0, span(0, 1))
   expect office.ringing_at(500) == span(0, 1)
   office.driver.withdraw(0)
@@ -294,7 +294,7 @@ test "a number that's withdrawn can be used again at once, and has its own limit
 }
 
 test "the meter isn't read for a member on the tick that its offer ends" {
-  var office = Office.new()
+  var office = new_office()
   office.card.phones[0].load = 600
   limit = each(u32(1), 36)
   _ = office.driver.offer(0, only(0), limit: limit)
@@ -303,14 +303,14 @@ test "the meter isn't read for a member on the tick that its offer ends" {
 }
 
 test "the room that an offer gives up is free on that tick" {
-  var office = Office.new(100)
+  var office = new_office(100)
   _ = office.driver.offer(0, only(0), limit: 1000)
   office.driver.ring(1)
   expect office.ringing_at(999) == only(0) and office.ringing_at(1000) == only(1)
 }
 
 test "an offer can have 255 rings and last 10 minutes" {
-  var office = Office.new()
+  var office = new_office()
   _ = office.driver.offer(0, only(0), blip, 255, 600_000)
   _ = office.driver.offer(1, span(1, 4), rings: 255, limit: 600_000)
   office.until(600_100)

@@ -1,11 +1,11 @@
 // A new driver is started on a card that an old one has been using.
 
 import linecard { Driver, Timing }
-import ./office { Office }
+import ./office { Office, new_office }
 
 // An office whose line 0 has lost its power to a short.
 fn with_a_dead_line(timing: Timing) -> Office {
-  var office = Office.new(timing: timing)
+  var office = new_office(timing: timing)
   office.card.phones[0].is_shorted = true
   expect office.news_until(1000) == "0 shorted at 50, 0 power off at 50"
     and not office.card.is_powered(0)
@@ -41,7 +41,7 @@ fn hang_ups(tick: Int, busy: [Int]) -> Text {
 }
 
 test "an agent who is tapping the hook during a takeover keeps the transfer, and isn't called" {
-  var office = Office.new()
+  var office = new_office()
   office.card.phones[3].is_lifted = true
   expect office.news_until(900) == "3 lifted at 20"
   office.card.phones[3].is_lifted = false
@@ -57,7 +57,7 @@ test "an agent who is tapping the hook during a takeover keeps the transfer, and
 }
 
 test "only the part of a tap after a takeover counts, and a phone in steady use gives no event" {
-  var office = Office.new()
+  var office = new_office()
   office.card.phones[3].is_lifted = true
   office.card.phones[4].is_lifted = true
   expect office.news_until(900) == "3 lifted at 20, 4 lifted at 20"

@@ -1,6 +1,6 @@
 import linecard { Line, Rhythm, british_ring }
 import random
-import ./office { Office }
+import ./office { Office, new_office }
 
 // Runs to the end of a tick, with no news on the way. Lists for each line the ticks on which it
 // started a burst in that time.
@@ -12,7 +12,7 @@ fn Office.burst_starts_until(edit self, last_tick: Int) -> List<List<Int>> {
 
 // It has run to the end of tick 500.
 fn office_with_a_ringing_phone(line: Line) -> Office {
-  var office = Office.new()
+  var office = new_office()
   office.driver.ring(line) catch refusal { panic("{refusal}") }
   expect office.news_until(500) == "" and office.card.is_ringing(line)
   office
@@ -86,7 +86,7 @@ test "a line is measured before every ring, and dropped if it's too heavy" {
 }
 
 test "a second bell that's plugged in during a pause is counted before the next ring" {
-  var office = Office.new()
+  var office = new_office()
   expect office.news_until(100) == ""
   for line in 0..5 { office.driver.ring(line) }
   expect office.news_until(2600) == "" and office.card.ringing == 0
@@ -97,7 +97,7 @@ test "a second bell that's plugged in during a pause is counted before the next 
 }
 
 test "a line that becomes too heavy as it waits for room is never rung" {
-  var office = Office.new()
+  var office = new_office()
   for line in 0..32 {
     office.card.phones[line].load = 500
     office.driver.ring(line)
@@ -110,7 +110,7 @@ test "a line that becomes too heavy as it waits for room is never rung" {
 }
 
 test "fifteen bell phones keep an exact rhythm on a generator for five" {
-  var office = Office.new()
+  var office = new_office()
   for line in 0..15 { office.driver.ring(line) }
   starts = office.burst_starts_until(24_000)
   for line in 0..15 {
@@ -119,13 +119,13 @@ test "fifteen bell phones keep an exact rhythm on a generator for five" {
 }
 
 test "all 32 phones take turns when they're called at once" {
-  var office = Office.new()
+  var office = new_office()
   for line in 0..32 { office.driver.ring(line) }
   expect office.burst_starts_until(27_000).all(starts => starts.size >= 2)
 }
 
 test "32 light phones all keep their rhythm" {
-  var office = Office.new()
+  var office = new_office()
   for line in 0..32 {
     office.card.phones[line].load = if line == 0 { 0 } else { 10 }
     office.driver.ring(line, british_ring)
@@ -137,7 +137,7 @@ test "32 light phones all keep their rhythm" {
 }
 
 test "with every other line on the meter, a phone that fits rings promptly and keeps its period" {
-  var office = Office.new(3200)
+  var office = new_office(3200)
   for line in 0..31 { office.driver.ring(line, Rhythm.new([100ms, 60s])) }
   called_at = 1000 + 37 * each(0..14)
   expect office.news_until(called_at) == ""
@@ -148,13 +148,13 @@ test "with every other line on the meter, a phone that fits rings promptly and k
 }
 
 test "hurried rhythms don't keep the meter from the last line" {
-  var office = Office.new(3200)
+  var office = new_office(3200)
   for line in 0..32 { office.driver.ring(line, Rhythm.new([100ms, 100ms])) }
   expect office.burst_starts_until(1500).all(starts => starts.size >= 2)
 }
 
 test "the longest wait is for 31 other phones that each need the whole generator for 3.2 s" {
-  var office = Office.new(65_534)
+  var office = new_office(65_534)
   for line in 0..32 {
     office.card.phones[line].load = 65_534
     office.driver.ring(line, Rhythm.new([3200ms, 100ms]))
@@ -167,7 +167,7 @@ test "the longest wait is for 31 other phones that each need the whole generator
 
 // The proved limit allows every other line the longest ring. This one goes by their real lengths.
 test "with any loads and rhythms, a phone waits for at most one ring of each of the others" {
-  var rng = random.new(each(0..8)), office = Office.new()
+  var rng = random.new(each(0..8)), office = new_office()
   rings = List.filled_by(32, _ => 100 * (1 + rng.below(32)))
   pauses = List.filled_by(32, _ => 100 * (1 + rng.below(40)))
   for line in 0..32 {
@@ -192,7 +192,7 @@ test "with any loads and rhythms, a phone waits for at most one ring of each of 
 test "fifteen bell phones that are called at odd times settle into an exact rhythm" (
   gaps: [u8; 15],
 ) {
-  var office = Office.new()
+  var office = new_office()
   for line, gap in gaps {
     office.driver.ring(line)
     expect office.news_until(office.now + 13 * Int(gap)) == ""

@@ -1,36 +1,36 @@
 import linecard { Rhythm, Timing, british_ring, standard_ring }
-import ./office { Office }
+import ./office { Office, new_office }
 
 // Like `news_until`, but line 0 is shorted on the ticks for which `is_shorted` says so.
-fn Office.short_until(edit self, last_tick: Int, is_shorted: fn(Office, Int) -> Bool) -> Text {
-  for tick in @now + 1..=last_tick {
-    @card.phones[0].is_shorted = is_shorted(self, tick)
-    @until(tick)
+fn short_until(edit office: Office, last_tick: Int, is_shorted: fn(Office, Int) -> Bool) -> Text {
+  for tick in office.now + 1..=last_tick {
+    office.card.phones[0].is_shorted = is_shorted(office, tick)
+    office.until(tick)
   }
 
-  @news()
+  office.news()
 }
 
 // A weak line is shorted on just the ticks after one that left it ringing.
-fn Office.weak_until(edit self, last_tick: Int) -> Text {
-  @short_until(last_tick, (now, _) => now.card.is_ringing(0))
+fn weak_until(edit office: Office, last_tick: Int) -> Text {
+  short_until(edit office, last_tick, (now, _) => now.card.is_ringing(0))
 }
 
 fn short_under_ringing(rhythm: Rhythm, timing: Timing = Timing {}) -> Text {
-  var office = Office.new(timing: timing)
+  var office = new_office(timing: timing)
   office.driver.ring(0, rhythm) catch refusal { panic("{refusal}") }
-  office.weak_until(60_000)
+  weak_until(edit office, 60_000)
 }
 
 const brief_ring = Rhythm.new([1s, 4s]) catch e { panic("{e}") }
 
 fn two_surges(gap: Int) -> Text {
-  var office = Office.new()
-  office.short_until(20_000, (_, tick) => tick <= 30 or 30 + gap < tick <= 60 + gap)
+  var office = new_office()
+  short_until(edit office, 20_000, (_, tick) => tick <= 30 or 30 + gap < tick <= 60 + gap)
 }
 
 test "a short is reported once, loses its power, and is tried again until it's repaired" {
-  var office = Office.new()
+  var office = new_office()
   office.card.phones[9].is_shorted = true
   expect office.news_until(50) == "9 shorted at 50, 9 power off at 50"
   expect office.card.powered == ~(u32(1) << 9) and office.driver.is_shorted(9)
@@ -46,7 +46,7 @@ test "a short is reported once, loses its power, and is tried again until it's r
 }
 
 test "a brief surge is neither a short nor a lift" {
-  var office = Office.new()
+  var office = new_office()
   for _ in 0..3 {
     office.card.phones[0].is_shorted = true
     expect office.news_until(office.now + 49) == ""
@@ -56,7 +56,7 @@ test "a brief surge is neither a short nor a lift" {
 }
 
 test "a short that flickers is still found" {
-  var office = Office.new()
+  var office = new_office()
   for _ in 0..4 {
     office.card.phones[0].is_shorted = true
     expect office.news_until(office.now + 10) == ""
@@ -69,7 +69,7 @@ test "a short that flickers is still found" {
 }
 
 test "cutting a lifted phone's power isn't a hang-up or a flash" {
-  var office = Office.new()
+  var office = new_office()
   office.card.phones[31].is_lifted = true
   expect office.news_until(100) == "31 lifted at 20"
   office.card.phones[31].is_lifted = false
@@ -96,9 +96,9 @@ test "hits add up from one ring to the next, however long the pause" {
     == "0 shorted at 6101, 0 power off at 6101, 0 power on at 11101, 0 repaired at 14101"
 
   // These pauses are stretched by the wait for room.
-  var office = Office.new(100)
+  var office = new_office(100)
   for line in 0..=5 { office.driver.ring(line, british_ring) }
-  expect office.weak_until(10_000) == "0 shorted at 6290, 0 power off at 6290"
+  expect weak_until(edit office, 10_000) == "0 shorted at 6290, 0 power off at 6290"
 }
 
 // What's seen from the tick on which an offer's only member has its last hit.
@@ -108,32 +108,32 @@ fn offer_finds_short(tick: Int) -> Text {
 }
 
 test "an offer to a weak line finds the short, and doesn't blame the agent" {
-  var office = Office.new()
+  var office = new_office()
   _ = office.driver.offer(0, 1, brief_ring)
-  expect office.weak_until(60_000) == offer_finds_short(5122)
+  expect weak_until(edit office, 60_000) == offer_finds_short(5122)
 }
 
 test "hits add up from one call to the next, until the power is cut" {
-  var office = Office.new()
+  var office = new_office()
   for start in [0, 120_000] {
     _ = office.driver.offer(0, 1, brief_ring, rings: 1)
-    expect office.weak_until(start + 60_000)
+    expect weak_until(edit office, start + 60_000)
       == "0 missed at {start + 5100}, offer 0 unanswered at {start + 5100}"
 
     // That ring had 48 hits.
     _ = office.driver.offer(0, 1, brief_ring, rings: 1)
-    expect office.weak_until(start + 120_000) == offer_finds_short(start + 60_122)
+    expect weak_until(edit office, start + 120_000) == offer_finds_short(start + 60_122)
   }
 }
 
 test "a hit counts even if the program has just stopped the call" {
-  var office = Office.new()
+  var office = new_office()
   for call in 1..=50 {
     office.driver.ring(0)
     stopped_at = office.now + 100
-    expect office.weak_until(stopped_at) == "" and office.card.is_ringing(0)
+    expect weak_until(edit office, stopped_at) == "" and office.card.is_ringing(0)
     office.driver.stop_ringing(0)
-    expect office.weak_until(stopped_at + 4000)
+    expect weak_until(edit office, stopped_at + 4000)
       == if call < 50 {
         ""
       } else {
@@ -143,9 +143,9 @@ test "a hit counts even if the program has just stopped the call" {
 }
 
 test "a ring that finds no short clears a line's hits" {
-  var office = Office.new()
+  var office = new_office()
   office.driver.ring(0, brief_ring)
-  seen = office.short_until(20_000, (now, tick) => {
+  seen = short_until(edit office, 20_000, (now, tick) => {
     now.card.is_ringing(0) and tick is not 3001..=8000
   })
 
@@ -153,9 +153,9 @@ test "a ring that finds no short clears a line's hits" {
 }
 
 test "a short that keeps letting go is reported once, and is never rung" {
-  var office = Office.new()
+  var office = new_office()
   office.driver.ring(0)
-  seen = office.short_until(60_000, (now, tick) => {
+  seen = short_until(edit office, 60_000, (now, tick) => {
     expect not now.card.is_ringing(0)
     (tick - 1) % 69 < 49
   })
@@ -172,9 +172,9 @@ test "surges add up unless the line is calm for 3 s between them" {
 
 // Line 0 has a harmless surge of 5 ms as each burst of the British ring begins.
 fn british_surges(timing: Timing, ticks: Int) -> Text {
-  var office = Office.new(timing: timing)
+  var office = new_office(timing: timing)
   office.driver.ring(0, british_ring) catch refusal { panic("{refusal}") }
-  office.short_until(ticks, (_, tick) => tick % 3000 is 101..=105 | 701..=705)
+  short_until(edit office, ticks, (_, tick) => tick % 3000 is 101..=105 | 701..=705)
 }
 
 test "harmless surges add up if a rhythm's pause is under `calm`, and a shorter one cures that" {
@@ -183,15 +183,15 @@ test "harmless surges add up if a rhythm's pause is under `calm`, and a shorter 
 }
 
 test "a line that has had a surge is rung and answered as usual" {
-  var office = Office.new()
+  var office = new_office()
   office.driver.ring(0)
-  expect office.short_until(100, (_, tick) => tick <= 49) == "" and office.card.is_ringing(0)
+  expect short_until(edit office, 100, (_, tick) => tick <= 49) == "" and office.card.is_ringing(0)
   office.card.phones[0].is_lifted = true
   expect office.news_until(5100) == "0 answered at 120"
 }
 
 test "the largest `short` is reached by hits alone, on every line" {
-  var office = Office.new(3200, Timing { settle: 1, short: 65_535, calm: 1 })
+  var office = new_office(3200, Timing { settle: 1, short: 65_535, calm: 1 })
   var hits = [0; 32], found: u32 = 0
   for line in 0..32 { office.driver.ring(line, Rhythm.new([3200ms, 100ms])) }
   for _ in 0..160_000 {

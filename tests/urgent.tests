@@ -1,6 +1,6 @@
 import linecard { Line, Rhythm }
 import random
-import ./office { Office }
+import ./office { Office, new_office }
 
 // Calls each of the lines from `first` to `last`.
 fn Office.call(edit self, first: Line, last: Line, is_urgent: Bool = false) {
@@ -8,7 +8,7 @@ fn Office.call(edit self, first: Line, last: Line, is_urgent: Bool = false) {
 }
 
 test "an urgent call takes the next room, and the rings that have started carry on" {
-  var office = Office.new(500)
+  var office = new_office(500)
   office.call(0, 19)
   office.until(1000)
   office.call(31, 31, is_urgent: true)
@@ -19,7 +19,7 @@ test "an urgent call takes the next room, and the rings that have started carry 
 }
 
 test "the same call waits its turn if it's routine" {
-  var office = Office.new(500)
+  var office = new_office(500)
   office.call(0, 19)
   office.until(1000)
   office.driver.ring(31)
@@ -28,7 +28,7 @@ test "the same call waits its turn if it's routine" {
 }
 
 test "an urgent call goes ahead of a lower line that takes its place on the same tick" {
-  var office = Office.new(100)
+  var office = new_office(100)
   office.call(0, 0)
   office.call(3, 3, is_urgent: true)
   office.until(2100)
@@ -36,7 +36,7 @@ test "an urgent call goes ahead of a lower line that takes its place on the same
 }
 
 test "each ring of an urgent call goes first" {
-  var office = Office.new(100)
+  var office = new_office(100)
   office.call(3, 3, is_urgent: true)
   office.until(500)
   office.call(0, 2)
@@ -47,7 +47,7 @@ test "each ring of an urgent call goes first" {
 
 test "urgent calls are first come, first served, with ties going to the lowest line" {
   (called_at, first, second) = each((1000, 9, 5), (500, 5, 9))
-  var office = Office.new(100)
+  var office = new_office(100)
   office.call(0, 1)
   office.until(500)
   office.call(9, 9, is_urgent: true)
@@ -59,7 +59,7 @@ test "urgent calls are first come, first served, with ties going to the lowest l
 
 test "a light call waits behind a heavy urgent one, and passes a heavy one if it's urgent itself" {
   (urgent_line, light_start) = each((7, 2100), (3, 1100))
-  var office = Office.new(500)
+  var office = new_office(500)
   office.card.phones[7].load = 300
   office.call(0, 2)
   office.until(500)
@@ -71,7 +71,7 @@ test "a light call waits behind a heavy urgent one, and passes a heavy one if it
 }
 
 test "an urgent call that's refused or too heavy changes nobody's turn" {
-  var office = Office.new(100)
+  var office = new_office(100)
   office.card.phones[7].load = 200
   office.call(0, 2)
   office.until(500)
@@ -88,7 +88,7 @@ test "an urgent call that's refused or too heavy changes nobody's turn" {
 }
 
 test "a refused routine call leaves an urgent one urgent" {
-  var office = Office.new(100)
+  var office = new_office(100)
   office.call(0, 0)
   office.call(3, 3, is_urgent: true)
   expect office.driver.ring(3) fails :already_called
@@ -97,7 +97,7 @@ test "a refused routine call leaves an urgent one urgent" {
 }
 
 test "urgency ends with the call" {
-  var office = Office.new(100)
+  var office = new_office(100)
   office.call(0, 1)
   office.until(500)
   office.call(2, 2, is_urgent: true)
@@ -109,7 +109,7 @@ test "urgency ends with the call" {
 }
 
 test "while 31 other phones are called, an urgent call only waits for the meter and one ring" {
-  var office = Office.new(each(100, 500))
+  var office = new_office(each(100, 500))
   office.call(0, 30)
   office.until(7000 + 331 * each(0..7))
   office.call(31, 31, is_urgent: true)
@@ -118,7 +118,7 @@ test "while 31 other phones are called, an urgent call only waits for the meter 
 }
 
 test "an urgent offer's members go first, and a line that it leaves out stays routine" {
-  var office = Office.new(200)
+  var office = new_office(200)
   office.call(0, 3)
   office.until(500)
   expect office.driver.offer(0, 0b11_0000_0001, is_urgent: true) == 0b11_0000_0000
@@ -130,7 +130,7 @@ test "an urgent offer's members go first, and a line that it leaves out stays ro
 }
 
 test "a line that's waiting gains nothing from an urgent offer that leaves it out or is refused" {
-  var office = Office.new(100)
+  var office = new_office(100)
   office.call(0, 2)
   office.until(500)
   expect office.driver.offer(0, 0b100, is_urgent: true) fails :nobody_free
@@ -140,7 +140,7 @@ test "a line that's waiting gains nothing from an urgent offer that leaves it ou
 }
 
 test "an urgent offer has its rings and limit like any other, and its urgency ends with it" {
-  var office = Office.new(100)
+  var office = new_office(100)
   office.call(5, 8)
   _ = office.driver.offer(0, 0b1000, rings: 2, is_urgent: true)
   _ = office.driver.offer(1, 0b1_0000, limit: 3000, is_urgent: true)
@@ -157,7 +157,7 @@ test "an urgent offer has its rings and limit like any other, and its urgency en
 }
 
 test "urgent calls that fill the generator give way just before a routine call has waited 99.2 s" {
-  var office = Office.new(100)
+  var office = new_office(100)
   office.call(0, 1)
   office.call(2, 4, is_urgent: true)
   office.until(200_200)
@@ -171,7 +171,7 @@ test "urgent calls that fill the generator give way just before a routine call h
 test "an urgent ring still goes first if it leaves the routine call exactly enough time" {
   // Urgent rings start at 100, 2,100 and so on. The call takes its place on the next boundary.
   (called_at, first_ring) = each((700, 98_100), (800, 100_100))
-  var office = Office.new(100)
+  var office = new_office(100)
   office.call(2, 4, is_urgent: true)
   office.until(called_at)
   office.call(0, 0)
@@ -180,7 +180,7 @@ test "an urgent ring still goes first if it leaves the routine call exactly enou
 }
 
 test "an urgent offer can run out unrung behind a long backlog" {
-  var office = Office.new(100)
+  var office = new_office(100)
   office.call(0, 2, is_urgent: true)
   office.call(3, 30)
   office.until(45_000)
@@ -191,7 +191,7 @@ test "an urgent offer can run out unrung behind a long backlog" {
 }
 
 test "one urgent call goes first every time, even with 31 routine calls in a long queue" {
-  var office = Office.new(100)
+  var office = new_office(100)
   office.call(0, 30)
   office.call(31, 31, is_urgent: true)
   office.until(200_000)
@@ -213,7 +213,7 @@ fn Office.expect_turns(self, line: Line, period: Int) {
 }
 
 test "routine calls ring in time even if their loads grow as they wait behind urgent ones" {
-  var office = Office.new(500)
+  var office = new_office(500)
   office.call(0, 15)
   office.call(16, 31, is_urgent: true)
   office.until(each(30_000, 60_000))
@@ -223,7 +223,7 @@ test "routine calls ring in time even if their loads grow as they wait behind ur
 }
 
 test "with any loads, rhythms and urgent calls, every phone gets its turn" {
-  var rng = random.new(each(0..8)), office = Office.new(500), periods = List<Int>()
+  var rng = random.new(each(0..8)), office = new_office(500), periods = List<Int>()
   urgent_share = 1 + rng.below(7)
   for line in 0..32 {
     ring = if rng.below(2) == 0 { 3200 } else { 100 * (1 + rng.below(32)) }
