@@ -1,7 +1,7 @@
 // Runs the driver beside the plain one, and compares all that they do on every tick. The simulated
 // card also panics at an overload, or if a lifted phone or a short is rung.
 
-import linecard { Driver, Line, Lines, OfferNumber, Rating, Rhythm, Timing }
+import linecard { Driver, Event, Line, Lines, OfferNumber, Rating, Rhythm, Timing }
 import random
 import linecard/card { Card }
 import linecard/simulator { SimulatedCard }
@@ -200,8 +200,11 @@ test "they agree when loads change during calls" (seed: u32) {
   }
 }
 
-test "they agree for two minutes with the default timings, and every kind of event comes up" {
-  expect compare(1, Timing {}, 40, 120_000).size == 7
+const every_event: List<Text> = Event.all.map(event => event.name)
+
+// This office makes no offers, and only a member of one can be missed.
+test "they agree for two minutes with the default timings, and every event but `missed` comes up" {
+  expect compare(1, Timing {}, 40, 120_000) == Set.of(every_event.filter(name => name != "missed"))
 }
 
 // Does something at random about an offer, or to the phones of its members.
@@ -254,7 +257,7 @@ test "they agree on offers when answers, shorts, last pauses and limits fall tog
 }
 
 test "they agree on offers for a minute, and every kind of event and report comes up" {
-  expect compare_offers(1, 20, 10, 60_000).size == 10
+  expect compare_offers(1, 20, 10, 60_000) == Set.of(every_event + ["taken", "unanswered"])
 }
 
 test "they agree when some calls and offers are urgent" (seed: u32) {
