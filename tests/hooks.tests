@@ -1,4 +1,4 @@
-import ./office { Office, new_office }
+import ./office { new_office }
 
 test "an agent lifts a phone, taps its hook and hangs up" {
   var office = new_office()

@@ -317,3 +317,37 @@ test "an offer can have 255 rings and last 10 minutes" {
   expect office.seen
     == ["0 missed at 255100", "offer 0 unanswered at 255100", "offer 1 unanswered at 600000"]
 }
+
+test "a member that becomes too heavy in its last pause isn't missed" {
+  var office = new_office()
+  _ = office.driver.offer(0, only(0), rings: 1)
+  office.until(3000)
+  office.card.phones[0].load = 501
+  expect office.news_until(31_000) == "0 too_heavy at 3017, offer 0 unanswered at 3017"
+}
+
+test "a load of 0 is rung even on a rating of 0, so an unplugged phone is missed" {
+  var office = new_office(0)
+  office.card.phones[0].load = 0
+  office.card.phones[1].load = 1
+  _ = office.driver.offer(0, span(0, 1))
+  expect office.news_until(31_000)
+    == "1 too_heavy at 52, 0 missed at 24100, offer 0 unanswered at 24100"
+  expect office.starts == [(0, 100), (0, 6100), (0, 12_100), (0, 18_100)]
+}
+
+test "a knock of 20 ms takes an offer" {
+  var office = new_office()
+  _ = office.driver.offer(0, span(0, 2))
+  office.knock(0, 1001, 20)
+  expect office.news_until(31_000)
+    == "0 answered at 1020, offer 0 taken by 0 at 1020, 0 hung_up at 2120"
+}
+
+test "a knock that's a tick shorter only interrupts its own ring" {
+  var office = new_office()
+  _ = office.driver.offer(0, span(0, 2))
+  office.knock(0, 1001, 19)
+  expect office.news_until(2000) == ""
+  expect office.starts == [(0, 100), (1, 100), (2, 100), (0, 1039)] and office.ends == [(0, 1001)]
+}

@@ -86,3 +86,23 @@ test "a short that had lost its power is found again after a takeover, and can b
   office.driver.ring(0)
   expect office.news_until(10_100) == "" and office.card.is_ringing(0)
 }
+
+test "a new driver silences the old one's offer, and never reports it" {
+  var office = new_office()
+  _ = office.driver.offer(0, 0b11)
+  office.until(1050)
+  office.driver = Driver.new(500)
+  expect not office.driver.is_open(0)
+  office.driver.ring(0)
+  expect office.news_until(32_000) == ""
+  expect office.ends[..2] == [(0, 1051), (1, 1051)] and office.starts_of(1) == [100]
+  expect office.starts_of(0) == [100, 1150, 7150, 13_150, 19_150, 25_150, 31_150]
+}
+
+test "a phone that's lifted soon after a takeover looks like the end of a tap" {
+  var office = new_office()
+  take_over(edit office)
+  for line, tick in [250, 251, 1100, 1101] { office.lift(line, tick) }
+  expect office.news_until(5000)
+    == "1 flashed at 270, {hang_ups(1100, [0, 1, 2])}, 2 flashed at 1119, 3 lifted at 1120"
+}

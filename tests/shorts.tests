@@ -1,4 +1,4 @@
-import linecard { Rhythm, Timing, british_ring, standard_ring }
+import linecard { Driver, Rhythm, Timing, british_ring, standard_ring }
 import ./office { Office, new_office }
 
 // Like `news_until`, but line 0 is shorted on the ticks for which `is_shorted` says so.
@@ -43,6 +43,19 @@ test "a short is reported once, loses its power, and is tried again until it's r
   office.card.phones[9].is_shorted = false
   expect office.news_until(24_200) == "9 power on at 20200, 9 repaired at 23200"
   expect office.card.powered == 0xffff_ffff and not office.driver.is_shorted(9)
+}
+
+// Line 0 is shorted on ticks 1 to 50, and again during its first try. Lists what follows that.
+fn relapse(last_tick: Int) -> Text {
+  var office = new_office()
+  expect short_until(edit office, 6000, (_, tick) => tick <= 50)
+    == "0 shorted at 50, 0 power off at 50, 0 power on at 5050"
+  short_until(edit office, 20_000, (_, tick) => tick <= last_tick)
+}
+
+test "each try of a shorted line counts its overcurrent and its calm from 0" {
+  expect relapse(6049) == "0 repaired at 9049"
+  expect relapse(6050) == "0 power off at 6050, 0 power on at 11050, 0 repaired at 14050"
 }
 
 test "a brief surge is neither a short nor a lift" {
@@ -124,6 +137,15 @@ test "hits add up from one call to the next, until the power is cut" {
     _ = office.driver.offer(0, 1, brief_ring, rings: 1)
     expect weak_until(edit office, start + 120_000) == offer_finds_short(start + 60_122)
   }
+}
+
+test "a new driver knows nothing of the old one's hits" {
+  var office = new_office()
+  _ = office.driver.offer(0, 1, brief_ring, rings: 1)
+  expect weak_until(edit office, 6000) == "0 missed at 5100, offer 0 unanswered at 5100"
+  office.driver = Driver.new(500)
+  _ = office.driver.offer(0, 1, brief_ring, rings: 1)
+  expect weak_until(edit office, 20_000) == "0 missed at 11100, offer 0 unanswered at 11100"
 }
 
 test "a hit counts even if the program has just stopped the call" {
