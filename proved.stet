@@ -132,6 +132,9 @@ fn Registers.tick(edit self, edit driver: Driver, reading: Reading) -> Events {
   with Card = edit self { driver.tick() }
 }
 
+// What the program gives to call one phone.
+pub data Call { line: Line, rhythm: Rhythm, is_urgent: Bool }
+
 // What the program gives to make an offer.
 pub data Offer {
   number: OfferNumber,
@@ -162,13 +165,64 @@ fn Offer.make(self, edit driver: Driver) -> Lines {
   driver.offer(@number, @phones, @rhythm, @rings, @limit, @is_urgent) catch _ { 0 }
 }
 
-// The Bool of a `ring` says whether the call is urgent.
-pub type Step =
-  | tick(Reading)
-  | ring(Line, Rhythm, Bool)
-  | stop_ringing(Line)
-  | offer(Offer)
-  | withdraw(OfferNumber)
+// Anything that the program might ask of the driver between two ticks.
+pub type Request = ring(Call) | stop_ringing(Line) | offer(Offer) | withdraw(OfferNumber)
+
+// Returns the lines that it has called, which are none if it's refused.
+fn Request.make(self, edit driver: Driver) -> Lines {
+  claim every line in 0..line_count {
+    if has(result, line) {
+      not (old driver).is_called(line) and @has_started(driver, line)
+    } else if @stops(old driver, line) {
+      not driver.is_called(line)
+    } else {
+      linecard.keeps_call(old driver, driver, line)
+    }
+  }
+
+  match self {
+    :ring(call) => {
+      driver.ring(call.line, call.rhythm, call.is_urgent) catch _ { return 0 }
+      return only(call.line)
+    }
+    :offer(offer) => return offer.make(edit driver)
+    :stop_ringing(line) => driver.stop_ringing(line)
+    :withdraw(number) => driver.withdraw(number)
+  }
+
+  0
+}
+
+// A line has the new call that this request asks for.
+spec fn Request.has_started(self, driver: Driver, line: Line) -> Bool {
+  match self {
+    :ring(call) =>
+      linecard.starts_call(driver, line, call.rhythm) and not has(driver.offers.members, line)
+    :offer(offer) => linecard.starts_call(driver, line, offer.rhythm)
+      and driver.offers.has_joined(line, offer.number, offer.rings)
+    :stop_ringing(_) | :withdraw(_) => false
+  }
+}
+
+spec fn Request.stops(self, driver: Driver, line: Line) -> Bool {
+  match self {
+    :stop_ringing(other) => other == line
+    :withdraw(number) => driver.offers.is_in(only(number), line)
+    :ring(_) | :offer(_) => false
+  }
+}
+
+// The rhythm of the calls that it asks for, if it asks for any.
+fn Request.rhythm(self) -> Rhythm? {
+  match self {
+    :ring(call) => call.rhythm
+    :offer(offer) => offer.rhythm
+    :stop_ringing(_) | :withdraw(_) => none
+  }
+}
+
+// A law about whole runs holds for any list of these.
+pub type Step = request(Request) | tick(Reading)
 
 // Watches one line from outside, and counts the flashes and hang-ups that are reported for each of
 // its breaks. A new break begins only when current that has been steady stops.
@@ -194,10 +248,7 @@ pub fn no_break_has_two_events(
     }
 
     match step {
-      :ring(other, rhythm, is_urgent) => driver.ring(other, rhythm, is_urgent) catch _ { continue }
-      :stop_ringing(other) => driver.stop_ringing(other)
-      :offer(offer) => _ = offer.make(edit driver)
-      :withdraw(number) => driver.withdraw(number)
+      :request(request) => _ = request.make(edit driver)
       :tick(reading) => {
         if has(reading.closed & ~reading.overloaded(), line) {
           ticks_of_current += 1

@@ -17,6 +17,15 @@ data HookWatcher {
   offer: OfferNumber? = none,
 }
 
+fn HookWatcher.see_request(edit self, request: Request, called: Lines, line: Line) {
+  match request {
+    :ring(_) => if has(called, line) { @see_call(none) }
+    :offer(offer) => if has(called, line) { @see_call(offer.number) }
+    :stop_ringing(other) => if other == line { @is_called = false }
+    :withdraw(number) => if @offer == number { @is_called = false }
+  }
+}
+
 fn HookWatcher.see_call(edit self, offer: OfferNumber?) {
   (@is_called, @has_rung, @offer) = (true, false, offer)
 }
@@ -66,19 +75,7 @@ pub fn hook_events_are_exact(
     invariant watcher.describes(driver, line)
 
     match step {
-      :ring(other, rhythm, is_urgent) => {
-        driver.ring(other, rhythm, is_urgent) catch _ { continue }
-        if other == line { watcher.see_call(none) }
-      }
-      :stop_ringing(other) => {
-        driver.stop_ringing(other)
-        if other == line { watcher.is_called = false }
-      }
-      :offer(offer) => if has(offer.make(edit driver), line) { watcher.see_call(offer.number) }
-      :withdraw(number) => {
-        driver.withdraw(number)
-        if watcher.offer == number { watcher.is_called = false }
-      }
+      :request(request) => watcher.see_request(request, request.make(edit driver), line)
       :tick(reading) => if not watcher.check_tick(edit driver, edit card, reading, line) {
         return false
       }
@@ -164,10 +161,7 @@ pub fn crackle_gives_no_event(
     }
 
     match step {
-      :ring(other, rhythm, is_urgent) => driver.ring(other, rhythm, is_urgent) catch _ { continue }
-      :stop_ringing(other) => driver.stop_ringing(other)
-      :offer(offer) => _ = offer.make(edit driver)
-      :withdraw(number) => driver.withdraw(number)
+      :request(request) => _ = request.make(edit driver)
       :tick(reading) => {
         if has(reading.overloaded(), line) {
           ticks_of_current = 0

@@ -4,16 +4,16 @@ part of proved
 
 // What the program, or someone at a phone, might do.
 pub type Act =
+  | request(Request)
   | tick
-  | ring(Line, Rhythm, Bool)
-  | stop_ringing(Line)
-  | offer(Offer)
-  | withdraw(OfferNumber)
-  | set_lifted(Line, Bool)
-  | set_shorted(Line, Bool)
+  | lift(Line)
+  | put_down(Line)
+  | short(Line)
+  | mend(Line)
   | set_load(Line, Load)
-  // A new driver gets the card, just as the old one left it. The Bool says that it's taking over.
-  | restart(Timing, Bool)
+  // A new driver gets the card, just as the old one left it.
+  | restart(Timing)
+  | take_over(Timing)
 
 // The phones' true loads never add up to more than the rating, and only a phone that's truly too
 // heavy is reported as such. Nor does the card panic at anything else, such as a hasty measurement.
@@ -32,14 +32,14 @@ pub fn true_load_is_within_rating(rating: Rating, timing: Timing, acts: [Act]) -
     invariant loads_agree(driver, card)
 
     match act {
-      :ring(line, rhythm, is_urgent) => driver.ring(line, rhythm, is_urgent) catch _ { continue }
-      :stop_ringing(line) => driver.stop_ringing(line)
-      :offer(offer) => _ = offer.make(edit driver)
-      :withdraw(number) => driver.withdraw(number)
-      :set_lifted(line, is_lifted) => card.phones[line].is_lifted = is_lifted
-      :set_shorted(line, is_shorted) => card.phones[line].is_shorted = is_shorted
+      :request(request) => _ = request.make(edit driver)
+      :lift(line) => card.phones[line].is_lifted = true
+      :put_down(line) => card.phones[line].is_lifted = false
+      :short(line) => card.phones[line].is_shorted = true
+      :mend(line) => card.phones[line].is_shorted = false
       :set_load(line, load) => if not driver.is_called(line) { card.phones[line].load = load }
-      :restart(new_timing, takes_over) => driver = Driver.new(rating, new_timing, takes_over)
+      :restart(new_timing) => driver = Driver.new(rating, new_timing)
+      :take_over(new_timing) => driver = Driver.new(rating, new_timing, is_taking_over: true)
       :tick => {
         events = tick_on_phones(edit driver, edit card)
         if card.load() > rating { return false }
@@ -127,10 +127,7 @@ pub fn a_changed_load_is_soon_counted(
         and ticks_waited + ticks_until_counted(driver, line) <= promised_delay + timing.settle)
 
     match step {
-      :ring(other, rhythm, is_urgent) => driver.ring(other, rhythm, is_urgent) catch _ { continue }
-      :stop_ringing(other) => driver.stop_ringing(other)
-      :offer(offer) => _ = offer.make(edit driver)
-      :withdraw(number) => driver.withdraw(number)
+      :request(request) => _ = request.make(edit driver)
       :tick(reading) => {
         if reading.loads[line] != load {
           (load, ticks_waited, must_be_counted) = (reading.loads[line], 0, false)

@@ -34,19 +34,7 @@ pub fn an_offer_is_reported_once(
     invariant watcher.number == number and watcher.line == line and watcher.describes(driver)
 
     match step {
-      :ring(other, rhythm, is_urgent) => {
-        driver.ring(other, rhythm, is_urgent) catch _ { continue }
-        if other == line { watcher.has_left = false }
-      }
-      :stop_ringing(other) => {
-        driver.stop_ringing(other)
-        if other == line { watcher.leave() }
-      }
-      :offer(offer) => watcher.see_offer(offer, offer.make(edit driver))
-      :withdraw(other) => {
-        driver.withdraw(other)
-        if other == number { watcher.close() }
-      }
+      :request(request) => watcher.see_request(request, request.make(edit driver))
       :tick(reading) => if not watcher.check_tick(edit driver, edit card, reading) { return false }
     }
 
@@ -55,6 +43,15 @@ pub fn an_offer_is_reported_once(
   }
 
   true
+}
+
+fn OfferWatcher.see_request(edit self, request: Request, called: Lines) {
+  match request {
+    :ring(_) => if has(called, @line) { @has_left = false }
+    :offer(offer) => @see_offer(offer, called)
+    :stop_ringing(line) => if line == @line { @leave() }
+    :withdraw(number) => if number == @number { @close() }
+  }
 }
 
 fn OfferWatcher.see_offer(edit self, offer: Offer, members: Lines) {

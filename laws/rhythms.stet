@@ -39,34 +39,12 @@ pub fn every_ring_keeps_its_shape(
     invariant if is_listening and driver.is_called(line) { listener.describes(driver, line) }
 
     match step {
-      :ring(other, rhythm, is_urgent) => {
-        driver.ring(other, rhythm, is_urgent) catch _ {
-          prove if is_listening and driver.is_called(line) { listener.describes(driver, line) }
-          continue
-        }
-
-        if other == line {
+      :request(request) => {
+        if has(request.make(edit driver), line) and request.rhythm() is some(rhythm) {
           proof shifts_on(rhythm.bursts, rhythm.period)
           (listener, is_listening) = (Listener { rhythm, slot: rhythm.period }, true)
         }
 
-        prove if is_listening and driver.is_called(line) { listener.describes(driver, line) }
-      }
-      :stop_ringing(other) => {
-        driver.stop_ringing(other)
-        prove if is_listening and driver.is_called(line) { listener.describes(driver, line) }
-      }
-      :offer(offer) => {
-        if has(offer.make(edit driver), line) {
-          rhythm = offer.rhythm
-          proof shifts_on(rhythm.bursts, rhythm.period)
-          (listener, is_listening) = (Listener { rhythm, slot: rhythm.period }, true)
-        }
-
-        prove if is_listening and driver.is_called(line) { listener.describes(driver, line) }
-      }
-      :withdraw(number) => {
-        driver.withdraw(number)
         prove if is_listening and driver.is_called(line) { listener.describes(driver, line) }
       }
       :tick(reading) => {

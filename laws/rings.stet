@@ -25,13 +25,10 @@ pub fn a_member_gets_just_its_rings(
     invariant if is_member { counter.describes(driver, line) }
 
     match step {
-      :ring(other, rhythm, is_urgent) => driver.ring(other, rhythm, is_urgent) catch _ { continue }
-      :stop_ringing(other) => driver.stop_ringing(other)
-      :offer(offer) => if has(offer.make(edit driver), line) {
+      :request(request) => if has(request.make(edit driver), line) and request is :offer(offer) {
         proof shifts_on(offer.rhythm.bursts, offer.rhythm.period)
         (counter, is_member) = (RingCounter.new(offer.rhythm, offer.rings), true)
       }
-      :withdraw(number) => driver.withdraw(number)
       :tick(reading) => if is_member {
         if not counter.check_tick(edit driver, edit card, reading, line) { return false }
       } else {

@@ -31,10 +31,7 @@ pub fn shorts_do_no_harm(
     }
 
     match step {
-      :ring(other, rhythm, is_urgent) => driver.ring(other, rhythm, is_urgent) catch _ { continue }
-      :stop_ringing(other) => driver.stop_ringing(other)
-      :offer(offer) => _ = offer.make(edit driver)
-      :withdraw(number) => driver.withdraw(number)
+      :request(request) => _ = request.make(edit driver)
       :tick(reading) => {
         has_power = has(card.powered, line)
         is_hot = has_power and has(reading.overloaded(), line)
@@ -87,10 +84,7 @@ pub fn ringing_into_a_short_is_found(
     invariant times_in_a_row == driver.shorts.hits[line] < timing.short
 
     match step {
-      :ring(other, rhythm, is_urgent) => driver.ring(other, rhythm, is_urgent) catch _ { continue }
-      :stop_ringing(other) => driver.stop_ringing(other)
-      :offer(offer) => _ = offer.make(edit driver)
-      :withdraw(number) => driver.withdraw(number)
+      :request(request) => _ = request.make(edit driver)
       :tick(reading) => {
         if has(card.ringing, line) {
           times_in_a_row = if has(reading.overloaded(), line) { times_in_a_row + 1 } else { 0 }
@@ -161,10 +155,7 @@ pub fn short_events_are_exact(
     invariant card.has_relays_of(driver) and watcher.describes(driver, line)
 
     match step {
-      :ring(other, rhythm, is_urgent) => driver.ring(other, rhythm, is_urgent) catch _ { continue }
-      :stop_ringing(other) => driver.stop_ringing(other)
-      :offer(offer) => _ = offer.make(edit driver)
-      :withdraw(number) => driver.withdraw(number)
+      :request(request) => _ = request.make(edit driver)
       :tick(reading) => if not watcher.check_tick(edit driver, edit card, reading, line) {
         return false
       }

@@ -18,10 +18,7 @@ pub fn a_takeover_rings_no_busy_phone(
     invariant not may_be_busy or driver.is_off_hook(line) or driver.is_shorted(line)
 
     match step {
-      :ring(other, rhythm, is_urgent) => driver.ring(other, rhythm, is_urgent) catch _ { continue }
-      :stop_ringing(other) => driver.stop_ringing(other)
-      :offer(offer) => _ = offer.make(edit driver)
-      :withdraw(number) => driver.withdraw(number)
+      :request(request) => _ = request.make(edit driver)
       :tick(reading) => {
         events = card.tick(edit driver, reading)
         if may_be_busy and has(card.ringing | events.answered, line) { return false }

@@ -26,17 +26,11 @@ pub fn every_called_phone_gets_its_turn(
     }
 
     match step {
-      :ring(other, rhythm, is_urgent) => {
-        driver.ring(other, rhythm, is_urgent) catch _ { continue }
-        if other == line {
+      :request(request) => {
+        if has(request.make(edit driver), line) and request.rhythm() is some(rhythm) {
           (period, ticks_allowed) = (rhythm.period, promised_wait + timing.settle)
         }
       }
-      :stop_ringing(other) => driver.stop_ringing(other)
-      :offer(offer) => if has(offer.make(edit driver), line) {
-        (period, ticks_allowed) = (offer.rhythm.period, promised_wait + timing.settle)
-      }
-      :withdraw(number) => driver.withdraw(number)
       :tick(reading) => {
         spec was = driver
         _ = card.tick(edit driver, reading)
