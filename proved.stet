@@ -15,7 +15,7 @@ import ./simulator { SimulatedCard, load_of_phones }
 
 // Whatever the card might show on one tick. The lines don't hold still, so they may show something
 // else after the current has been read, and again later, once the relays have been set.
-pub data Reading {
+pub data Signals {
   overloaded_before: Lines = 0,
   closed: Lines = 0,
   overloaded_after: Lines = 0,
@@ -25,42 +25,50 @@ pub data Reading {
 }
 
 // A tick finds overcurrent on a line that shows it on either side of the current.
-fn Reading.overloaded(self) -> Lines { @overloaded_before | @overloaded_after }
+fn Signals.overloaded(self) -> Lines { @overloaded_before | @overloaded_after }
 
-fn Reading.is_in_use_later(self, line: Line) -> Bool {
+fn Signals.is_in_use_later(self, line: Line) -> Bool {
   has(@closed_later | @overloaded_later, line)
 }
 
-fn Reading.is_left_alone(self, line: Line) -> Bool {
+fn Signals.is_left_alone(self, line: Line) -> Bool {
   not has(@closed | @overloaded(), line) and not @is_in_use_later(line)
 }
 
+// How far a tick has got, which decides which of its signals the card shows.
+pub type Phase = begun | current_read | relays_set
+
 // A card that shows whatever it's given, and remembers what the driver has set.
 pub data Registers {
-  reading: Reading = Reading {},
+  signals: Signals = Signals {},
+  phase: Phase = :begun,
   powered: Lines = all_lines,
   ringing: Lines = 0,
   metered: Line = 0,
 }
 
+// Gets ready for a tick.
+fn Registers.show(edit self, signals: Signals) { (@signals, @phase) = (signals, :begun) }
+
 Registers is Card {
   fn current(edit self) -> Lines {
-    @reading.overloaded_before = @reading.overloaded_after
-    @reading.closed
+    if @phase is :relays_set { return @signals.closed_later }
+    @phase = :current_read
+    @signals.closed
   }
 
-  fn overcurrent(self) -> Lines { @reading.overloaded_before }
+  fn overcurrent(self) -> Lines {
+    match @phase {
+      :begun => @signals.overloaded_before
+      :current_read => @signals.overloaded_after
+      :relays_set => @signals.overloaded_later
+    }
+  }
+
   fn set_power(edit self, lines: Lines) { @powered = lines }
-
-  fn set_ringing(edit self, lines: Lines) {
-    @ringing = lines
-    @reading.closed = @reading.closed_later
-    @reading.overloaded_before = @reading.overloaded_later
-    @reading.overloaded_after = @reading.overloaded_later
-  }
-
+  fn set_ringing(edit self, lines: Lines) { (@ringing, @phase) = (lines, :relays_set) }
   fn start_meter(edit self, line: Line) { @metered = line }
-  fn read_meter(self) -> Load { @reading.loads[@metered] }
+  fn read_meter(self) -> Load { @signals.loads[@metered] }
 }
 
 // If the driver is waiting on a measurement, the meter is on the line that it thinks.
@@ -74,7 +82,7 @@ spec fn Registers.has_relays_of(self, driver: Driver) -> Bool {
 }
 
 // One tick of the real driver, with the facts about it that the laws share.
-fn Registers.tick(edit self, edit driver: Driver, reading: Reading) -> Events {
+fn Registers.tick(edit self, edit driver: Driver, signals: Signals) -> Events {
   claim @ringing == driver.ringer.generator.ringing & driver.hooks.idle()
   claim @has_relays_of(driver)
   claim @powered == ~driver.shorts.cut
@@ -93,7 +101,7 @@ fn Registers.tick(edit self, edit driver: Driver, reading: Reading) -> Events {
   claim result.shorted == driver.shorts.shorted & ~(old driver.shorts.shorted)
   claim result.repaired == old driver.shorts.shorted & ~driver.shorts.shorted
   claim every line in 0..line_count {
-    linecard.passes_on_wiring(old driver, driver, line, reading.overloaded())
+    linecard.passes_on_wiring(old driver, driver, line, signals.overloaded())
   }
 
   claim every line in 0..line_count {
@@ -106,17 +114,17 @@ fn Registers.tick(edit self, edit driver: Driver, reading: Reading) -> Events {
     if driver.is_called(line) { linecard.serves_call(old driver, driver, line) }
   }
 
-  claim if driver.meter.spoiled is some(line) { reading.is_in_use_later(line) }
+  claim if driver.meter.spoiled is some(line) { signals.is_in_use_later(line) }
   claim result.too_heavy & ~(old driver.ringer.called) == 0
   claim driver.hooks.timing == old driver.hooks.timing
   claim every line in 0..line_count { result.count_on(line) <= 1 }
   claim every line in 0..line_count {
-    linecard.passes_on_hook(old driver, driver, result, line, reading.closed, reading.overloaded())
+    linecard.passes_on_hook(old driver, driver, result, line, signals.closed, signals.overloaded())
   }
 
   claim if (old self).has_meter_of(old driver) { @has_meter_of(driver) }
   claim every line in 0..line_count {
-    if (old self).has_meter_of(old driver) and driver.load(line) != reading.loads[line] {
+    if (old self).has_meter_of(old driver) and driver.load(line) != signals.loads[line] {
       linecard.waits_for_meter(old driver, driver, line)
     }
   }
@@ -128,7 +136,7 @@ fn Registers.tick(edit self, edit driver: Driver, reading: Reading) -> Events {
     unfold meter.Meter.step
   }
 
-  @reading = reading
+  @show(signals)
   with Card = edit self { driver.tick() }
 }
 
@@ -222,7 +230,7 @@ fn Request.rhythm(self) -> Rhythm? {
 }
 
 // A law about whole runs holds for any list of these.
-pub type Step = request(Request) | tick(Reading)
+pub type Step = request(Request) | tick(Signals)
 
 // Watches one line from outside, and counts the flashes and hang-ups that are reported for each of
 // its breaks. A new break begins only when current that has been steady stops.
@@ -249,15 +257,15 @@ pub fn no_break_has_two_events(
 
     match step {
       :request(request) => _ = request.make(edit driver)
-      :tick(reading) => {
-        if has(reading.closed & ~reading.overloaded(), line) {
+      :tick(signals) => {
+        if has(signals.closed & ~signals.overloaded(), line) {
           ticks_of_current += 1
         } else {
           if ticks_of_current >= timing.settle { events_in_break = 0 }
           ticks_of_current = 0
         }
 
-        events = card.tick(edit driver, reading)
+        events = card.tick(edit driver, signals)
         events_in_break += Int(has(events.flashed, line)) + Int(has(events.hung_up, line))
         if events_in_break > 1 { return false }
       }

@@ -76,7 +76,7 @@ pub fn hook_events_are_exact(
 
     match step {
       :request(request) => watcher.see_request(request, request.make(edit driver), line)
-      :tick(reading) => if not watcher.check_tick(edit driver, edit card, reading, line) {
+      :tick(signals) => if not watcher.check_tick(edit driver, edit card, signals, line) {
         return false
       }
     }
@@ -92,24 +92,24 @@ fn HookWatcher.check_tick(
   edit self,
   edit driver: Driver,
   edit card: Registers,
-  reading: Reading,
+  signals: Signals,
   line: Line,
 ) -> Bool {
   proved require @describes(driver, line)
   claim result
   claim @describes(driver, line)
 
-  events = card.tick(edit driver, reading)
+  events = card.tick(edit driver, signals)
   event = events.on(line)
   report = if @offer is some(number) { events.reports.on(number) } else { none }
   var expected: Event? = none
   if @is_shorted or event == :shorted {
     (@is_in_use, @ticks_of_current, @break_length, @longest) = (false, 0, 0, 0)
     @is_shorted = event != :repaired
-  } else if has(reading.overloaded(), line) {
+  } else if has(signals.overloaded(), line) {
     @ticks_of_current = 0
   } else {
-    expected = if has(reading.closed, line) { @see_current() } else { @see_no_current() }
+    expected = if has(signals.closed, line) { @see_current() } else { @see_no_current() }
   }
 
   if expected == :answered and report is some(:taken(taker)) and taker < line { expected = :lifted }
@@ -162,10 +162,10 @@ pub fn crackle_gives_no_event(
 
     match step {
       :request(request) => _ = request.make(edit driver)
-      :tick(reading) => {
-        if has(reading.overloaded(), line) {
+      :tick(signals) => {
+        if has(signals.overloaded(), line) {
           ticks_of_current = 0
-        } else if has(reading.closed, line) {
+        } else if has(signals.closed, line) {
           ticks_of_current += 1
           current_since_gap += 1
         } else {
@@ -175,7 +175,7 @@ pub fn crackle_gives_no_event(
           if gap >= timing.shortest_flash { is_crackle = false }
         }
 
-        events = card.tick(edit driver, reading)
+        events = card.tick(edit driver, signals)
         if is_crackle and has(events.flashed | events.hung_up, line) { return false }
         if ticks_of_current >= timing.settle { (is_crackle, gap) = (true, 0) }
       }

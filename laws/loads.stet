@@ -91,15 +91,20 @@ spec fn loads_agree(driver: Driver, card: SimulatedCard) -> Bool {
 
 // What the meter reads on a line that's lifted or shorted counts for nothing, even if the line was
 // idle as the tick began. It ends no call, changes no load and allows no ring.
-pub fn a_spoiled_reading_counts_for_nothing(edit driver: Driver, edit card: Registers) -> Events {
+pub fn a_spoiled_reading_counts_for_nothing(
+  edit driver: Driver,
+  edit card: Registers,
+  signals: Signals,
+) -> Events {
   claim every line in 0..line_count {
-    if not (old card.reading).is_left_alone(line) {
+    if not signals.is_left_alone(line) {
       not has(result.too_heavy, line)
         and driver.load(line) == (old driver).load(line)
         and not has(driver.ringer.measured & ~(old driver.ringer.measured), line)
     }
   }
 
+  card.show(signals)
   with Card = edit card { driver.tick() }
 }
 
@@ -128,15 +133,15 @@ pub fn a_changed_load_is_soon_counted(
 
     match step {
       :request(request) => _ = request.make(edit driver)
-      :tick(reading) => {
-        if reading.loads[line] != load {
-          (load, ticks_waited, must_be_counted) = (reading.loads[line], 0, false)
+      :tick(signals) => {
+        if signals.loads[line] != load {
+          (load, ticks_waited, must_be_counted) = (signals.loads[line], 0, false)
         }
 
         spec was = driver
-        _ = card.tick(edit driver, reading)
+        _ = card.tick(edit driver, signals)
         prove if driver.load(line) != load { linecard.waits_for_meter(was, driver, line) }
-        prove if reading.is_left_alone(line) and driver.is_called(line) {
+        prove if signals.is_left_alone(line) and driver.is_called(line) {
           driver.meter.spoiled != line
             and not driver.is_off_hook(line)
             and driver.hooks.quiet_ticks(line)
@@ -144,12 +149,12 @@ pub fn a_changed_load_is_soon_counted(
         }
 
         prove if driver.load(line) != load
-            and reading.is_left_alone(line)
+            and signals.is_left_alone(line)
             and is_between_rings(driver, line) {
           ticks_until_counted(driver, line) < ticks_until_counted(was, line)
         }
 
-        ticks_waited = if reading.is_left_alone(line) and is_between_rings(driver, line) {
+        ticks_waited = if signals.is_left_alone(line) and is_between_rings(driver, line) {
           ticks_waited + 1
         } else {
           0

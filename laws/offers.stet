@@ -35,7 +35,7 @@ pub fn an_offer_is_reported_once(
 
     match step {
       :request(request) => watcher.see_request(request, request.make(edit driver))
-      :tick(reading) => if not watcher.check_tick(edit driver, edit card, reading) { return false }
+      :tick(signals) => if not watcher.check_tick(edit driver, edit card, signals) { return false }
     }
 
     if driver.is_open(number) != watcher.is_open { return false }
@@ -72,14 +72,14 @@ fn OfferWatcher.check_tick(
   edit self,
   edit driver: Driver,
   edit card: Registers,
-  reading: Reading,
+  signals: Signals,
 ) -> Bool {
   proved require @describes(driver)
   claim result
   claim @describes(driver)
 
   spec was = driver
-  events = card.tick(edit driver, reading)
+  events = card.tick(edit driver, signals)
   prove linecard.ends_call_on_news(was, driver, events, @line)
   report = events.reports.on(@number)
   is_answered = has(events.answered, @line)

@@ -47,10 +47,10 @@ pub fn every_ring_keeps_its_shape(
 
         prove if is_listening and driver.is_called(line) { listener.describes(driver, line) }
       }
-      :tick(reading) => {
+      :tick(signals) => {
         spec was = driver
-        _ = card.tick(edit driver, reading)
-        if has(reading.closed | reading.overloaded(), line) { is_listening = false }
+        _ = card.tick(edit driver, signals)
+        if has(signals.closed | signals.overloaded(), line) { is_listening = false }
         if not is_listening or not driver.is_called(line) { continue }
         prove not was.is_shorted(line)
           and not driver.is_shorted(line)

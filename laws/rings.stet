@@ -29,10 +29,10 @@ pub fn a_member_gets_just_its_rings(
         proof shifts_on(offer.rhythm.bursts, offer.rhythm.period)
         (counter, is_member) = (RingCounter.new(offer.rhythm, offer.rings), true)
       }
-      :tick(reading) => if is_member {
-        if not counter.check_tick(edit driver, edit card, reading, line) { return false }
+      :tick(signals) => if is_member {
+        if not counter.check_tick(edit driver, edit card, signals, line) { return false }
       } else {
-        if has(card.tick(edit driver, reading).missed, line) { return false }
+        if has(card.tick(edit driver, signals).missed, line) { return false }
       }
     }
 
@@ -50,7 +50,7 @@ fn RingCounter.check_tick(
   edit self,
   edit driver: Driver,
   edit card: Registers,
-  reading: Reading,
+  signals: Signals,
   line: Line,
 ) -> Bool {
   proved require has(driver.offers.members, line) and @describes(driver, line)
@@ -61,7 +61,7 @@ fn RingCounter.check_tick(
   number = driver.offers.numbers[line]
   is_period_up = @listener.slot == @listener.rhythm.period - 1 and @listener.tick == 99
   spec was = driver
-  events = card.tick(edit driver, reading)
+  events = card.tick(edit driver, signals)
   is_overtaken =
     has(events.answered | events.lifted | events.shorted, line) or has(events.reports.taken, number)
   if has(events.missed, line) != (@rings_left == 0 and is_period_up and not is_overtaken) {

@@ -32,16 +32,16 @@ pub fn shorts_do_no_harm(
 
     match step {
       :request(request) => _ = request.make(edit driver)
-      :tick(reading) => {
+      :tick(signals) => {
         has_power = has(card.powered, line)
-        is_hot = has_power and has(reading.overloaded(), line)
+        is_hot = has_power and has(signals.overloaded(), line)
         calm_ticks = if has_power and not is_hot { calm_ticks + 1 } else { 0 }
         hot_ticks = if has_power and calm_ticks < timing.calm { hot_ticks + Int(is_hot) } else { 0 }
         was_ever_hot = was_ever_hot or is_hot
         spec was = driver
         prove has_power or not has(card.ringing, line)
-        event = card.tick(edit driver, reading).on(line)
-        prove linecard.passes_on_wiring(was, driver, line, reading.overloaded())
+        event = card.tick(edit driver, signals).on(line)
+        prove linecard.passes_on_wiring(was, driver, line, signals.overloaded())
         prove has(card.powered, line) == (driver.shorts.wiring[line] is not :cut(_))
         prove (event == :repaired) == (was.is_shorted(line) and not driver.is_shorted(line))
         prove if is_reported {
@@ -85,12 +85,12 @@ pub fn ringing_into_a_short_is_found(
 
     match step {
       :request(request) => _ = request.make(edit driver)
-      :tick(reading) => {
+      :tick(signals) => {
         if has(card.ringing, line) {
-          times_in_a_row = if has(reading.overloaded(), line) { times_in_a_row + 1 } else { 0 }
+          times_in_a_row = if has(signals.overloaded(), line) { times_in_a_row + 1 } else { 0 }
         }
 
-        events = card.tick(edit driver, reading)
+        events = card.tick(edit driver, signals)
         if times_in_a_row >= timing.short and not has(events.shorted & ~card.powered, line) {
           return false
         }
@@ -156,7 +156,7 @@ pub fn short_events_are_exact(
 
     match step {
       :request(request) => _ = request.make(edit driver)
-      :tick(reading) => if not watcher.check_tick(edit driver, edit card, reading, line) {
+      :tick(signals) => if not watcher.check_tick(edit driver, edit card, signals, line) {
         return false
       }
     }
@@ -169,7 +169,7 @@ fn WiringWatcher.check_tick(
   edit self,
   edit driver: Driver,
   edit card: Registers,
-  reading: Reading,
+  signals: Signals,
   line: Line,
 ) -> Bool {
   proved require card.has_relays_of(driver) and @describes(driver, line)
@@ -178,9 +178,9 @@ fn WiringWatcher.check_tick(
 
   spec was = driver
   prove @ticks_until_power == 0 or not has(card.ringing, line)
-  expected = @see(has(reading.overloaded(), line), has(card.ringing, line))
-  events = card.tick(edit driver, reading)
-  prove linecard.passes_on_wiring(was, driver, line, reading.overloaded())
+  expected = @see(has(signals.overloaded(), line), has(card.ringing, line))
+  events = card.tick(edit driver, signals)
+  prove linecard.passes_on_wiring(was, driver, line, signals.overloaded())
   prove @describes_wiring(driver.shorts.wiring[line])
   prove @is_shorted == driver.is_shorted(line)
   has(events.shorted, line) == (expected == :shorted)
@@ -212,7 +212,7 @@ spec fn WiringWatcher.describes_wiring(self, wiring: Wiring) -> Bool {
 // none can come and go.
 data ShortedRegisters {
   // What the other lines show.
-  others: Reading,
+  others: Signals,
   line: Line,
   // The line is shorted until this many operations have been done, and again from this many on.
   ends: Int,
@@ -243,7 +243,7 @@ ShortedRegisters is Card {
 // It gives no lift, answer or flash, brings none closer, and takes nothing off a break.
 pub fn a_short_is_never_current(
   edit driver: Driver,
-  others: Reading,
+  others: Signals,
   line: Line,
   ends: Int,
   begins: Int,

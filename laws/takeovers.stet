@@ -19,8 +19,8 @@ pub fn a_takeover_rings_no_busy_phone(
 
     match step {
       :request(request) => _ = request.make(edit driver)
-      :tick(reading) => {
-        events = card.tick(edit driver, reading)
+      :tick(signals) => {
+        events = card.tick(edit driver, signals)
         if may_be_busy and has(card.ringing | events.answered, line) { return false }
         if has(events.hung_up | events.repaired, line) { may_be_busy = false }
       }

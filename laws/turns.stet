@@ -31,12 +31,12 @@ pub fn every_called_phone_gets_its_turn(
           (period, ticks_allowed) = (rhythm.period, promised_wait + timing.settle)
         }
       }
-      :tick(reading) => {
+      :tick(signals) => {
         spec was = driver
-        _ = card.tick(edit driver, reading)
+        _ = card.tick(edit driver, signals)
         if not driver.is_called(line) { continue }
         proof wait_is_bounded(driver, line)
-        if has(card.ringing, line) or not reading.is_left_alone(line) {
+        if has(card.ringing, line) or not signals.is_left_alone(line) {
           ticks_allowed = promised_wait + timing.settle + 100 * Int(period)
         } else {
           proof quiet_tick_shortens_wait(was, driver, line)
