@@ -1,7 +1,7 @@
-// Laws about whole runs of the driver. This file is only here for its proofs, and the package's
-// users can't import it.
+// What the laws in laws/ share: a card that can show anything, and the steps of a run. This file
+// and those are only here for their proofs, and the package's users can't import them.
 
-part laws/events, laws/loads, laws/offers, laws/rhythms, laws/rings, laws/shorts
+part laws/events, laws/interrupts, laws/loads, laws/offers, laws/rhythms, laws/rings, laws/shorts
 part laws/takeovers, laws/turns
 
 import ./card { Card }
@@ -231,56 +231,3 @@ fn Request.rhythm(self) -> Rhythm? {
 
 // A law about whole runs holds for any list of these.
 pub type Step = request(Request) | tick(Signals)
-
-// Watches one line from outside, and counts the flashes and hang-ups that are reported for each of
-// its breaks. A new break begins only when current that has been steady stops.
-pub fn no_break_has_two_events(
-  rating: Rating,
-  timing: Timing,
-  is_taking_over: Bool,
-  steps: [Step],
-  line: Line,
-) -> Bool {
-  claim result
-
-  var driver = Driver.new(rating, timing, is_taking_over), card = Registers {}
-  var ticks_of_current = 0, events_in_break = 0
-  for step in steps {
-    invariant driver.hooks.timing == timing
-    invariant driver.hooks.current_ticks(line) <= ticks_of_current
-    invariant 0 <= events_in_break <= 1
-    invariant if events_in_break == 1 and driver.is_off_hook(line) {
-      driver.hooks.break_length(line) == 0
-        and not driver.hooks.is_long_enough(line)
-        and ticks_of_current >= timing.settle
-    }
-
-    match step {
-      :request(request) => _ = request.make(edit driver)
-      :tick(signals) => {
-        if has(signals.closed & ~signals.overloaded(), line) {
-          ticks_of_current += 1
-        } else {
-          if ticks_of_current >= timing.settle { events_in_break = 0 }
-          ticks_of_current = 0
-        }
-
-        events = card.tick(edit driver, signals)
-        events_in_break += Int(has(events.flashed, line)) + Int(has(events.hung_up, line))
-        if events_in_break > 1 { return false }
-      }
-    }
-  }
-
-  true
-}
-
-// Whatever the card shows, the timer routine finishes, and stays off the heap.
-pub fn tick_is_safe_in_an_interrupt(edit driver: Driver, edit card: Registers) -> Events {
-  claim never panics
-  claim terminates
-  claim never allocates
-  claim never frees
-
-  with Card = edit card { driver.tick() }
-}

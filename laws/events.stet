@@ -134,6 +134,49 @@ spec fn HookWatcher.describes(self, driver: Driver, line: Line) -> Bool {
     and (not has(driver.offers.members, line) or @offer == Int(driver.offers.numbers[line]))
 }
 
+// Watches one line from outside, and counts the flashes and hang-ups that are reported for each of
+// its breaks. A new break begins only when current that has been steady stops.
+pub fn no_break_has_two_events(
+  rating: Rating,
+  timing: Timing,
+  is_taking_over: Bool,
+  steps: [Step],
+  line: Line,
+) -> Bool {
+  claim result
+
+  var driver = Driver.new(rating, timing, is_taking_over), card = Registers {}
+  var ticks_of_current = 0, events_in_break = 0
+  for step in steps {
+    invariant driver.hooks.timing == timing
+    invariant driver.hooks.current_ticks(line) <= ticks_of_current
+    invariant 0 <= events_in_break <= 1
+    invariant if events_in_break == 1 and driver.is_off_hook(line) {
+      driver.hooks.break_length(line) == 0
+        and not driver.hooks.is_long_enough(line)
+        and ticks_of_current >= timing.settle
+    }
+
+    match step {
+      :request(request) => _ = request.make(edit driver)
+      :tick(signals) => {
+        if has(signals.closed & ~signals.overloaded(), line) {
+          ticks_of_current += 1
+        } else {
+          if ticks_of_current >= timing.settle { events_in_break = 0 }
+          ticks_of_current = 0
+        }
+
+        events = card.tick(edit driver, signals)
+        events_in_break += Int(has(events.flashed, line)) + Int(has(events.hung_up, line))
+        if events_in_break > 1 { return false }
+      }
+    }
+  }
+
+  true
+}
+
 // A bad line doesn't transfer or drop a call. If each gap since the current was last steady has
 // been too short for a flash, and followed by at least as much current, there's no flash or
 // hang-up.

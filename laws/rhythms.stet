@@ -10,6 +10,8 @@ data Listener {
   tick: Size = 0,
 }
 
+fn Listener.new(rhythm: Rhythm) -> Listener { Listener { rhythm, slot: rhythm.period } }
+
 // Takes one tick. Returns false if the relay breaks the rhythm.
 fn Listener.hear(edit self, is_ringing: Bool) -> Bool {
   (@slot, @tick) = if @tick == 99 { (@slot + 1, 0) } else { (@slot, @tick + 1) }
@@ -34,7 +36,7 @@ pub fn every_ring_keeps_its_shape(
   claim result
 
   var driver = Driver.new(rating, timing, is_taking_over), card = Registers {}
-  var listener = Listener { rhythm: linecard.standard_ring, slot: 0 }, is_listening = false
+  var listener = Listener.new(linecard.standard_ring), is_listening = false
   for step in steps {
     invariant if is_listening and driver.is_called(line) { listener.describes(driver, line) }
 
@@ -42,7 +44,7 @@ pub fn every_ring_keeps_its_shape(
       :request(request) => {
         if has(request.make(edit driver), line) and request.rhythm() is some(rhythm) {
           proof shifts_on(rhythm.bursts, rhythm.period)
-          (listener, is_listening) = (Listener { rhythm, slot: rhythm.period }, true)
+          (listener, is_listening) = (Listener.new(rhythm), true)
         }
 
         prove if is_listening and driver.is_called(line) { listener.describes(driver, line) }
@@ -66,22 +68,22 @@ pub fn every_ring_keeps_its_shape(
   true
 }
 
+// `hear`, with the proof that a listener which kept time with the ringer before a tick still does.
 fn Listener.follow(
   edit self,
-  is_ringing: Bool,
+  is_in_burst: Bool,
   was: ProofOnly<Driver>,
   now: Driver,
   line: Line,
 ) -> Bool {
-  proved require @describes(was, line) and linecard.serves_call(was, now, line)
-  proved require not has(was.hooks.idle(), line) or has(now.hooks.idle(), line)
-  proved require is_ringing == has(now.ringer.generator.ringing & now.hooks.idle(), line)
+  proved require @keeps_time(was.ringer, line) and linecard.serves_call(was, now, line)
+  proved require is_in_burst == has(now.ringer.generator.ringing, line)
   claim result
-  claim @describes(now, line)
+  claim @keeps_time(now.ringer, line)
 
   proof shifts_on(@rhythm.bursts, @slot)
   proof shifts_on(@rhythm.bursts, @slot + 1)
-  @hear(is_ringing)
+  @hear(is_in_burst)
 }
 
 spec fn Listener.describes(self, driver: Driver, line: Line) -> Bool {

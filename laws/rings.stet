@@ -43,7 +43,7 @@ pub fn a_member_gets_just_its_rings(
 }
 
 fn RingCounter.new(rhythm: Rhythm, rings: Int) -> RingCounter {
-  RingCounter { listener: Listener { rhythm, slot: rhythm.period }, rings_left: rings }
+  RingCounter { listener: Listener.new(rhythm), rings_left: rings }
 }
 
 fn RingCounter.check_tick(
@@ -69,29 +69,12 @@ fn RingCounter.check_tick(
   }
 
   if not driver.is_called(line) { return not has(card.ringing, line) }
-  is_booked = has(driver.ringer.generator.ringing, line)
-  if not @listener.follow_booking(is_booked, proof_only(was), driver, line) { return false }
+  is_in_burst = has(driver.ringer.generator.ringing, line)
+  if not @listener.follow(is_in_burst, proof_only(was), driver, line) { return false }
   if is_period_up { @has_sounded = false }
   if not has(card.ringing, line) { return true }
   if not replace(edit @has_sounded, true) { @rings_left -= 1 }
-  is_booked and @rings_left >= 0
-}
-
-fn Listener.follow_booking(
-  edit self,
-  is_booked: Bool,
-  was: ProofOnly<Driver>,
-  now: Driver,
-  line: Line,
-) -> Bool {
-  proved require @keeps_time(was.ringer, line) and linecard.serves_call(was, now, line)
-  proved require is_booked == has(now.ringer.generator.ringing, line)
-  claim result
-  claim @keeps_time(now.ringer, line)
-
-  proof shifts_on(@rhythm.bursts, @slot)
-  proof shifts_on(@rhythm.bursts, @slot + 1)
-  @hear(is_booked)
+  is_in_burst and @rings_left >= 0
 }
 
 spec fn RingCounter.describes(self, driver: Driver, line: Line) -> Bool {
