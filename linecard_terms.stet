@@ -1,4 +1,4 @@
-// The words that the driver's claims use to say what happens to a call or an offer.
+// The words that the driver's claims use to say what happens to a line, a call or an offer.
 
 part of linecard
 
@@ -96,4 +96,67 @@ internal spec fn counts_rings(was: Driver, now: Driver, events: Events, line: Li
   has(events.missed, line) == is_missed
     and (not has(now.offers.members, line)
       or offers.counts_ring(was.offers, now.offers, line, is_sounding, is_in_ring))
+}
+
+// A tick has done to a line's wiring just what the short detector's rules give.
+internal spec fn passes_on_wiring(
+  was: Driver,
+  now: Driver,
+  line: Line,
+  overcurrent: Lines,
+) -> Bool {
+  (is_overloaded, was_ringing) = (has(overcurrent, line), has(was.left_ringing, line))
+  shorts.follows_rules(was.shorts, now.shorts, line, is_overloaded, was_ringing, was.hooks.timing)
+}
+
+// A tick's events for a line are just what the hook detector's rules give.
+internal spec fn passes_on_hook(
+  was: Driver,
+  now: Driver,
+  events: Events,
+  line: Line,
+  current: Lines,
+  overcurrent: Lines,
+) -> Bool {
+  is_out = was.is_shorted(line) or now.is_shorted(line)
+  is_readable = not is_out and not has(overcurrent, line)
+  changes = hooks.Changes {
+    lifted: events.answered | events.lifted,
+    flashed: events.flashed,
+    hung_up: events.hung_up,
+  }
+
+  hooks.follows_rules(
+    was.hooks,
+    now.hooks,
+    changes,
+    line,
+    is_readable and has(current, line),
+    is_readable and not has(current, line),
+    is_out,
+  )
+}
+
+// A tick has moved a called line on. If the line is fit for the meter, that has served it too.
+internal spec fn serves_call(was: Driver, now: Driver, line: Line) -> Bool {
+  if has(was.ringer.measured, line) { return ringer.moves_on(was.ringer, now.ringer, line) }
+  is_fit = has(now.hooks.idle() & ~now.ringer.generator.booked, line)
+  ringer.carries_on(was.ringer, now.ringer, line)
+    and if has(now.ringer.measured, line) {
+      is_fit
+    } else {
+      not is_fit or meter.moves_on(was.meter, now.meter, line)
+    }
+}
+
+// A tick hasn't changed a line's load. If the line is fit for the meter, that has served it.
+internal spec fn waits_for_meter(was: Driver, now: Driver, line: Line) -> Bool {
+  is_fit = has(now.ringer.called & now.hooks.idle() & ~now.ringer.generator.booked, line)
+  now.load(line) == was.load(line) and (not is_fit or meter.moves_on(was.meter, now.meter, line))
+}
+
+// When the card was last asked, it showed current or overcurrent on a line.
+spec fn is_seen_in_use(line: Line) -> Bool {
+  (last Card.current returned lifted and has(lifted, line))
+    or (last Card.overcurrent returned overloaded and has(overloaded, line))
 }
