@@ -81,8 +81,8 @@ pub type Driver {
   internal readonly offers: Offers,
   // The lines that have rung since they were last called.
   internal readonly rung: Lines = 0,
-  // The lines that the last tick left ringing, even if their calls have been stopped since.
-  internal readonly left_ringing: Lines = 0,
+  // The lines whose relays the last tick left on, even if their calls have been stopped since.
+  internal readonly sounding: Lines = 0,
 }
   // Nobody is called while they're on the phone, or while their line is shorted.
   claim @ringer.called & (@hooks.off_hook | @shorts.shorted) == 0
@@ -317,16 +317,13 @@ pub fn Driver.tick(edit self) -> Events uses Card {
   overcurrent = overcurrent_before | Card.overcurrent()
 
   events = @advance(current, overcurrent)
-  proof generator.is_within_rating(@ringer.generator, @ringing())
-  Card.set_ringing(@ringing())
+  proof generator.is_within_rating(@ringer.generator, @sounding)
+  Card.set_ringing(@sounding)
   Card.set_power(~@shorts.cut)
   too_heavy = @measure()
   unanswered = events.reports.unanswered | @offers.close_empty()
   Events { ..events, too_heavy, reports: Reports { ..events.reports, unanswered } }
 }
-
-// The first sign of current silences a phone, well before it counts as an answer.
-fn Driver.ringing(self) -> Lines { @ringer.generator.ringing & @hooks.idle() }
 
 // The part of a tick that doesn't touch the card.
 inline fn Driver.advance(edit self, current: Lines, overcurrent: Lines) -> Events {
@@ -363,8 +360,8 @@ inline fn Driver.advance(edit self, current: Lines, overcurrent: Lines) -> Event
   }
 
   claim every line in 0..line_count { result.count_on(line) <= 1 }
-  claim @left_ringing == @ringer.generator.ringing & @hooks.idle()
-  claim @rung == old @rung | @left_ringing
+  claim sounds_idle_bursts(self)
+  claim @rung == old @rung | @sounding
   claim result.answered & ~(old @ringer.called) == 0
   claim every line in 0..line_count {
     passes_on_hook(old self, self, result, line, current, overcurrent)
@@ -378,7 +375,7 @@ inline fn Driver.advance(edit self, current: Lines, overcurrent: Lines) -> Event
     }
   }
 
-  claim @ringing() & old @shorts.cut == 0
+  claim @sounding & old @shorts.cut == 0
   claim every line in 0..line_count {
     if has(@ringer.trusted(), line) { has((old @ringer).trusted(), line) }
   }
@@ -387,7 +384,7 @@ inline fn Driver.advance(edit self, current: Lines, overcurrent: Lines) -> Event
   claim @ringer.measured & ~(old @ringer.measured) == 0
   claim @ringer.generator.loads == old @ringer.generator.loads
 
-  wiring = @shorts.step(overcurrent, @left_ringing, @hooks.timing)
+  wiring = @shorts.step(overcurrent, @sounding, @hooks.timing)
 
   // A line stays out of service for the tick of its repair, so that it has only that one event.
   hook = @hooks.step(current, overcurrent, @shorts.shorted | wiring.repaired)
@@ -405,9 +402,11 @@ inline fn Driver.advance(edit self, current: Lines, overcurrent: Lines) -> Event
   // Calls have to end before the ringer's step, or it could start them another ring.
   @ringer.stop(gone | offered.left)
   @ringer.step()
-  @left_ringing = @ringing()
-  @rung |= @left_ringing
-  @offers.count_rings(@left_ringing, @ringer.generator.booked)
+
+  // The first sign of current silences a phone, well before it counts as an answer.
+  @sounding = @ringer.generator.in_burst & @hooks.idle()
+  @rung |= @sounding
+  @offers.count_rings(@sounding, @ringer.generator.booked)
 
   Events {
     answered,
@@ -427,7 +426,7 @@ internal fn Driver.measure(edit self) -> Lines {
   claim result & ~(old @ringer.called) == 0
   claim @ringer.called == old @ringer.called & ~result
   claim @offers.members == old @offers.members & ~result
-  claim @ringer.generator.ringing == old @ringer.generator.ringing
+  claim @ringer.generator.in_burst == old @ringer.generator.in_burst
   claim @ringer.generator.booked == old @ringer.generator.booked
   claim every line in 0..line_count {
     if @is_called(line) {

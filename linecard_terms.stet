@@ -91,11 +91,16 @@ internal spec fn counts_rings(was: Driver, now: Driver, events: Events, line: Li
     and was.offers.rings_left[line] == 0
     and was.ringer.is_falling_due(line)
 
-  is_sounding = has(now.ringer.generator.ringing & now.hooks.idle(), line)
+  is_sounding = has(now.sounding, line)
   is_in_ring = has(now.ringer.generator.booked, line)
   has(events.missed, line) == is_missed
     and (not has(now.offers.members, line)
       or offers.counts_ring(was.offers, now.offers, line, is_sounding, is_in_ring))
+}
+
+// As a tick ends, a line sounds just if it's in a burst and shows no sign of being in use.
+internal spec fn sounds_idle_bursts(now: Driver) -> Bool {
+  now.sounding == now.ringer.generator.in_burst & now.hooks.idle()
 }
 
 // A tick has done to a line's wiring just what the short detector's rules give.
@@ -105,7 +110,7 @@ internal spec fn passes_on_wiring(
   line: Line,
   overcurrent: Lines,
 ) -> Bool {
-  (is_overloaded, was_ringing) = (has(overcurrent, line), has(was.left_ringing, line))
+  (is_overloaded, was_ringing) = (has(overcurrent, line), has(was.sounding, line))
   shorts.follows_rules(was.shorts, now.shorts, line, is_overloaded, was_ringing, was.hooks.timing)
 }
 

@@ -78,12 +78,12 @@ spec fn Registers.has_meter_of(self, driver: Driver) -> Bool {
 
 // The driver knows which relays it left on, and none of them is a shorted line's.
 spec fn Registers.has_relays_of(self, driver: Driver) -> Bool {
-  @ringing == driver.left_ringing and @ringing & driver.shorts.shorted == 0
+  @ringing == driver.sounding and @ringing & driver.shorts.shorted == 0
 }
 
 // One tick of the real driver, with the facts about it that the laws share.
 fn Registers.tick(edit self, edit driver: Driver, signals: Signals) -> Events {
-  claim @ringing == driver.ringer.generator.ringing & driver.hooks.idle()
+  claim linecard.sounds_idle_bursts(driver)
   claim @has_relays_of(driver)
   claim @powered == ~driver.shorts.cut
   claim driver.rung == old driver.rung | @ringing

@@ -17,8 +17,8 @@ pub type Generator {
   pub readonly loads: [Load; line_count] = [0; line_count],
   // What's left of each line's ring. Bit 0 is the present slot.
   pub readonly plans: [Bursts; line_count] = [0; line_count],
-  // The lines that ring in the present slot.
-  pub readonly ringing: Lines = 0,
+  // The lines that are booked for a burst in the present slot. The driver may still silence them.
+  pub readonly in_burst: Lines = 0,
   // The lines that are partway through a ring, even if they're between two of its bursts.
   pub readonly booked: Lines = 0,
   // The capacity that isn't booked, from the present slot on.
@@ -28,9 +28,9 @@ pub type Generator {
 }
   // No slot is ever overbooked.
   claim every slot in 0..horizon { @room[slot] + planned_load(@plans, @loads, slot) == @rating }
-  claim every line in 0..line_count { has(@ringing, line) == has(@plans[line], 0) }
+  claim every line in 0..line_count { has(@in_burst, line) == has(@plans[line], 0) }
   claim every line in 0..line_count { has(@booked, line) == (@plans[line] != 0) }
-  claim @ringing & ~@booked == 0
+  claim @in_burst & ~@booked == 0
   claim 0 <= @busy_slots <= horizon
   claim every line in 0..line_count { @plans[line].bit_width() <= @busy_slots }
 
@@ -48,7 +48,7 @@ pub spec fn load_of(lines: Lines, loads: [Load; line_count]) -> Int {
 
 // Any of the lines that are booked to ring now can ring together.
 pub proof fn is_within_rating(generator: Generator, lines: Lines) {
-  require lines & ~generator.ringing == 0
+  require lines & ~generator.in_burst == 0
   claim load_of(lines, generator.loads) <= generator.rating
 
   prove planned_load(generator.plans, generator.loads, 0) <= generator.rating
@@ -82,7 +82,7 @@ pub simd fn Generator.book(edit self, line: Line, bursts: Bursts) -> Bool {
   take_room(edit @room, bursts, load)
   @plans[line] = bursts
   @busy_slots = proof_only(max(@busy_slots, bursts.bit_width()))
-  if has(bursts, 0) { @ringing |= only(line) }
+  if has(bursts, 0) { @in_burst |= only(line) }
   if bursts != 0 { @booked |= only(line) }
   proof one_plan_changed(old @plans, @plans, @loads, line)
   true
@@ -92,13 +92,13 @@ pub simd fn Generator.book(edit self, line: Line, bursts: Bursts) -> Bool {
 pub simd fn Generator.release(edit self, line: Line) {
   claim @plans == (old @plans).with_item_at(line, 0)
   claim @booked == old @booked & ~only(line)
-  claim @ringing == old @ringing & ~only(line)
+  claim @in_burst == old @in_burst & ~only(line)
 
   spec released = @plans.with_item_at(line, 0)
   proof one_plan_changed(@plans, released, @loads, line)
   return_room(edit @room, @plans[line], @loads[line])
   @plans[line] = 0
-  @ringing &= ~only(line)
+  @in_burst &= ~only(line)
   @booked &= ~only(line)
 }
 
@@ -142,7 +142,7 @@ pub fn Generator.set_load(edit self, line: Line, load: Load) {
   claim @plans == (old @plans).with_item_at(line, 0)
   claim @loads == (old @loads).with_item_at(line, load)
   claim @booked == old @booked & ~only(line)
-  claim @ringing == old @ringing & ~only(line)
+  claim @in_burst == old @in_burst & ~only(line)
 
   @release(line)
   @loads[line] = load
@@ -158,6 +158,6 @@ pub simd fn Generator.advance(edit self) {
   for slot in 0..horizon - 1 { @room[slot] = @room[slot + 1] }
   @room[horizon - 1] = @rating
   @busy_slots = proof_only(max(@busy_slots - 1, 0))
-  @ringing = bitmask_x32(line => has(@plans[line], 0))
+  @in_burst = bitmask_x32(line => has(@plans[line], 0))
   @booked = bitmask_x32(line => @plans[line] != 0)
 }

@@ -9,7 +9,7 @@ test "the generator can be filled exactly, and no further" {
   expect generator.book(0, 0b11) and generator.book(1, 0b01)
   expect not generator.book(2, 0b01)
   generator.advance()
-  expect generator.book(2, 0b01) and generator.ringing == 0b101
+  expect generator.book(2, 0b01) and generator.in_burst == 0b101
 }
 
 test "one ring fits in another's gaps" {
@@ -18,7 +18,7 @@ test "one ring fits in another's gaps" {
   generator.advance()
   expect not generator.book(1, 0b111)
   expect generator.book(1, 0b011)
-  expect generator.ringing == 0b10 and generator.booked == 0b11
+  expect generator.in_burst == 0b10 and generator.booked == 0b11
 }
 
 type Few = Int where 0 <= it < 5

@@ -95,7 +95,7 @@ pub fn Ringer.stop(edit self, lines: Lines) {
   claim @measured == old @measured & ~lines
   claim @generator.booked == old @generator.booked & ~lines
   claim @generator.loads == old @generator.loads
-  claim @generator.ringing == old @generator.ringing & ~lines
+  claim @generator.in_burst == old @generator.in_burst & ~lines
   claim every line in 0..line_count { has(lines, line) or keeps_turn(old self, self, line) }
 
   var left = lines & @called
@@ -106,7 +106,7 @@ pub fn Ringer.stop(edit self, lines: Lines) {
       @generator.plans[n] == if has(lines & ~left, n) { 0 } else { (old @generator.plans)[n] }
     }
 
-    invariant @generator.ringing == old @generator.ringing & (left | ~lines)
+    invariant @generator.in_burst == old @generator.in_burst & (left | ~lines)
     invariant @generator.booked == old @generator.booked & (left | ~lines)
 
     line = lowest(left)
@@ -122,7 +122,7 @@ pub fn Ringer.stop(edit self, lines: Lines) {
 
 // The called lines that are waiting for a ring, whether or not they've been measured for it yet.
 pub fn Ringer.between_rings(self) -> Lines {
-  claim result & @generator.ringing == 0
+  claim result & @generator.in_burst == 0
 
   @called & ~@generator.booked
 }
@@ -142,7 +142,7 @@ pub fn Ringer.set_load(edit self, line: Line, load: Load) -> Bool {
   claim @generator.loads == (old @generator.loads).with_item_at(line, load)
   claim @measured == (old @measured | only(line)) & @called
   claim @generator.booked == old @generator.booked & ~only(line)
-  claim @generator.ringing == old @generator.ringing & ~only(line)
+  claim @generator.in_burst == old @generator.in_burst & ~only(line)
   claim every other in 0..line_count {
     if other != line and has(@trusted(), other) { has((old self).trusted(), other) }
   }

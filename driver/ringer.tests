@@ -11,7 +11,7 @@ fn chart(rating: Rating, calls: [(Load, Rhythm)], slots: Int) -> List<Text> {
 
     for _ in 0..slot_ticks { ringer.step() }
     for line in 0..calls.size {
-      rows[line].add(if has(ringer.generator.ringing, line) { "#" } else { "." })
+      rows[line].add(if has(ringer.generator.in_burst, line) { "#" } else { "." })
     }
   }
 

@@ -77,7 +77,7 @@ fn Listener.follow(
   line: Line,
 ) -> Bool {
   proved require @keeps_time(was.ringer, line) and linecard.serves_call(was, now, line)
-  proved require is_in_burst == has(now.ringer.generator.ringing, line)
+  proved require is_in_burst == has(now.ringer.generator.in_burst, line)
   claim result
   claim @keeps_time(now.ringer, line)
 

@@ -69,7 +69,7 @@ fn RingCounter.check_tick(
   }
 
   if not driver.is_called(line) { return not has(card.ringing, line) }
-  is_in_burst = has(driver.ringer.generator.ringing, line)
+  is_in_burst = has(driver.ringer.generator.in_burst, line)
   if not @listener.follow(is_in_burst, proof_only(was), driver, line) { return false }
   if is_period_up { @has_sounded = false }
   if not has(card.ringing, line) { return true }

@@ -80,8 +80,8 @@ proof fn quiet_tick_shortens_wait(was: Driver, now: Driver, line: Line) {
   require now.hooks.quiet_ticks(line)
     == min(was.hooks.quiet_ticks(line) + 1, Int(was.hooks.timing.settle))
   require linecard.serves_call(was, now, line) and now.meter.spoiled != line
-  claim has(now.ringer.generator.ringing & now.hooks.idle(), line)
-    or ticks_until_ring(now, line) < ticks_until_ring(was, line)
+  require linecard.sounds_idle_bursts(now)
+  claim has(now.sounding, line) or ticks_until_ring(now, line) < ticks_until_ring(was, line)
 
   ringer.turn_is_bounded(now.ringer, line)
   ringer.turn_is_bounded(was.ringer, line)
