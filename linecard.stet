@@ -105,7 +105,7 @@ pub fn Driver.new(
 
   Driver {
     hooks: Hooks.new(timing, if is_taking_over { lines.all_lines } else { 0 }),
-    shorts: Shorts.new(),
+    shorts: Shorts.new(timing),
     ringer: Ringer.new(rating),
     meter: Meter.new(),
     offers: Offers.new(),
@@ -384,7 +384,7 @@ inline fn Driver.advance(edit self, current: Lines, overcurrent: Lines) -> Event
   claim @ringer.measured & ~(old @ringer.measured) == 0
   claim @ringer.generator.loads == old @ringer.generator.loads
 
-  wiring = @shorts.step(overcurrent, @sounding, @hooks.timing)
+  wiring = @shorts.step(overcurrent, @sounding)
 
   // A line stays out of service for the tick of its repair, so that it has only that one event.
   hook = @hooks.step(current, overcurrent, @shorts.shorted | wiring.repaired)

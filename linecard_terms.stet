@@ -111,7 +111,7 @@ internal spec fn passes_on_wiring(
   overcurrent: Lines,
 ) -> Bool {
   (is_overloaded, was_ringing) = (has(overcurrent, line), has(was.sounding, line))
-  shorts.follows_rules(was.shorts, now.shorts, line, is_overloaded, was_ringing, was.hooks.timing)
+  shorts.follows_rules(was.shorts, now.shorts, line, is_overloaded, was_ringing)
 }
 
 // A tick's events for a line are just what the hook detector's rules give.

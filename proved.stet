@@ -117,6 +117,7 @@ fn Registers.tick(edit self, edit driver: Driver, signals: Signals) -> Events {
   claim if driver.meter.spoiled is some(line) { signals.is_in_use_later(line) }
   claim result.too_heavy & ~(old driver.ringer.called) == 0
   claim driver.hooks.timing == old driver.hooks.timing
+  claim driver.shorts.timing == old driver.shorts.timing
   claim every line in 0..line_count { result.count_on(line) <= 1 }
   claim every line in 0..line_count {
     linecard.passes_on_hook(old driver, driver, result, line, signals.closed, signals.overloaded())

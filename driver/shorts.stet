@@ -20,6 +20,7 @@ pub type Wiring =
 pub data Trial { overloaded: u16 = 0, calm: u16 = 0 }
 
 pub type Shorts {
+  pub readonly timing: Timing,
   // The lines that were reported as shorted, and haven't been repaired since.
   pub readonly shorted: Lines = 0,
   // The lines whose wiring is `cut`, and those whose wiring isn't `sound`.
@@ -43,8 +44,8 @@ pub spec fn follows_rules(
   line: Line,
   is_overloaded: Bool,
   was_ringing: Bool,
-  timing: Timing,
 ) -> Bool {
+  timing = was.timing
   is_hit = was_ringing and is_overloaded
   hits = if was_ringing and not is_overloaded { 0 } else { was.hits[line] + Int(is_hit) }
   wiring: Wiring = if is_hit and hits >= timing.short {
@@ -56,15 +57,15 @@ pub spec fn follows_rules(
   now.wiring[line] == wiring and now.hits[line] == if wiring is :cut(_) { 0 } else { hits }
 }
 
-pub fn Shorts.new() -> Shorts { Shorts {} }
+pub fn Shorts.new(timing: Timing) -> Shorts { Shorts { timing } }
 
 // Takes one tick's reading of which lines draw too much current, and the lines that the tick before
 // left ringing.
-pub fn Shorts.step(edit self, overcurrent: Lines, ringing: Lines, timing: Timing) -> Changes {
+pub fn Shorts.step(edit self, overcurrent: Lines, ringing: Lines) -> Changes {
   claim result.shorted == @shorted & ~(old @shorted)
   claim result.repaired == old @shorted & ~@shorted
   claim every line in 0..line_count {
-    follows_rules(old self, self, line, has(overcurrent, line), has(ringing, line), timing)
+    follows_rules(old self, self, line, has(overcurrent, line), has(ringing, line))
   }
 
   // A line counts as shorted from its first cut until it's sound again.
@@ -84,7 +85,7 @@ pub fn Shorts.step(edit self, overcurrent: Lines, ringing: Lines, timing: Timing
         == if has(left, n) {
           (old @wiring)[n]
         } else {
-          (old @wiring)[n].next(has(overcurrent, n), timing)
+          (old @wiring)[n].next(has(overcurrent, n), @timing)
         }
     }
 
@@ -98,7 +99,7 @@ pub fn Shorts.step(edit self, overcurrent: Lines, ringing: Lines, timing: Timing
 
     line = lowest(left)
     left = without_lowest(left)
-    wiring = @wiring[line].next(has(overcurrent, line), timing)
+    wiring = @wiring[line].next(has(overcurrent, line), @timing)
     @wiring[line] = wiring
     if wiring is not :sound { watched |= only(line) }
     if wiring is :cut(_) { cut |= only(line) }
@@ -107,8 +108,8 @@ pub fn Shorts.step(edit self, overcurrent: Lines, ringing: Lines, timing: Timing
   // A line's last hit cuts it off, whatever its trial has come to.
   hit = ringing & overcurrent
   if hit != 0 {
-    last_hit = hit & one_hit_left(@hits, timing.short)
-    cut_off(edit @wiring, last_hit, timing.retry)
+    last_hit = hit & one_hit_left(@hits, @timing.short)
+    cut_off(edit @wiring, last_hit, @timing.retry)
     (cut, watched) = (cut | last_hit, watched | last_hit)
   }
 

@@ -20,7 +20,7 @@ pub fn shorts_do_no_harm(
   var driver = Driver.new(rating, timing, is_taking_over), card = Registers {}
   var hot_ticks = 0, calm_ticks = 0, was_ever_hot = false, is_reported = false
   for step in steps {
-    invariant driver.hooks.timing == timing and card.powered == ~driver.shorts.cut
+    invariant driver.shorts.timing == timing and card.powered == ~driver.shorts.cut
     invariant card.has_relays_of(driver)
     invariant is_reported == driver.is_shorted(line)
     invariant was_ever_hot or driver.shorts.wiring[line] is :sound
@@ -80,7 +80,7 @@ pub fn ringing_into_a_short_is_found(
 
   var driver = Driver.new(rating, timing, is_taking_over), card = Registers {}, times_in_a_row = 0
   for step in steps {
-    invariant driver.hooks.timing == timing and card.has_relays_of(driver)
+    invariant driver.shorts.timing == timing and card.has_relays_of(driver)
     invariant times_in_a_row == driver.shorts.hits[line] < timing.short
 
     match step {
@@ -190,7 +190,7 @@ fn WiringWatcher.check_tick(
 }
 
 spec fn WiringWatcher.describes(self, driver: Driver, line: Line) -> Bool {
-  @timing == driver.hooks.timing
+  @timing == driver.shorts.timing
     and @is_shorted == driver.is_shorted(line)
     and @hits == driver.shorts.hits[line] < @timing.short
     and @describes_wiring(driver.shorts.wiring[line])
