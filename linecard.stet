@@ -86,6 +86,7 @@ pub type Driver {
 }
   // Nobody is called while they're on the phone, or while their line is shorted.
   claim @ringer.called & (@hooks.off_hook | @shorts.shorted) == 0
+  claim @sounding & @shorts.cut == 0
   claim @offers.members & ~@ringer.called == 0
   claim @meter.is_ready or @ringer.trusted() == 0
   claim every line in 0..line_count { is_within_rings(@offers, @ringer, line) }

@@ -3,7 +3,7 @@
 // A short that only shows under ringing silences its own ring, and the line can then be calm until
 // the next. So those ticks are also counted by themselves, as hits, which calm doesn't clear.
 
-import masks { bitmask_x32 }
+import ./hits { Hits }
 import ./lines { Line, Lines, has, line_count, lowest, only, without_lowest }
 import ./timing { Ticks, Timing }
 
@@ -27,15 +27,12 @@ pub type Shorts {
   pub readonly cut: Lines = 0,
   watched: Lines = 0,
   pub readonly wiring: [Wiring; line_count] = [:sound; line_count],
-  // How many times in a row each line has been rung into overcurrent, and the lines with any.
-  pub readonly hits: [u16; line_count] = [0; line_count],
-  with_hits: Lines = 0,
+  pub readonly hits: Hits = Hits.new(),
 }
   claim @cut & ~@shorted == 0
   claim @shorted & ~@watched == 0
   claim every line in 0..line_count { has(@cut, line) == (@wiring[line] is :cut(_)) }
   claim every line in 0..line_count { has(@watched, line) == (@wiring[line] is not :sound) }
-  claim every line in 0..line_count { has(@with_hits, line) == (@hits[line] > 0) }
 
 // What a tick does to one line.
 pub spec fn follows_rules(
@@ -47,14 +44,14 @@ pub spec fn follows_rules(
 ) -> Bool {
   timing = was.timing
   is_hit = was_ringing and is_overloaded
-  hits = if was_ringing and not is_overloaded { 0 } else { was.hits[line] + Int(is_hit) }
+  hits = if was_ringing and not is_overloaded { 0 } else { was.hits.counts[line] + Int(is_hit) }
   wiring: Wiring = if is_hit and hits >= timing.short {
     :cut(timing.retry)
   } else {
-    was.wiring[line].next(is_overloaded, timing)
+    was.wiring[line].next(is_overloaded, is_last_hit: false, timing: timing)
   }
 
-  now.wiring[line] == wiring and now.hits[line] == if wiring is :cut(_) { 0 } else { hits }
+  now.wiring[line] == wiring and now.hits.counts[line] == if wiring is :cut(_) { 0 } else { hits }
 }
 
 pub fn Shorts.new(timing: Timing) -> Shorts { Shorts { timing } }
@@ -62,6 +59,7 @@ pub fn Shorts.new(timing: Timing) -> Shorts { Shorts { timing } }
 // Takes one tick's reading of which lines draw too much current, and the lines that the tick before
 // left ringing.
 pub fn Shorts.step(edit self, overcurrent: Lines, ringing: Lines) -> Changes {
+  proved require ringing & @cut == 0
   claim result.shorted == @shorted & ~(old @shorted)
   claim result.repaired == old @shorted & ~@shorted
   claim every line in 0..line_count {
@@ -74,98 +72,83 @@ pub fn Shorts.step(edit self, overcurrent: Lines, ringing: Lines) -> Changes {
       == (@wiring[line] is :cut(_) or (has(old @shorted, line) and @wiring[line] is not :sound))
   }
 
-  // Shorts are rare, so this only visits the lines that need it.
-  if (overcurrent | @watched | (ringing & @with_hits)) == 0 { return Changes {} }
-  var left = overcurrent | @watched, cut: Lines = 0, watched: Lines = 0
-  while left != 0 {
-    decreases left
-    invariant cut & ~watched == 0
-    invariant every n in 0..line_count {
-      @wiring[n]
-        == if has(left, n) {
-          (old @wiring)[n]
-        } else {
-          (old @wiring)[n].next(has(overcurrent, n), @timing)
-        }
-    }
+  // This is only for speed. Shorts are rare, so on most ticks the rest would change nothing.
+  if (overcurrent | @watched | (ringing & @hits.lines)) == 0 { return Changes {} }
 
-    invariant every n in 0..line_count {
-      has(cut, n) == (not has(left, n) and @wiring[n] is :cut(_))
-    }
-
-    invariant every n in 0..line_count {
-      has(watched, n) == (not has(left, n) and @wiring[n] is not :sound)
-    }
-
-    line = lowest(left)
-    left = without_lowest(left)
-    wiring = @wiring[line].next(has(overcurrent, line), @timing)
-    @wiring[line] = wiring
-    if wiring is not :sound { watched |= only(line) }
-    if wiring is :cut(_) { cut |= only(line) }
-  }
-
-  // A line's last hit cuts it off, whatever its trial has come to.
   hit = ringing & overcurrent
-  if hit != 0 {
-    last_hit = hit & one_hit_left(@hits, @timing.short)
-    cut_off(edit @wiring, last_hit, @timing.retry)
-    (cut, watched) = (cut | last_hit, watched | last_hit)
-  }
-
-  cleared = (ringing & ~overcurrent) | cut
-  if (hit | (cleared & @with_hits)) != 0 { @with_hits = count_hits(edit @hits, hit, cleared) }
+  last_hit = @hits.last_among(hit, @timing.short)
+  (cut, watched) = step_wiring(edit @wiring, @watched, overcurrent, last_hit, @timing)
+  @hits.count(hit, cleared: (ringing & ~overcurrent) | cut)
   changes = Changes { shorted: cut & ~@shorted, repaired: @shorted & ~watched }
   (@shorted, @cut, @watched) = ((@shorted | cut) & watched, cut, watched)
   changes
 }
 
-simd fn one_hit_left(hits: [u16; line_count], short: Ticks) -> Lines {
-  claim every line in 0..line_count { has(result, line) == (hits[line] + 1 >= short) }
-
-  bitmask_x32(line => hits[line] >= short - 1)
-}
-
-fn cut_off(edit wiring: [Wiring; line_count], lines: Lines, retry: Ticks) {
+// Moves each line's wiring on by a tick. Returns the lines whose wiring is now `cut`, and those
+// whose wiring isn't `sound`.
+inline fn step_wiring(
+  edit wiring: [Wiring; line_count],
+  watched: Lines,
+  overcurrent: Lines,
+  last_hit: Lines,
+  timing: Timing,
+) -> (Lines, Lines) {
+  proved require every line in 0..line_count { has(watched, line) or wiring[line] is :sound }
+  claim result.0 & ~result.1 == 0
   claim every line in 0..line_count {
-    wiring[line] == if has(lines, line) { :cut(retry) } else { (old wiring)[line] }
+    wiring[line] == (old wiring)[line].next(has(overcurrent, line), has(last_hit, line), timing)
+      and has(result.0, line) == (wiring[line] is :cut(_))
+      and has(result.1, line) == (wiring[line] is not :sound)
   }
 
-  for line in 0..line_count {
-    if has(lines, line) { wiring[line] = :cut(retry) }
+  // Any other line is sound and stays so, and is only left out for speed.
+  visited = overcurrent | watched
+  var left = visited, cut: Lines = 0, sound: Lines = 0
+  while left != 0 {
+    decreases left
+    invariant (left | cut | sound) & ~visited == 0
+      and cut & sound == 0
+      and left & (cut | sound) == 0
+    invariant every n in 0..line_count {
+      wiring[n]
+        == if has(left, n) {
+          (old wiring)[n]
+        } else {
+          (old wiring)[n].next(has(overcurrent, n), has(last_hit, n), timing)
+        }
+    }
+
+    invariant every n in 0..line_count {
+      has(cut, n) == (not has(left, n) and wiring[n] is :cut(_))
+    }
+
+    invariant every n in 0..line_count {
+      has(sound, n) == (has(visited & ~left, n) and wiring[n] is :sound)
+    }
+
+    line = lowest(left)
+    left = without_lowest(left)
+    next = wiring[line].next(has(overcurrent, line), has(last_hit, line), timing)
+    wiring[line] = next
+    if next is :sound { sound |= only(line) }
+    if next is :cut(_) { cut |= only(line) }
   }
+
+  (cut, visited & ~sound)
 }
 
-// Adds a hit for some lines, and clears those of others. Returns the lines that now have any.
-simd fn count_hits(edit hits: [u16; line_count], hit: Lines, cleared: Lines) -> Lines {
-  proved require every line in 0..line_count {
-    if has(hit & ~cleared, line) { hits[line] < u16.max_value() }
-  }
-
-  claim every line in 0..line_count {
-    hits[line] == if has(cleared, line) { 0 } else { (old hits)[line] + Int(has(hit, line)) }
-  }
-
-  claim every line in 0..line_count { has(result, line) == (hits[line] > 0) }
-
-  for line in 0..line_count {
-    hits[line] = if has(cleared, line) { 0 } else { hits[line] + u16(has(hit, line)) }
-  }
-
-  bitmask_x32(line => hits[line] > 0)
-}
-
-pub inline fn Wiring.next(self, is_overloaded: Bool, timing: Timing) -> Wiring {
+inline fn Wiring.next(self, is_overloaded: Bool, is_last_hit: Bool, timing: Timing) -> Wiring {
   match self {
-    :sound => if is_overloaded { Trial {}.next(true, timing) } else { :sound }
-    :on_trial(trial) => trial.next(is_overloaded, timing)
+    :sound => if is_overloaded { Trial {}.next(true, is_last_hit, timing) } else { :sound }
+    :on_trial(trial) => trial.next(is_overloaded, is_last_hit, timing)
     :cut(ticks) => if ticks == 1 { :on_trial(Trial {}) } else { :cut(ticks - 1) }
   }
 }
 
-inline fn Trial.next(self, is_overloaded: Bool, timing: Timing) -> Wiring {
+// This is the only place where a line is cut off.
+inline fn Trial.next(self, is_overloaded: Bool, is_last_hit: Bool, timing: Timing) -> Wiring {
   if is_overloaded {
-    if @overloaded >= timing.short - 1 { return :cut(timing.retry) }
+    if is_last_hit or @overloaded >= timing.short - 1 { return :cut(timing.retry) }
     :on_trial(Trial { overloaded: @overloaded + 1, calm: 0 })
   } else {
     if @calm >= timing.calm - 1 { return :sound }

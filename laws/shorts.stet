@@ -81,7 +81,7 @@ pub fn ringing_into_a_short_is_found(
   var driver = Driver.new(rating, timing, is_taking_over), card = Registers {}, times_in_a_row = 0
   for step in steps {
     invariant driver.shorts.timing == timing and card.has_relays_of(driver)
-    invariant times_in_a_row == driver.shorts.hits[line] < timing.short
+    invariant times_in_a_row == driver.shorts.hits.counts[line] < timing.short
 
     match step {
       :request(request) => _ = request.make(edit driver)
@@ -192,7 +192,7 @@ fn WiringWatcher.check_tick(
 spec fn WiringWatcher.describes(self, driver: Driver, line: Line) -> Bool {
   @timing == driver.shorts.timing
     and @is_shorted == driver.is_shorted(line)
-    and @hits == driver.shorts.hits[line] < @timing.short
+    and @hits == driver.shorts.hits.counts[line] < @timing.short
     and @describes_wiring(driver.shorts.wiring[line])
 }
 
