@@ -8,10 +8,11 @@ must only panic explicitly
 part linecard_terms
 
 import ./card { Card }
+import ./driver/bit_sets { has, only }
 import ./driver/events
 import ./driver/generator { load_of }
 import ./driver/hooks { Hooks }
-import ./driver/lines { has, only }
+import ./driver/lines
 import ./driver/meter { Meter }
 import ./driver/offers { Offers }
 import ./driver/reports

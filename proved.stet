@@ -5,7 +5,8 @@ part laws/events, laws/interrupts, laws/loads, laws/offers, laws/rhythms, laws/r
 part laws/takeovers, laws/turns
 
 import ./card { Card }
-import ./driver/lines { all_lines, has, line_count, only }
+import ./driver/bit_sets { has, only }
+import ./driver/lines { all_lines, line_count }
 import ./driver/meter
 import ./driver/offers
 import ./driver/ringer

@@ -5,8 +5,9 @@ pub module
 
 import masks { bitmask_x32 }
 import ./card { Card, Line, Lines, Load, meter_ticks }
+import ./driver/bit_sets { has }
 import ./driver/generator
-import ./driver/lines { all_lines, has, line_count }
+import ./driver/lines { all_lines, line_count }
 
 pub type Rating = generator.Rating
 

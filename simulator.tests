@@ -4,7 +4,7 @@
 import runtime
 import sim
 import tasks
-import ./driver/lines { only }
+import ./driver/bit_sets { only }
 
 // Does something to a copy of the card. Returns the message that it panics with, or "ok".
 fn outcome(card: SimulatedCard, act: concurrent fn(edit SimulatedCard)) -> Text {

@@ -1,6 +1,7 @@
 // What one tick found. It's a set of lines for each kind of event, so there's no queue to overflow.
 
-import ./lines { Line, Lines, has, lowest, without_lowest }
+import ./bit_sets { has, lowest, without_lowest }
+import ./lines { Line, Lines }
 import ./reports { Reports }
 
 // Any event on a called line ends its ringing.

@@ -1,8 +1,9 @@
 // Books the ringing generator's capacity, a ring at a time. Nothing rings unless it's booked here.
 
 import masks { bitmask_x32 }
-import ./lines { Line, Lines, has, line_count, only }
-import ./rhythm { Bursts, horizon }
+import ./bit_sets { has, only }
+import ./lines { Line, Lines, line_count }
+import ./rhythm { Bursts, Slot, horizon }
 
 // A ringer's load, in hundredths of a ringer equivalence number (REN). An old bell phone is 100.
 pub type Load = u16
@@ -34,7 +35,7 @@ pub type Generator {
   claim 0 <= @busy_slots <= horizon
   claim every line in 0..line_count { @plans[line].bit_width() <= @busy_slots }
 
-spec fn planned_load(plans: [Bursts], loads: [Load], slot: Line) -> Int {
+spec fn planned_load(plans: [Bursts], loads: [Load], slot: Slot) -> Int {
   require plans.size == line_count, loads.size == line_count
   claim result >= 0
 
@@ -116,7 +117,7 @@ inline fn return_room(edit room: [Load; horizon], bursts: Bursts, load: Load) {
   for slot in 0..horizon { room[slot] += share(bursts, load, slot) }
 }
 
-inline fn share(bursts: Bursts, load: Load, slot: Line) -> Load {
+inline fn share(bursts: Bursts, load: Load, slot: Slot) -> Load {
   if has(bursts, slot) { load } else { 0 }
 }
 

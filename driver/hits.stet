@@ -1,7 +1,8 @@
 // Counts each line's hits, which are the times in a row that it has been rung into overcurrent.
 
 import masks { bitmask_x32 }
-import ./lines { Lines, has, line_count }
+import ./bit_sets { has }
+import ./lines { Lines, line_count }
 import ./timing { Ticks }
 
 pub type Hits {

@@ -5,7 +5,8 @@
 // crackle doesn't add up.
 
 import masks { bitmask_x32 }
-import ./lines { Line, Lines, all_lines, has, line_count }
+import ./bit_sets { has }
+import ./lines { Line, Lines, all_lines, line_count }
 import ./timing { Timing }
 
 pub data Changes { lifted: Lines = 0, flashed: Lines = 0, hung_up: Lines = 0 }

@@ -1,4 +1,5 @@
-import ./lines { Line, only }
+import ./bit_sets { only }
+import ./lines { Line }
 
 // Plays stretches of current and of none in turn on one line, starting with current. Returns what
 // happened, and on which tick.

@@ -1,8 +1,9 @@
 // Shares the card's one load meter among the lines, in rotation.
 
 import ../card { Card, meter_ticks }
+import ./bit_sets { has, lowest, only }
 import ./generator { Load }
-import ./lines { Line, Lines, has, line_count, lowest, only }
+import ./lines { Line, Lines, line_count }
 
 pub data Reading { line: Line, load: Load }
 
@@ -24,18 +25,18 @@ pub fn Meter.new() -> Meter { Meter {} }
 
 // The most ticks that a line can still have to wait for its reading.
 pub spec fn Meter.ticks_until_read(self, line: Line) -> Int {
-  claim 1 <= result <= longest_wait
+  claim 1 <= result <= longest_wait_ticks
 
-  if not @is_ready { return longest_wait }
+  if not @is_ready { return longest_wait_ticks }
   if @ticks_left == 0 {
-    longest_wait - 1
+    longest_wait_ticks - 1
   } else {
     @ticks_left + meter_ticks * distance(@line, line)
   }
 }
 
 // One tick to get ready, one to start, and then a measurement of each line.
-pub const longest_wait = 2 + meter_ticks * line_count
+pub const longest_wait_ticks = 2 + meter_ticks * line_count
 
 spec fn distance(from: Line, to: Line) -> Int {
   if to >= from { to - from } else { to + line_count - from }

@@ -5,7 +5,8 @@
 part offers_terms
 
 import masks { bitmask_x32 }
-import ./lines { Line, Lines, has, line_count, lowest, only, without_lowest }
+import ./bit_sets { has, lowest, only, without_lowest }
+import ./lines { Line, Lines, line_count }
 import ./reports { OfferNumber, OfferNumbers, Reports, offer_count }
 
 pub type Rings = u8 where it > 0
@@ -13,7 +14,9 @@ pub type Rings = u8 where it > 0
 // The ticks that a customer may be kept waiting, which is up to 10 minutes.
 pub type WaitLimit = u32 where 1 <= it <= 600_000
 
-type SmallNumber = u32 where it < offer_count
+// An `OfferNumber` as it's stored for each line. While offers are open, every tick shifts a word by
+// all 32 of these, and a vector holds twice as many u32s as Ints.
+type StoredOfferNumber = u32 where it < offer_count
 
 pub data Changes {
   // The members that were answering, but were beaten by a lower line.
@@ -30,7 +33,7 @@ pub type Offers {
   pub readonly ticks_left: [u32; offer_count] = [0; offer_count],
   // The lines that are members of an offer, and which one that is.
   pub readonly members: Lines = 0,
-  pub readonly numbers: [SmallNumber; line_count] = [0; line_count],
+  pub readonly numbers: [StoredOfferNumber; line_count] = [0; line_count],
   // The rings that each member has yet to sound.
   pub readonly rings_left: [u8; line_count] = [0; line_count],
   // The members that are partway through a ring which has sounded, and so has been counted.

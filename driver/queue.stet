@@ -2,7 +2,8 @@
 // would keep it, so any set of lines can join or leave in constant time.
 
 import masks { bitmask_x32 }
-import ./lines { Line, Lines, all_lines, has, line_count, lowest, only }
+import ./bit_sets { has, lowest, only }
+import ./lines { Line, Lines, all_lines, line_count }
 
 pub type Queue {
   pub readonly members: Lines = 0,

@@ -1,12 +1,13 @@
 // How the offers that ended on one tick turned out. It has room for them all to end together.
 
-import ./lines { Line, has, line_count, lowest, without_lowest }
+import ./bit_sets { has, lowest, without_lowest }
+import ./lines { Line, line_count }
 
 pub const offer_count = 32
 
 pub type OfferNumber = Int where 0 <= it < offer_count
 
-// Bit n stands for offer n, so the functions on sets of lines serve for these too.
+// Bit n stands for offer n.
 pub type OfferNumbers = u32
 
 pub type Report =

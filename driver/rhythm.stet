@@ -6,7 +6,10 @@ pub const slot_ticks = 100
 // The bursts of one ring have to end within this many slots, so that they fit in a word.
 pub const horizon = 32
 
-// Bit n is set if the phone rings n slots from the start.
+// A slot within the horizon, counted from the start of a ring or from the present.
+pub type Slot = Int where 0 <= it < horizon
+
+// Bit n is set if the phone rings in slot n.
 pub type Bursts = u32
 
 pub type Rhythm {

@@ -12,14 +12,15 @@
 part ringer_lemmas, ringer_terms
 
 import masks { bitmask_x32 }
+import ./bit_sets { has, lowest, only, without_lowest }
 import ./generator { Generator, Load, Rating }
-import ./lines { Line, Lines, all_lines, has, line_count, lowest, only, without_lowest }
+import ./lines { Line, Lines, all_lines, line_count }
 import ./queue { Queue }
 import ./rhythm { Rhythm, horizon, slot_ticks, standard }
 
 pub type TickInSlot = Int where 0 <= it < slot_ticks
 
-type Patience = u16 where it <= longest_wait
+type Patience = u16 where it <= longest_wait_slots
 
 pub type Ringer {
   pub readonly generator: Generator,
@@ -196,7 +197,7 @@ fn Ringer.begin_slot(edit self) {
 
     // A line that has just joined is sure to be in time once any ring is booked.
     invariant every n in 0..line_count {
-      @patience[n] == longest_wait
+      @patience[n] == longest_wait_slots
         or is_in_time(@queue, @rhythms, @generator.busy_slots, n, @patience[n])
     }
 
@@ -309,11 +310,11 @@ fn front(
 simd fn wear_down(edit patience: [Patience; line_count], queued: Lines) {
   proved require every line in 0..line_count { not has(queued, line) or patience[line] > 0 }
   claim every line in 0..line_count {
-    patience[line] == if has(queued, line) { (old patience)[line] - 1 } else { longest_wait }
+    patience[line] == if has(queued, line) { (old patience)[line] - 1 } else { longest_wait_slots }
   }
 
   for line in 0..line_count {
-    patience[line] = if has(queued, line) { patience[line] - 1 } else { longest_wait }
+    patience[line] = if has(queued, line) { patience[line] - 1 } else { longest_wait_slots }
   }
 }
 

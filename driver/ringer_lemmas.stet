@@ -59,7 +59,9 @@ proof fn someone_rings(generator: Generator, measured: Lines, queued: Lines) {
 // While one line rings, a queued line has at most 30 others before it.
 proof fn longest_wait_is_enough(waiting: Queue, rhythms: [Rhythm; line_count]) {
   require waiting.members != all_lines
-  claim every n in 0..line_count { is_in_time(waiting, rhythms, horizon, n, longest_wait) } by {
+  claim every n in 0..line_count {
+    is_in_time(waiting, rhythms, horizon, n, longest_wait_slots)
+  } by {
     if has(waiting.members, n) {
       queue.position_is_bounded(waiting, n)
       at_most_a_horizon_each(waiting.before(n), rhythms)

@@ -17,7 +17,7 @@ spec fn is_on_schedule(
 }
 
 // The most slots that a line waits for room: one whole ring of each other line.
-pub const longest_wait = (line_count - 1) * horizon
+pub const longest_wait_slots = (line_count - 1) * horizon
 
 // The slots that some lines' rings take, one after another.
 spec fn total_length(lines: Lines, rhythms: [Rhythm; line_count]) -> Int {
@@ -61,7 +61,7 @@ pub spec fn Ringer.ticks_until_turn(self, line: Line) -> Int {
   slots = if has(@queue.members, line) {
     Int(@patience[line])
   } else {
-    max(Int(@waits[line]), 1) + longest_wait
+    max(Int(@waits[line]), 1) + longest_wait_slots
   }
 
   slots * slot_ticks - @tick
@@ -70,7 +70,7 @@ pub spec fn Ringer.ticks_until_turn(self, line: Line) -> Int {
 pub proof fn turn_is_bounded(ringer: Ringer, line: Line) {
   claim 1
     <= ringer.ticks_until_turn(line)
-    <= ringer.ticks_until_due(line) + (1 + longest_wait) * slot_ticks
+    <= ringer.ticks_until_due(line) + (1 + longest_wait_slots) * slot_ticks
 }
 
 pub spec fn Ringer.ticks_until_due(self, line: Line) -> Int {

@@ -3,8 +3,9 @@
 // A short that only shows under ringing silences its own ring, and the line can then be calm until
 // the next. So those ticks are also counted by themselves, as hits, which calm doesn't clear.
 
+import ./bit_sets { has, lowest, only, without_lowest }
 import ./hits { Hits }
-import ./lines { Line, Lines, has, line_count, lowest, only, without_lowest }
+import ./lines { Line, Lines, line_count }
 import ./timing { Ticks, Timing }
 
 pub data Changes { shorted: Lines = 0, repaired: Lines = 0 }

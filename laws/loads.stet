@@ -175,8 +175,12 @@ fn is_between_rings(driver: Driver, line: Line) -> Bool {
 
 // The most ticks until the meter is read on a line that's left alone between rings.
 spec fn ticks_until_counted(driver: Driver, line: Line) -> Int {
-  claim 1 <= result <= driver.hooks.timing.settle + meter.longest_wait
+  claim 1 <= result <= driver.hooks.timing.settle + meter.longest_wait_ticks
 
   settling = driver.hooks.timing.settle - driver.hooks.quiet_ticks(line)
-  if settling == 0 { driver.meter.ticks_until_read(line) } else { settling + meter.longest_wait }
+  if settling == 0 {
+    driver.meter.ticks_until_read(line)
+  } else {
+    settling + meter.longest_wait_ticks
+  }
 }

@@ -54,16 +54,19 @@ pub fn every_called_phone_gets_its_turn(
 // be measured, fall due and reach the front of the queue.
 spec fn ticks_until_ring(driver: Driver, line: Line) -> Int {
   settling = driver.hooks.timing.settle - driver.hooks.quiet_ticks(line)
-  queuing = (1 + ringer.longest_wait) * 100
+  queuing = (1 + ringer.longest_wait_slots) * 100
   if has(driver.ringer.measured, line) {
     if settling == 0 { return driver.ringer.ticks_until_turn(line) }
 
     // This ring may come and go before the line has settled, so count on the next.
-    return settling + meter.longest_wait + 100 * Int(driver.ringer.rhythms[line].period) + queuing
+    return settling
+      + meter.longest_wait_ticks
+      + 100 * Int(driver.ringer.rhythms[line].period)
+      + queuing
   }
 
   is_wanted = settling == 0 and not has(driver.ringer.generator.booked, line)
-  measuring = if is_wanted { driver.meter.ticks_until_read(line) } else { meter.longest_wait }
+  measuring = if is_wanted { driver.meter.ticks_until_read(line) } else { meter.longest_wait_ticks }
   settling + measuring + driver.ringer.ticks_until_due(line) + queuing
 }
 
