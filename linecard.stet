@@ -5,7 +5,7 @@ pub module
 
 must only panic explicitly
 
-part linecard_terms
+part linecard_steps, linecard_terms
 
 import ./card { Card }
 import ./driver/bit_sets { has, only }
@@ -292,25 +292,13 @@ pub fn Driver.tick(edit self) -> Events uses Card {
   // The power is set just once, so the laws on what it's left at also rule out a blink.
   claim Card.set_power.calls.size == 1
 
-  // Only a phone that's being called is rung, or answered.
+  // Only a phone that's being called is rung.
   claim before Card.set_ringing(ringing) { ringing & ~(old @ringer.called) == 0 }
-  claim result.answered & ~(old @ringer.called) == 0
 
-  // No line has two events on one tick, and a tick ends just the calls whose lines have one, or
-  // whose offers it reports.
-  claim every line in 0..line_count { result.count_on(line) <= 1 }
-  claim every line in 0..line_count { ends_call_on_news(old self, self, result, line) }
-
-  claim every number in 0..offer_count { reports_in_time(old self, self, result, number) }
-
-  claim every line in 0..line_count { answers_in_turn(old self, result, line) }
-  claim every line in 0..line_count { counts_rings(old self, self, result, line) }
-  claim every line in 0..line_count { gives_up_late(old self, result, line) }
-
-  // No call is left standing still. laws/turns.stet adds this up to a limit on the wait.
-  claim every line in 0..line_count {
-    if @is_called(line) { serves_call(old self, self, line) }
-  }
+  // Calls and offers end just as they should, and no call is left standing still.
+  claim keeps_call_rules(old self, self, result)
+  claim reports_offers_in_time(old self, self, result)
+  claim serves_every_call(old self, self)
 
   // A short shows as current too, and can begin or end between any two reads. One that's there as
   // the current is read, and lasts a tick, has to be there just before or just after.
@@ -329,62 +317,16 @@ pub fn Driver.tick(edit self) -> Events uses Card {
 
 // The part of a tick that doesn't touch the card.
 inline fn Driver.advance(edit self, current: Lines, overcurrent: Lines) -> Events {
-  claim @ringer.called & (result.lines() | ~(old @ringer.called)) == 0
-  claim every line in 0..line_count { ends_call_on_news(old self, self, result, line) }
-  claim @offers.members == old @offers.members & @ringer.called
-  claim every line in 0..line_count { answers_in_turn(old self, result, line) }
-  claim every line in 0..line_count { counts_rings(old self, self, result, line) }
-  claim every number in 0..offer_count {
-    offers.has_true_taker(old @offers, result.reports, result.answered, number)
-  }
+  // These are promises, which still hold when the tick ends.
+  claim keeps_line_rules(old self, self, result, current, overcurrent)
+  claim keeps_call_rules(old self, self, result)
+  claim notes_what_sounds(old self, self)
 
-  claim @offers.open == old @offers.open & ~result.reports.offers()
-  claim result.reports.offers() & ~(old @offers.open) == 0
-  claim result.reports.taken & result.reports.unanswered == 0
-  claim every number in 0..offer_count {
-    offers.counts_down(old @offers, @offers, result.reports, number)
-  }
-
-  claim result.too_heavy == 0
-  claim @meter == old @meter
-  claim result.shorted == @shorts.shorted & ~(old @shorts.shorted)
-  claim result.repaired == old @shorts.shorted & ~@shorts.shorted
-  claim every line in 0..line_count { passes_on_wiring(old self, self, line, overcurrent) }
-
-  claim every line in 0..line_count {
-    @is_shorted(line)
-      == (@shorts.wiring[line] is :cut(_)
-        or ((old self).is_shorted(line) and @shorts.wiring[line] is not :sound))
-  }
-
-  claim every line in 0..line_count {
-    if @is_called(line) { ringer.moves_on(old @ringer, @ringer, line) }
-  }
-
-  claim every line in 0..line_count { result.count_on(line) <= 1 }
-  claim sounds_idle_bursts(self)
-  claim @rung == old @rung | @sounding
-  claim result.answered & ~(old @ringer.called) == 0
-  claim every line in 0..line_count {
-    passes_on_hook(old self, self, result, line, current, overcurrent)
-  }
-
-  // Some of these are said twice, of words and of lines, since the proofs need both forms.
-  claim @hooks.idle() & (current | overcurrent | @shorts.cut | old @shorts.cut) == 0
-  claim every line in 0..line_count {
-    if has(@hooks.idle(), line) {
-      not has(current, line) and not has(@shorts.cut, line) and not has(old @shorts.cut, line)
-    }
-  }
-
-  claim @sounding & old @shorts.cut == 0
-  claim every line in 0..line_count {
-    if has(@ringer.trusted(), line) { has((old @ringer).trusted(), line) }
-  }
-
-  claim @ringer.trusted() & ~(old @ringer).trusted() == 0
-  claim @ringer.measured & ~(old @ringer.measured) == 0
-  claim @ringer.generator.loads == old @ringer.generator.loads
+  // These are only steps, from which the rest of the tick is proved.
+  claim idles_only_quiet_lines(old self, self, current, overcurrent)
+  claim moves_calls_on(old self, self, result)
+  claim closes_reported_offers(old @offers, @offers, result.reports)
+  claim measures_nothing(old self, self, result)
 
   wiring = @shorts.step(overcurrent, @sounding)
 
@@ -400,6 +342,21 @@ inline fn Driver.advance(edit self, current: Lines, overcurrent: Lines) -> Event
   }
 
   answered = answering & ~offered.too_late
+  prove old @offers.open != 0 or old @offers.members == 0
+  prove offered.missed & ~offered.left == 0
+  prove (hook.flashed | hook.hung_up | wiring.repaired) & @ringer.called == 0
+  prove every line in 0..line_count {
+    has(gone | offered.left, line)
+      == (has(gone | offered.missed, line) or (old @offers).is_in(reported.offers(), line))
+  }
+
+  prove every line in 0..line_count {
+    has(offered.missed, line)
+      == (has(old @offers.members & ~gone, line)
+        and not (old @offers).is_in(reported.taken, line)
+        and (old @offers).rings_left[line] == 0
+        and (old @ringer).is_falling_due(line))
+  }
 
   // Calls have to end before the ringer's step, or it could start them another ring.
   @ringer.stop(gone | offered.left)
@@ -425,6 +382,7 @@ inline fn Driver.advance(edit self, current: Lines, overcurrent: Lines) -> Event
 // Gives the meter its tick. Returns the line that it found too heavy to ring, if there is one.
 // A load can change at any time, so a line is measured again and again until its ring starts.
 internal fn Driver.measure(edit self) -> Lines {
+  // These are only steps toward the claims on `tick` and the laws.
   claim result & ~(old @ringer.called) == 0
   claim @ringer.called == old @ringer.called & ~result
   claim @offers.members == old @offers.members & ~result

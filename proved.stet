@@ -8,7 +8,6 @@ import ./card { Card }
 import ./driver/bit_sets { has, only }
 import ./driver/lines { all_lines, line_count }
 import ./driver/meter
-import ./driver/offers
 import ./driver/ringer
 import ./driver/shorts { Wiring }
 import ./linecard { Driver, Event, Events, Line, Lines, Load, OfferNumber, Rating, Rhythm, Timing }
@@ -84,46 +83,25 @@ spec fn Registers.has_relays_of(self, driver: Driver) -> Bool {
 
 // One tick of the real driver, with the facts about it that the laws share.
 fn Registers.tick(edit self, edit driver: Driver, signals: Signals) -> Events {
-  claim linecard.sounds_idle_bursts(driver)
-  claim @has_relays_of(driver)
-  claim @powered == ~driver.shorts.cut
-  claim driver.rung == old driver.rung | @ringing
-  claim every line in 0..line_count { linecard.ends_call_on_news(old driver, driver, result, line) }
-  claim every line in 0..line_count { linecard.answers_in_turn(old driver, result, line) }
-  claim every line in 0..line_count { linecard.counts_rings(old driver, driver, result, line) }
-  claim every number in 0..linecard.offer_count {
-    linecard.reports_in_time(old driver, driver, result, number)
-      and offers.has_true_taker(old driver.offers, result.reports, result.answered, number)
-  }
+  // The driver keeps its promises. Saying them here spares each law from looking inside the tick.
+  claim linecard.keeps_line_rules(old driver, driver, result, signals.closed, signals.overloaded())
+  claim linecard.keeps_call_rules(old driver, driver, result)
+  claim linecard.reports_offers_in_time(old driver, driver, result)
+  claim linecard.notes_what_sounds(old driver, driver)
+  claim linecard.serves_every_call(old driver, driver)
 
-  claim every line in 0..line_count { linecard.gives_up_late(old driver, result, line) }
-  claim driver.offers.members == old driver.offers.members & driver.ringer.called
-  claim driver.offers.numbers == old driver.offers.numbers
-  claim result.shorted == driver.shorts.shorted & ~(old driver.shorts.shorted)
-  claim result.repaired == old driver.shorts.shorted & ~driver.shorts.shorted
-  claim every line in 0..line_count {
-    linecard.passes_on_wiring(old driver, driver, line, signals.overloaded())
-  }
-
-  claim every line in 0..line_count {
-    wiring = driver.shorts.wiring[line]
-    driver.is_shorted(line)
-      == (wiring is :cut(_) or ((old driver).is_shorted(line) and wiring is not :sound))
-  }
-
-  claim every line in 0..line_count {
-    if driver.is_called(line) { linecard.serves_call(old driver, driver, line) }
-  }
-
-  claim if driver.meter.spoiled is some(line) { signals.is_in_use_later(line) }
-  claim result.too_heavy & ~(old driver.ringer.called) == 0
+  // It leaves these alone.
   claim driver.hooks.timing == old driver.hooks.timing
   claim driver.shorts.timing == old driver.shorts.timing
-  claim every line in 0..line_count { result.count_on(line) <= 1 }
-  claim every line in 0..line_count {
-    linecard.passes_on_hook(old driver, driver, result, line, signals.closed, signals.overloaded())
-  }
+  claim driver.offers.numbers == old driver.offers.numbers
 
+  // The card's relays and power are as the driver thinks.
+  claim @has_relays_of(driver)
+  claim @powered == ~driver.shorts.cut
+
+  // So is its meter, whose reading is only thrown away if the line is in use.
+  claim if driver.meter.spoiled is some(line) { signals.is_in_use_later(line) }
+  claim result.too_heavy & ~(old driver.ringer.called) == 0
   claim if (old self).has_meter_of(old driver) { @has_meter_of(driver) }
   claim every line in 0..line_count {
     if (old self).has_meter_of(old driver) and driver.load(line) != signals.loads[line] {
