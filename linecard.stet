@@ -311,7 +311,12 @@ pub fn Driver.tick(edit self) -> Events uses Card {
   Card.set_ringing(@sounding)
   Card.set_power(~@shorts.cut)
   too_heavy = @measure()
+  prove too_heavy & events.lines() == 0
   unanswered = events.reports.unanswered | @offers.close_empty()
+  prove every line in 0..line_count {
+    not @is_called(line) or not (old @offers).is_in(unanswered, line)
+  }
+
   Events { ..events, too_heavy, reports: Reports { ..events.reports, unanswered } }
 }
 
@@ -343,20 +348,8 @@ inline fn Driver.advance(edit self, current: Lines, overcurrent: Lines) -> Event
 
   answered = answering & ~offered.too_late
   prove old @offers.open != 0 or old @offers.members == 0
-  prove offered.missed & ~offered.left == 0
   prove (hook.flashed | hook.hung_up | wiring.repaired) & @ringer.called == 0
-  prove every line in 0..line_count {
-    has(gone | offered.left, line)
-      == (has(gone | offered.missed, line) or (old @offers).is_in(reported.offers(), line))
-  }
-
-  prove every line in 0..line_count {
-    has(offered.missed, line)
-      == (has(old @offers.members & ~gone, line)
-        and not (old @offers).is_in(reported.taken, line)
-        and (old @offers).rings_left[line] == 0
-        and (old @ringer).is_falling_due(line))
-  }
+  prove says_who_left(old self, offered, reported, gone)
 
   // Calls have to end before the ringer's step, or it could start them another ring.
   @ringer.stop(gone | offered.left)

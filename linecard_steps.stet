@@ -4,6 +4,27 @@
 
 part of linecard
 
+// The offers' step has found just the members that are missed, and just those that leave.
+spec fn says_who_left(
+  was: Driver,
+  offered: offers.Changes,
+  reported: Reports,
+  gone: Lines,
+) -> Bool {
+  offered.missed & ~offered.left == 0
+    and every line in 0..line_count {
+      has(gone | offered.left, line)
+        == (has(gone | offered.missed, line) or was.offers.is_in(reported.offers(), line))
+    }
+    and every line in 0..line_count {
+      has(offered.missed, line)
+        == (has(was.offers.members & ~gone, line)
+          and not was.offers.is_in(reported.taken, line)
+          and was.offers.rings_left[line] == 0
+          and was.ringer.is_falling_due(line))
+    }
+}
+
 // Only an idle line is rung or measured, and no line that's in use or without power is idle.
 spec fn idles_only_quiet_lines(
   was: Driver,

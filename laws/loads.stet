@@ -28,8 +28,10 @@ pub fn true_load_is_within_rating(rating: Rating, timing: Timing, acts: [Act]) -
 
     // Between acts, the driver's picture of the card is true in all that a tick relies on.
     invariant meters_agree(driver, card)
-    invariant powers_agree(driver, card)
     invariant loads_agree(driver, card)
+
+    // So is its picture of the power, once it has set that.
+    invariant powers_agree(driver, card)
 
     match act {
       :request(request) => _ = request.make(edit driver)

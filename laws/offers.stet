@@ -34,7 +34,10 @@ pub fn an_offer_is_reported_once(
     invariant watcher.number == number and watcher.line == line and watcher.describes(driver)
 
     match step {
-      :request(request) => watcher.see_request(request, request.make(edit driver))
+      :request(request) => {
+        watcher.see_request(request, request.make(edit driver))
+        prove watcher.describes(driver) by { cases request }
+      }
       :tick(signals) => if not watcher.check_tick(edit driver, edit card, signals) { return false }
     }
 

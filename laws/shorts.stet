@@ -48,9 +48,6 @@ pub fn shorts_do_no_harm(
           not was.is_called(line) and (event is none or event == :repaired)
         }
 
-        prove was_ever_hot or not driver.is_shorted(line)
-        prove hot_ticks < timing.short or not has(card.powered, line)
-        prove event != :repaired or calm_ticks >= timing.calm
         if is_reported and event is not none and event != :repaired { return false }
         if event == :shorted { is_reported = true }
         if event == :repaired { is_reported = false }
