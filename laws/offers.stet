@@ -36,7 +36,7 @@ pub fn an_offer_is_reported_once(
     match step {
       :request(request) => {
         watcher.see_request(request, request.make(edit driver))
-        prove watcher.describes(driver) by { cases request }
+        prove watcher.describes(driver)
       }
       :tick(signals) => if not watcher.check_tick(edit driver, edit card, signals) { return false }
     }
