@@ -300,6 +300,9 @@ pub fn Driver.tick(edit self) -> Events uses Card {
   claim reports_offers_in_time(old self, self, result)
   claim serves_every_call(old self, self)
 
+  // Those rules go by which lines sound, and this says which they are.
+  claim notes_what_sounds(old self, self)
+
   // A short shows as current too, and can begin or end between any two reads. One that's there as
   // the current is read, and lasts a tick, has to be there just before or just after.
   overcurrent_before = Card.overcurrent()
@@ -307,6 +310,12 @@ pub fn Driver.tick(edit self) -> Events uses Card {
   overcurrent = overcurrent_before | Card.overcurrent()
 
   events = @advance(current, overcurrent)
+
+  // Without this step, the claim on new measurements takes most of a minute to prove.
+  prove every line in 0..line_count {
+    has(old @ringer.measured, line) or not has(@ringer.measured, line)
+  }
+
   proof generator.is_within_rating(@ringer.generator, @sounding)
   Card.set_ringing(@sounding)
   Card.set_power(~@shorts.cut)
