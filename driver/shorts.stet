@@ -74,7 +74,7 @@ pub fn Shorts.step(edit self, overcurrent: Lines, ringing: Lines) -> Changes {
   }
 
   // This is only for speed. Shorts are rare, so on most ticks the rest would change nothing.
-  if (overcurrent | @watched | (ringing & @hits.lines)) == 0 { return Changes {} }
+  if (overcurrent | @watched) == 0 and (ringing & @hits.lines) == 0 { return Changes {} }
 
   hit = ringing & overcurrent
   last_hit = @hits.last_among(hit, @timing.short)
