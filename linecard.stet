@@ -310,12 +310,6 @@ pub fn Driver.tick(edit self) -> Events uses Card {
   overcurrent = overcurrent_before | Card.overcurrent()
 
   events = @advance(current, overcurrent)
-
-  // Without this step, the claim on new measurements takes most of a minute to prove.
-  prove every line in 0..line_count {
-    has(old @ringer.measured, line) or not has(@ringer.measured, line)
-  }
-
   proof generator.is_within_rating(@ringer.generator, @sounding)
   Card.set_ringing(@sounding)
   Card.set_power(~@shorts.cut)
@@ -399,6 +393,12 @@ internal fn Driver.measure(edit self) -> Lines {
         ringer.keeps_ring(old @ringer, @ringer, line)
           and (has(@ringer.measured, line) or meter.moves_on(old @meter, @meter, line))
       }
+    }
+  }
+
+  claim every line in 0..line_count {
+    if has(@ringer.measured, line) and not has(old @ringer.measured, line) {
+      last Card.read_meter returned load and load == @load(line)
     }
   }
 
